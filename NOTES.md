@@ -1,0 +1,21 @@
+# Notes
+
+## Open questions about the spec
+- **Which replies?** SPEC.md names no reply format and no check. The package reads those of
+  bidirectional DShot, which is what drones' speed controllers send. Commands can be in any code of
+  long and short pulses.
+- **What does "every pulse" cover?** It's taken to be the short pulse, the long pulse and the whole
+  bit. The rest after a pulse has no tolerance of its own, so it can be off by the sum of the two,
+  but it never vanishes.
+- **How wide is a port?** It's taken to be up to 32 pins. A narrower port uses a word's low bits, and
+  motors on a second port need a second builder.
+
+## Rules that must always hold
+1. Each motor's pin carries exactly the waveform that a plain single-motor encoder would produce for
+   that motor's command, whatever the other motors are sent.
+2. A pin with no motor keeps the level that I gave it, in every word.
+3. Timing is accepted only when every pulse is within tolerance, so a zero can't be taken for a one.
+4. If my clock can meet the tolerances, it isn't refused.
+5. A reply that fails its check never becomes a speed.
+6. A good reply gives the speed that its motor sent, whatever happens on the other pins.
+7. A call that's refused leaves my buffer as it was, so half a command is never sent.
