@@ -2,20 +2,20 @@
 
 pub module
 
+import ./src/pins
 import ./src/timing
 
-pub type Ticks = timing.Ticks
-
-pub type FrameBits = timing.FrameBits
-
-pub type Nanoseconds = timing.Nanoseconds
-
-pub type Divider = timing.Divider
+pub type Pin = pins.Pin
+pub type Pins = pins.Pins
+pub type PinError = pins.PinError
 
 pub type Hertz = timing.Hertz
-
+pub type Divider = timing.Divider
+pub type Nanoseconds = timing.Nanoseconds
+pub type Ticks = timing.Ticks
+pub type FrameBits = timing.FrameBits
+pub type Level = timing.Level
 pub type Timer = timing.Timer
 pub type PulseCode = timing.PulseCode
-pub type Level = timing.Level
 pub type Timing = timing.Timing
 pub type TimingError = timing.TimingError
