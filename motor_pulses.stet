@@ -2,6 +2,7 @@
 
 pub module
 
+import ./src/builder
 import ./src/pins
 import ./src/timing
 
@@ -19,3 +20,6 @@ pub type Timer = timing.Timer
 pub type PulseCode = timing.PulseCode
 pub type Timing = timing.Timing
 pub type TimingError = timing.TimingError
+
+pub type Builder = builder.Builder
+pub type BuildError = builder.BuildError

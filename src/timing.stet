@@ -11,7 +11,7 @@ const nanocycles_per_cycle = 1_000_000_000
 pub type Hertz = Int where 1 <= it < 1 << 32
 pub type Divider = Int where 1 <= it < 1 << 32
 pub type Nanoseconds = Int where 0 <= it <= 1_000_000_000
-pub type Ticks = Int where 0 <= it <= 1 << 32
+pub type Ticks = Int where 0 <= it < 1 << 32
 
 pub type FrameBits = Int where 1 <= it <= 32
 pub type Level = low | high
@@ -41,6 +41,8 @@ pub type Timing {
   pub readonly one_ticks: Ticks,
   pub readonly gap_ticks: Ticks,
 }
+  // Each bit has a pulse and then a rest, and a zero never looks like a one.
+  claim 0 < @zero_ticks < @one_ticks < @bit_ticks
 
 Timing is Equal
 
@@ -66,9 +68,6 @@ pub fn Timing.choose(timer: Timer, code: PulseCode) -> Timing fails TimingError 
     timer.min_divider <= result.divider <= timer.max_divider
       and is_within_tolerance(result, timer, code)
   }
-
-  // Each bit has a pulse and then a rest, and a zero never looks like a one.
-  claim if succeeds { 0 < result.zero_ticks < result.one_ticks < result.bit_ticks }
 
   if not code.is_unambiguous() { fail :ambiguous_code }
   if timer.min_divider > timer.max_divider { fail :no_dividers }
@@ -99,6 +98,8 @@ fn PulseCode.is_unambiguous(self) -> Bool {
 }
 
 fn try_divider(divider: Divider, timer: Timer, code: PulseCode) -> Timing? {
+  proved require code.is_unambiguous()
+
   hz = timer.clock_hz
   Timing {
     divider,

@@ -1,0 +1,132 @@
+// Builds the port words that send a frame to every motor at once.
+//
+// It takes two steps. The frames are transposed into bit planes: plane b is a port word with a 1 at
+// each pin whose motor's bit b is a one. Then each plane is expanded into the ticks of that bit.
+// All of the motors' pins pulse until a zero's pulse ends, and those in the plane until a one's
+// does.
+
+import ./pins { Pins }
+import ./timing { FrameBits, Level, PulseCode, Timer, Timing, TimingError }
+
+const planes_per_row = 16
+const ticks_per_row = 8
+
+pub type Builder {
+  pub readonly pins: Pins,
+  pub readonly timing: Timing,
+  frame_bits: FrameBits,
+  idle: Level,
+}
+
+pub type BuildError = wrong_frame_count | wrong_word_count | frame_too_wide(Size)
+
+BuildError is Shown {
+  fn text(self) -> Text {
+    match self {
+      :wrong_frame_count => "there has to be one frame for each motor"
+      :wrong_word_count => "the buffer's size has to be the builder's word_count()"
+      :frame_too_wide(motor) => "motor {motor}'s frame doesn't fit in the pulse code's frame_bits"
+    }
+  }
+}
+
+pub fn Builder.new(take pins: Pins, timer: Timer, code: PulseCode) -> Builder fails TimingError {
+  Builder { pins, timing: Timing.choose(timer, code), frame_bits: code.frame_bits, idle: code.idle }
+}
+
+// The number of words in a frame and its gap. The port is given one at each tick.
+pub fn Builder.word_count(self) -> Size { @frame_bits * @timing.bit_ticks + @timing.gap_ticks }
+
+// Returns the words that send frames[m] to motor m. A pin with no motor stays at its level in
+// `levels`, whose bits at the motors' pins are ignored.
+pub fn Builder.build(self, frames: [u32], levels: u32) -> List<u32> fails BuildError {
+  var words = List.filled(@word_count(), u32(0))
+  @build_into(frames, levels, edit words)
+  words
+}
+
+// Like `build`, but fills a buffer of the caller's.
+pub simd fn Builder.build_into(self, frames: [u32], levels: u32, edit words: [u32])
+    fails BuildError {
+  claim never allocates
+  claim if fails { words == old words }
+  claim fails
+    == (frames.size != @pins.motor_count()
+      or words.size != @word_count()
+      or frames.any(frame => frame >= 1 << @frame_bits))
+
+  // Pins with no motor keep their levels, and the motors' pins are idle when the frame ends.
+  tested claim if succeeds { words.all(word => (word ^ levels) & ~@pins.mask == 0) }
+  tested claim if succeeds { words.last() == @idle_word(levels) }
+
+  if frames.size != @pins.motor_count() { fail :wrong_frame_count }
+  if words.size != @word_count() { fail :wrong_word_count }
+
+  largest = u32.max_value() >> (32 - @frame_bits)
+  if frames.find_where(frame => frame > largest) is some(motor) { fail :frame_too_wide(motor) }
+
+  planes = @transpose(frames)
+  @expand(planes[..@frame_bits], @idle_word(levels), edit words)
+}
+
+fn Builder.idle_word(self, levels: u32) -> u32 {
+  match @idle {
+    :low => levels & ~@pins.mask
+    :high => levels | @pins.mask
+  }
+}
+
+// Returns the planes in the order that they're sent. Each lane gathers one plane. Up to about 24
+// motors, that's faster than putting frames in lanes by pin and taking a mask of their top bits.
+inline fn Builder.transpose(self, frames: [u32]) -> [u32; 32] {
+  require frames.size == @pins.by_motor.size
+
+  var planes = [u32(0); 32]
+  for first in 0..@frame_bits by planes_per_row {
+    var frame_bit = [u32(0); planes_per_row], row = [u32(0); planes_per_row]
+    top_bit = u32(1) << (@frame_bits - 1 - first)
+    for k in 0..planes_per_row { frame_bit[k] = top_bit >> k }
+
+    for motor, frame in frames {
+      pin_bit = u32(1) << @pins.by_motor[motor]
+      for k in 0..planes_per_row {
+        row[k] |= if frame & frame_bit[k] == 0 { 0 } else { pin_bit }
+      }
+    }
+
+    for k in 0..planes_per_row { planes[first + k] = row[k] }
+  }
+
+  planes
+}
+
+// A bit's last row may run into the start of the bits that follow it. So rows go from last to first
+// and bits from first to last, which overwrites those words. What runs into the gap is idle anyway.
+inline fn Builder.expand(self, planes: [u32], idle_word: u32, edit words: [u32]) {
+  bit_ticks = @timing.bit_ticks
+  for row_number in reverse 0..bit_ticks.ceil_div(ticks_per_row) {
+    first = row_number * ticks_per_row
+    zero_ends = i32((@timing.zero_ticks - first).clamp(0, ticks_per_row))
+    one_ends = i32((@timing.one_ticks - first).clamp(0, ticks_per_row))
+
+    // These are the words if every motor is sent a zero, and the ticks at which a one differs.
+    var zeros = [u32(0); ticks_per_row], differs = [u32(0); ticks_per_row]
+    for k in 0..ticks_per_row {
+      zeros[k] = idle_word ^ if i32(k) < zero_ends { @pins.mask } else { 0 }
+      differs[k] = if zero_ends <= i32(k) and i32(k) < one_ends { u32.max_value() } else { 0 }
+    }
+
+    var at: Size = first
+    for plane in planes {
+      if at + ticks_per_row <= words.size {
+        for k in 0..ticks_per_row { words[at + k] = zeros[k] ^ (plane & differs[k]) }
+      } else {
+        for k, _ in words[at..] { words[at + k] = zeros[k] ^ (plane & differs[k]) }
+      }
+
+      at += bit_ticks
+    }
+  }
+
+  words[planes.size * bit_ticks..].fill(idle_word)
+}

@@ -1,0 +1,90 @@
+import motor_pulses { Builder, FrameBits, Level, Pins, PulseCode, Timer }
+import random
+import ./plain
+
+const timer = Timer { clock_hz: 1_000_000_000 }  // A tick is a nanosecond.
+
+fn exact_code(zero_ns: Int, one_ns: Int, bit_ns: Int, frame_bits: FrameBits) -> PulseCode {
+  PulseCode { bit_ns, zero_ns, one_ns, bit_tolerance_ns: 0, pulse_tolerance_ns: 0, frame_bits }
+}
+
+// Checks all 32 pins, with random frames on random pins, in a buffer that starts with junk.
+fn check_every_pin(code: PulseCode, motor_count: Int, edit rng: random.Rng) {
+  var shuffled = List.filled_by(32, pin => pin)
+  rng.shuffle(edit shuffled)
+  pins = shuffled[..motor_count]
+  frames = List.filled_by(motor_count, _ => u32(rng.below(1 << code.frame_bits)))
+  levels = u32(rng.below(1 << 32))
+
+  builder = Builder(Pins(pins), timer, code)
+  var words = List.filled(builder.word_count(), u32(rng.below(1 << 32)))
+  builder.build_into(frames, levels, edit words)
+  for pin in 0..32 {
+    expect plain.line_at(words, pin)
+      == if pins.find(pin) is some(motor) {
+        plain.encode(frames[motor], code, builder.timing)
+      } else {
+        List.filled(words.size, (levels >> pin) & 1 == 1)
+      }
+  }
+}
+
+test "two motors, worked by hand" {
+  code = PulseCode { ..exact_code(1, 2, 3, 2), gap_ns: 1 }
+  frames: List<u32> = [0b10, 0b01]
+  expect Builder(Pins([2, 0]), timer, code).build(frames, 0b1001)
+    == [0b1101, 0b1100, 0b1000, 0b1101, 0b1001, 0b1000, 0b1000]
+
+  expect Builder(Pins([2, 0]), timer, PulseCode { ..code, idle: :high }).build(frames, 0b1001)
+    == [0b1000, 0b1001, 0b1101, 0b1000, 0b1100, 0b1101, 0b1101]
+}
+
+test "each pin has the plain encoder's waveform, or its given level" (
+  seed: u64,
+  frame_bits: FrameBits,
+  idle: Level,
+) {
+  var rng = random.new(seed)
+  zero = 1 + rng.below(12)
+  one = zero + 1 + rng.below(12)
+  bit = one + 1 + rng.below(12)
+  code = PulseCode { ..exact_code(zero, one, bit, frame_bits), gap_ns: rng.below(12), idle }
+  check_every_pin(code, rng.below(33), edit rng)
+}
+
+test "every shape of a bit of up to 18 ticks, with and without a gap" {
+  var rng = random.new(1)
+  for bit in 3..=18 {
+    for one in 2..bit {
+      for zero in 1..one {
+        code = PulseCode { ..exact_code(zero, one, bit, 4), gap_ns: rng.below(2) * rng.below(9) }
+        check_every_pin(code, 8, edit rng)
+      }
+    }
+  }
+}
+
+test "every size of frame, on an empty, a partly used and a full port" {
+  var rng = random.new(2)
+  for frame_bits in 1..=32 {
+    for motor_count in [0, 1, 9, 32] {
+      check_every_pin(exact_code(1, 2, 3, frame_bits), motor_count, edit rng)
+    }
+  }
+}
+
+test "a call that's refused leaves the buffer alone" {
+  builder = Builder(Pins([0, 1]), timer, exact_code(1, 2, 3, 4))
+  var words = List.filled(13, u32(7))
+  expect builder.build_into([1], 0, edit words[..12]) fails :wrong_frame_count
+  expect builder.build_into([1, 2, 3], 0, edit words[..12]) fails :wrong_frame_count
+  expect builder.build_into([1, 2], 0, edit words[..11]) fails :wrong_word_count
+  expect builder.build_into([1, 2], 0, edit words) fails :wrong_word_count
+  expect builder.build_into([15, 16], 0, edit words[..12]) fails :frame_too_wide(1)
+  expect words.all(word => word == 7)
+}
+
+test "a builder isn't made with timing that's out of tolerance" {
+  slow = Timer { clock_hz: 500_000_000 }
+  expect Builder(Pins([0]), slow, exact_code(1, 2, 3, 4)) fails :out_of_tolerance
+}
