@@ -1,0 +1,68 @@
+// DShot's pulse codes and frames, ready to give to a Builder.
+//
+// A frame has 16 bits: an 11-bit value, a bit that asks for telemetry on a separate wire, and a
+// 4-bit checksum.
+
+pub module
+
+import ./motor_pulses { PulseCode }
+
+pub table Rate | bit_hz: Int | reply_bit_hz: Int {
+  dshot150     | 150_000     | 187_500
+  dshot300     | 300_000     | 375_000
+  dshot600     | 600_000     | 750_000
+  dshot1200    | 1_200_000   | 1_500_000
+}
+
+// Motors only reply on a bidirectional link, whose line and checksums are inverted.
+pub type Link = one_way | bidirectional
+
+pub type Throttle = Int where 0 <= it <= 1999
+
+// These beep, reverse a motor, save settings and so on.
+pub type SpecialCode = Int where 1 <= it <= 47
+pub type Command = stop | throttle(Throttle) | special(SpecialCode)
+
+// DShot publishes no tolerances. These are 6% of a bit for a pulse, and 2% for the bit itself.
+pub fn pulse_code(rate: Rate, link: Link) -> PulseCode {
+  PulseCode {
+    bit_ns: share_of_bit(rate, 1000),
+    zero_ns: share_of_bit(rate, 375),
+    one_ns: share_of_bit(rate, 750),
+    bit_tolerance_ns: share_of_bit(rate, 20),
+    pulse_tolerance_ns: share_of_bit(rate, 60),
+    frame_bits: 16,
+    gap_ns: 2000,
+    idle: match link {
+      :one_way => :low
+      :bidirectional => :high
+    },
+  }
+}
+
+// Returns that many thousandths of a bit, to the nearest nanosecond.
+fn share_of_bit(rate: Rate, thousandths: Int) -> Int {
+  require 0 <= thousandths <= 1000
+
+  (thousandths * 1_000_000 + rate.bit_hz / 2) / rate.bit_hz
+}
+
+pub fn frame(command: Command, link: Link, asks_for_telemetry: Bool = false) -> u32 {
+  claim result < 1 << 16
+
+  // A throttle is never sent as a stop, or as a special command such as one that reverses a motor.
+  claim (result >> 5 >= 48) == (command is :throttle(_))
+
+  value = match command {
+    :stop => 0
+    :special(code) => code
+    :throttle(throttle) => 48 + throttle
+  }
+
+  payload = u32(value * 2 + Int(asks_for_telemetry))
+  checksum = (payload ^ (payload >> 4) ^ (payload >> 8)) & 0xf
+  (payload << 4) | match link {
+    :one_way => checksum
+    :bidirectional => checksum ^ 0xf
+  }
+}
