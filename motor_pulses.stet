@@ -4,6 +4,7 @@ pub module
 
 import ./src/builder
 import ./src/pins
+import ./src/reply
 import ./src/timing
 
 pub type Pin = pins.Pin
@@ -23,3 +24,10 @@ pub type TimingError = timing.TimingError
 
 pub type Builder = builder.Builder
 pub type BuildError = builder.BuildError
+
+pub type Reply = reply.Reply
+pub type Speed = reply.Speed
+pub type PolePairs = reply.PolePairs
+pub type Sensor = reply.Sensor
+pub type SensorKind = reply.SensorKind
+pub type Fault = reply.Fault

@@ -1,0 +1,157 @@
+// Checks a motor's reply, in the format of bidirectional DShot, and says what it holds.
+//
+// After its start bit, a reply has 20 bits, in which a change of level is a one. Each five of them
+// are a symbol for four bits of this word:
+//
+//   3 bits  an exponent
+//   9 bits  a mantissa. The mantissa << exponent is an electrical revolution's time, in microseconds
+//   4 bits  a checksum, which makes the XOR of the word's four nibbles 0xf
+//
+// Only this module can make a Speed, so none can be made without passing `decode`'s check.
+
+must not panic
+
+pub const symbol_bits = 20
+
+const symbols: [u8; 16] = [
+  0x19, 0x1b, 0x12, 0x13, 0x1d, 0x15, 0x16, 0x17, 0x1a, 0x09, 0x0a, 0x0b, 0x1e, 0x0d, 0x0e, 0x0f,
+]
+
+// This is above any word, even when it's shifted into a nibble's place and the others are ORed in.
+const not_a_symbol: u32 = 1 << 16
+const nibbles: [u32; 32] = invert_symbols()
+
+const stopped_period_us = 0x1ff << 7
+
+pub type Symbols = u32 where it < 1 << symbol_bits
+pub type PolePairs = Int where it >= 1
+
+type Period = u16 where it >= 1
+
+pub type Speed { period_us: Period }
+
+Speed is Equal
+
+// A reading other than a speed, which a motor mixes into its replies if extended telemetry is on.
+pub data Sensor { kind: SensorKind, value: u8 }
+
+pub type SensorKind = temperature | voltage | current | debug1 | debug2 | stress | status
+
+pub type Fault = garbled | bad_checksum | zero_period
+
+pub type Reply = speed(Speed) | sensor(Sensor) | fault(Fault)
+
+Fault is Shown {
+  fn text(self) -> Text {
+    match self {
+      :garbled => "the reply's pulses don't spell valid symbols"
+      :bad_checksum => "the reply's checksum is wrong"
+      :zero_period => "the reply says that a revolution takes no time"
+    }
+  }
+}
+
+// Returns the shaft's revolutions per minute, to the nearest one. A motor has half as many pairs of
+// poles as magnets, so that's 7 for a common one with 14.
+pub fn Speed.rpm(self, pole_pairs: PolePairs) -> Int {
+  if @period_us == stopped_period_us { return 0 }
+  half_revolutions = 120_000_000 / Int(@period_us) / pole_pairs
+  (half_revolutions + 1) / 2
+}
+
+pub inline fn decode(received: Symbols) -> Reply {
+  // A reply becomes a speed exactly when it passes its check and holds one, and it's that speed.
+  claim (result is :speed(_)) == (passes_check(received) and holds_speed(received))
+  claim if result is :speed(speed) {
+    speed.period_us == mantissa_of(received) << exponent_of(received)
+  }
+
+  claim if not passes_check(received) { result is :fault(_) }
+
+  word = (nibbles[received >> 15] << 12)
+    | (nibbles[(received >> 10) & 31] << 8)
+    | (nibbles[(received >> 5) & 31] << 4)
+    | nibbles[received & 31]
+
+  if word >= not_a_symbol { return :fault(:garbled) }
+  folded = word ^ (word >> 8)
+  if (folded ^ (folded >> 4)) & 0xf != 0xf { return :fault(:bad_checksum) }
+
+  exponent = word >> 13
+  mantissa = (word >> 4) & 0x1ff
+
+  // A speed has the smallest exponent that it can, which leaves these words free for sensors.
+  if exponent > 0 and mantissa < 0x100 {
+    return :sensor(Sensor { kind: SensorKind.all[exponent - 1], value: u8(mantissa) })
+  }
+
+  if mantissa == 0 { return :fault(:zero_period) }
+  :speed(Speed { period_us: u16(mantissa << exponent) })
+}
+
+fn invert_symbols() -> [u32; 32] {
+  var inverse = [not_a_symbol; 32]
+  for nibble, symbol in symbols { inverse[symbol] = u32(nibble) }
+  inverse
+}
+
+// The nibble that a reply's symbol stands for, counting from the first one sent, or 16 for none.
+spec fn nibble_at(received: u32, place: Int) -> u32 {
+  symbol = match place {
+    0 => received / 0x8000
+    1 => received / 0x400 % 32
+    2 => received / 0x20 % 32
+    else => received % 32
+  }
+
+  nibble_of(symbol)
+}
+
+spec fn nibble_of(symbol: u32) -> u32 {
+  match symbol {
+    0b11001 => 0
+    0b11011 => 1
+    0b10010 => 2
+    0b10011 => 3
+    0b11101 => 4
+    0b10101 => 5
+    0b10110 => 6
+    0b10111 => 7
+    0b11010 => 8
+    0b01001 => 9
+    0b01010 => 10
+    0b01011 => 11
+    0b11110 => 12
+    0b01101 => 13
+    0b01110 => 14
+    0b01111 => 15
+    else => 16
+  }
+}
+
+spec fn passes_check(received: u32) -> Bool {
+  (a, b, c, d) =
+    (nibble_at(received, 0), nibble_at(received, 1), nibble_at(received, 2), nibble_at(received, 3))
+  a < 16 and b < 16 and c < 16 and d < 16 and a ^ b ^ c ^ d == 15
+}
+
+spec fn exponent_of(received: u32) -> Int { nibble_at(received, 0) / 2 }
+
+spec fn mantissa_of(received: u32) -> Int {
+  nibble_at(received, 0) % 2 * 256 + nibble_at(received, 1) * 16 + nibble_at(received, 2)
+}
+
+spec fn holds_speed(received: u32) -> Bool {
+  mantissa_of(received) >= if exponent_of(received) == 0 { 1 } else { 256 }
+}
+
+// One wrong bit never turns a good reply into a speed. Nor does any other damage to one symbol.
+pub proof fn damage_to_one_symbol_is_caught(sent: Symbols, received: Symbols) {
+  require sent != received
+  require (sent ^ received) & ~0x1f == 0
+    or (sent ^ received) & ~0x3e0 == 0
+    or (sent ^ received) & ~0x7c00 == 0
+    or (sent ^ received) & ~0xf8000 == 0
+
+  claim decode(sent) is :fault(_) or decode(received) is :fault(_)
+}

@@ -1,0 +1,56 @@
+// The symbols for a word, from the protocol's table.
+fn spell(word: Int) -> Symbols {
+  table_by_nibble = [
+    0b11001, 0b11011, 0b10010, 0b10011, 0b11101, 0b10101, 0b10110, 0b10111,
+    0b11010, 0b01001, 0b01010, 0b01011, 0b11110, 0b01101, 0b01110, 0b01111,
+  ]
+
+  var spelled = 0
+  for place in reverse 0..4 {
+    spelled = spelled * 32 + table_by_nibble[(word >> (4 * place)) & 15]
+  }
+
+  u32(spelled)
+}
+
+fn with_checksum(payload: Int) -> Int {
+  payload * 16 + (15 - ((payload / 256) ^ (payload / 16 % 16) ^ (payload % 16)))
+}
+
+fn rpm_of(payload: Int, pole_pairs: PolePairs) -> Int? {
+  if decode(spell(with_checksum(payload))) is :speed(speed) { speed.rpm(pole_pairs) } else { none }
+}
+
+test "a reply, worked by hand" {
+  // 0x577 has an exponent of 2 and a mantissa of 375, and its checksum is 0xa.
+  expect decode(0b10101_10111_10111_01010) == :speed(Speed { period_us: 1500 })
+  expect decode(0b10101_10111_10111_11011) == :fault(:bad_checksum)
+  expect decode(0b10101_10111_00111_01010) == :fault(:garbled)
+}
+
+test rpm_of {
+  0x577, 1 => 40_000
+  0x577, 7 => 5714  // 5714.3
+  0x577, 6 => 6667  // 6666.7
+  0x001, 1 => 60_000_000
+  0xffe, 1 => 919
+  0xfff, 1 => 0  // The longest period means that the motor has stopped.
+  0x000, 1 => none
+}
+
+test "a sensor's reading isn't taken for a speed" {
+  expect decode(spell(with_checksum(0x22d))) == :sensor(Sensor { kind: :temperature, value: 45 })
+  expect decode(spell(with_checksum(0x4c8))) == :sensor(Sensor { kind: :voltage, value: 200 })
+  expect decode(spell(with_checksum(0x600))) == :sensor(Sensor { kind: :current, value: 0 })
+  expect decode(spell(with_checksum(0xeff))) == :sensor(Sensor { kind: :status, value: 255 })
+}
+
+test "each payload has one checksum that passes" {
+  for word in 0..1 << 16 {
+    expect (decode(spell(word)) == :fault(:bad_checksum)) == (word != with_checksum(word >> 4))
+  }
+}
+
+test "a period of zero is a fault" {
+  expect decode(spell(with_checksum(0))) == :fault(:zero_period)
+}
