@@ -4,6 +4,7 @@ pub module
 
 import ./src/builder
 import ./src/pins
+import ./src/reader
 import ./src/reply
 import ./src/timing
 
@@ -24,6 +25,11 @@ pub type TimingError = timing.TimingError
 
 pub type Builder = builder.Builder
 pub type BuildError = builder.BuildError
+
+pub type BitRate = reader.BitRate
+pub type Reader = reader.Reader
+pub type SamplingError = reader.SamplingError
+pub type ReadError = reader.ReadError
 
 pub type Reply = reply.Reply
 pub type Speed = reply.Speed

@@ -37,13 +37,16 @@ pub data Sensor { kind: SensorKind, value: u8 }
 
 pub type SensorKind = temperature | voltage | current | debug1 | debug2 | stress | status
 
-pub type Fault = garbled | bad_checksum | zero_period
+pub type Fault = silent | not_idle | cut_short | garbled | bad_checksum | zero_period
 
 pub type Reply = speed(Speed) | sensor(Sensor) | fault(Fault)
 
 Fault is Shown {
   fn text(self) -> Text {
     match self {
+      :silent => "the motor didn't reply"
+      :not_idle => "the line was already low at the first sample"
+      :cut_short => "the samples end before the reply does"
       :garbled => "the reply's pulses don't spell valid symbols"
       :bad_checksum => "the reply's checksum is wrong"
       :zero_period => "the reply says that a revolution takes no time"

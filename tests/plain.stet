@@ -1,7 +1,7 @@
 // Slow and obvious versions, which handle one motor at a time and share no code with the package.
 // The tests and the benchmark compare the package with them.
 
-import motor_pulses { PulseCode, Timing }
+import motor_pulses { Fault, PulseCode, Reply, Timing }
 
 // Returns one motor's line at each tick, with true for high.
 pub fn encode(frame: u32, code: PulseCode, timing: Timing) -> List<Bool> {
@@ -18,3 +18,87 @@ pub fn encode(frame: u32, code: PulseCode, timing: Timing) -> List<Bool> {
 }
 
 pub fn line_at(words: [u32], pin: Int) -> List<Bool> { words.map(word => (word >> pin) & 1 == 1) }
+
+const symbols = [
+  "11001", "11011", "10010", "10011", "11101", "10101", "10110", "10111",
+  "11010", "01001", "01010", "01011", "11110", "01101", "01110", "01111",
+]
+
+// Adds a checksum to a reply's 12 bits.
+pub fn reply_word(payload: Int) -> Int {
+  payload * 16 + (15 - ((payload / 256) ^ (payload / 16 % 16) ^ (payload % 16)))
+}
+
+// Returns the line's level in each of a reply's 21 bits.
+pub fn reply_levels(word: Int) -> List<Bool> {
+  var levels: List<Bool> = [false], is_high = false
+  for place in reverse 0..4 {
+    for digit in symbols[(word >> (4 * place)) & 15].bytes {
+      if digit == '1' { is_high = not is_high }
+      levels.push(is_high)
+    }
+  }
+
+  levels
+}
+
+// Returns samples of an idle line on which a reply begins at `start`. Times are in samples.
+pub fn sample(levels: [Bool], start: F64, bit_length: F64, size: Size) -> List<Bool> {
+  List.filled_by(size, t => {
+    bit = ((F64(t) - start) / bit_length).floor().to_int() else panic("bit_length isn't 0")
+    levels.get(bit) else true
+  })
+}
+
+pub fn put_line(edit words: [u32], pin: Int, line: [Bool]) {
+  require line.size == words.size
+
+  for t, is_high in line {
+    if is_high { words[t] |= u32(1) << pin } else { words[t] &= ~(u32(1) << pin) }
+  }
+}
+
+// What a reply holds, in a form that a test can write. A speed is in electrical rpm.
+pub type Reading = rpm(Int) | sensor(Int, Int) | fault(Fault)
+
+pub fn reading_of(reply: Reply) -> Reading {
+  match reply {
+    :speed(speed) => :rpm(speed.rpm(1))
+    :sensor(sensor) => :sensor(Int(sensor.kind) + 1, sensor.value)
+    :fault(fault) => :fault(fault)
+  }
+}
+
+pub fn read_payload(payload: Int) -> Reading {
+  (exponent, mantissa) = (payload / 512, payload % 512)
+  if payload == 0 { return :fault(:zero_period) }
+  if payload == 0xfff { return :rpm(0) }
+  if exponent > 0 and mantissa < 256 { return :sensor(exponent, mantissa) }
+  period_us = mantissa * 2.pow(exponent)
+  :rpm((60_000_000 + period_us / 2) / period_us)
+}
+
+// Reads one motor's line, which is sampled once in `divider` cycles of the clock.
+pub fn read_line(line: [Bool], clock_hz: Int, divider: Int, bit_hz: Int) -> Reading {
+  var at = line.find(false) else return :fault(:silent)
+  if at == 0 { return :fault(:not_idle) }
+
+  var digits = ""
+  while digits.size < 21 {
+    start = at
+    while at < line.size and line[at] == line[start] { at += 1 }
+    bits = (2 * (at - start) * divider * bit_hz + clock_hz) / (2 * clock_hz)
+    if bits > 0 { digits.add("1" + "0".repeat(min(bits - 1, 20))) }
+    if digits.size >= 21 { break }
+    if bits > 3 { return :fault(:garbled) }
+    if at == line.size { return :fault(:cut_short) }
+    if bits == 0 { return :fault(:garbled) }
+  }
+
+  var word = 0
+  for first in 1..21 by 5 {
+    word = word * 16 + (symbols.find(digits[first..first + 5]) else return :fault(:garbled))
+  }
+
+  if word == reply_word(word / 16) { read_payload(word / 16) } else { :fault(:bad_checksum) }
+}

@@ -1,0 +1,143 @@
+import motor_pulses { Pins, Reader, Reply, Timer }
+import random
+import ./plain { Reading }
+
+const bit_hz = 750_000
+const good_levels = plain.reply_levels(plain.reply_word(0x577))  // 40,000 electrical rpm.
+
+// Reads a single motor's line at three samples for each bit.
+fn read_one(line: [Bool]) -> Reading {
+  var samples = List.filled(line.size, u32(0))
+  plain.put_line(edit samples, 31, line)
+  plain.reading_of(Reader(Pins([31]), Timer { clock_hz: 3 * bit_hz }, bit_hz).read(samples)[0])
+}
+
+fn random_pins(edit rng: random.Rng) -> Pins {
+  var shuffled = List.filled_by(32, pin => pin)
+  rng.shuffle(edit shuffled)
+  Pins(shuffled[..rng.below(33)])
+}
+
+fn noise(size: Size, edit rng: random.Rng) -> List<u32> {
+  List.filled_by(size, _ => u32(rng.below(1 << 32)))
+}
+
+test "the divider is the largest that gives three samples for each bit" {
+  pins = Pins([0])
+  expect Reader(pins, Timer { clock_hz: 168_000_000, max_divider: 999 }, bit_hz).divider == 74
+  expect Reader(pins, Timer { clock_hz: 168_000_000, max_divider: 50 }, bit_hz).divider == 50
+  expect Reader(pins, Timer { clock_hz: 2_250_000 }, bit_hz).divider == 1
+  expect Reader(pins, Timer { clock_hz: 2_249_999 }, bit_hz) fails :too_slow
+  expect Reader(pins, Timer { clock_hz: 9_000_000, min_divider: 2 }, bit_hz) fails :no_dividers
+}
+
+test "a reply, worked by hand" {
+  // The symbols are 10101 10111 10111 01010, after the start bit.
+  line = "--- ___ ------______--- ______---___--- ______---___--- ---______------".replace(" ", "")
+  expect read_one(line.bytes.map(c => c == '-')) == :rpm(40_000)
+}
+
+test "every payload is read" {
+  set_time_limit(120s)
+  for payload in 0..1 << 12 {
+    line =
+      plain.sample(plain.reply_levels(plain.reply_word(payload)), F64(1 + payload % 37), 3.0, 101)
+    expect read_one(line) == plain.read_payload(payload)
+  }
+}
+
+test "a good reply is read if its clock is within 5%, whatever is on the other pins" (seed: u64) {
+  var rng = random.new(seed)
+  pins = random_pins(edit rng)
+  clock_hz = 3 * bit_hz + rng.below(2) * rng.below(9 * bit_hz)
+  bit_length = F64(clock_hz) / F64(bit_hz)
+  var samples = noise(102 + 23 * clock_hz / bit_hz, edit rng), sent = List<Reading>()
+  for pin in pins.by_motor {
+    payload = rng.below(1 << 12)
+    drift = [0.95, 1.05, 0.95 + 0.1 * rng.float()][rng.below(3)]
+    levels = plain.reply_levels(plain.reply_word(payload))
+    line = plain.sample(levels, 1.0 + 100.0 * rng.float(), bit_length * drift, samples.size)
+    plain.put_line(edit samples, pin, line)
+    sent.push(plain.read_payload(payload))
+  }
+
+  expect Reader(pins, Timer { clock_hz }, bit_hz).read(samples).map(plain.reading_of) == sent
+}
+
+test "damaged replies are read as the plain reader reads them" (seed: u64) {
+  var rng = random.new(seed)
+  pins = random_pins(edit rng)
+  timer = Timer { clock_hz: bit_hz / 2 * (18 + rng.below(40)), max_divider: 1 + rng.below(4) }
+  reader = Reader(pins, timer, bit_hz)
+  bit_length = F64(timer.clock_hz) / F64(reader.divider * bit_hz)
+  size = rng.below(40 + 40 * timer.clock_hz / (reader.divider * bit_hz))
+  var samples = noise(size, edit rng)
+  for pin in pins.by_motor {
+    word = plain.reply_word(rng.below(1 << 12)) ^ (rng.below(2) * rng.below(16))
+    drift = 0.85 + 0.3 * rng.float()
+    start = 50.0 * rng.float() - 5.0
+    var line = plain.sample(plain.reply_levels(word), start, bit_length * drift, size)
+    for _ in 0..rng.below(3) {
+      from = rng.below(size + 1)
+      line[from..min(size, from + rng.below([3, 8, 99][rng.below(3)]))].fill(rng.below(2) == 0)
+    }
+
+    plain.put_line(edit samples, pin, line)
+  }
+
+  expect reader.read(samples).map(plain.reading_of) == pins.by_motor.map(pin => {
+    plain.read_line(plain.line_at(samples, pin), timer.clock_hz, reader.divider, bit_hz)
+  })
+}
+
+test "one wrong sample never gives another speed" {
+  for payload in 0..1 << 12 by 97 {
+    good = plain.sample(plain.reply_levels(plain.reply_word(payload)), 9.0, 3.0, 80)
+    for at in 0..good.size {
+      var line = copy good
+      line[at] = not line[at]
+      reading = read_one(line)
+      expect reading == plain.read_payload(payload) or reading is :fault(_)
+    }
+  }
+}
+
+test "a line that never moves has no reply" {
+  expect read_one([]) == :fault(:silent)
+  expect read_one(List.filled(each(1, 32, 150), true)) == :fault(:silent)
+  expect read_one(List.filled(each(1, 32, 150), false)) == :fault(:not_idle)
+}
+
+test "the samples have to begin before the reply, and reach the middle of its last bit" {
+  expect read_one(plain.sample(good_levels, 0.0, 3.0, 99)) == :fault(:not_idle)
+  for size in 2..=99 {
+    expected: Reading = if size < 63 { :fault(:cut_short) } else { :rpm(40_000) }
+    expect read_one(plain.sample(good_levels, 1.0, 3.0, size)) == expected
+  }
+}
+
+test "a spike garbles a reply, unless it comes afterward" {
+  for (at, expected) in [(4, Reading.fault(:garbled)), (14, :fault(:garbled)), (90, :rpm(40_000))] {
+    var line = plain.sample(good_levels, 10.0, 3.0, 99)
+    line[at] = false
+    expect read_one(line) == expected
+  }
+}
+
+test "a motor that stops partway has a garbled reply" {
+  expect read_one(plain.sample(good_levels[..each(1..17)], 5.0, 3.0, 99)) == :fault(:garbled)
+}
+
+test "the slowest replies on the fastest clock" {
+  reader = Reader(Pins([0]), Timer { clock_hz: 0xffff_ffff }, 10)
+  expect reader.read(List.filled(999, u32(1)) + [0, 0, 0]) == [:fault(:cut_short)]
+}
+
+test "a buffer of the wrong size is refused, and an old reply is never left in a good one" {
+  reader = Reader(Pins([0, 1]), Timer { clock_hz: 3 * bit_hz }, bit_hz)
+  var replies = List.filled(3, Reply.fault(:garbled))
+  expect reader.read_into([3], edit replies) fails :wrong_reply_count
+  expect reader.read_into([3], edit replies[..1]) fails :wrong_reply_count
+  reader.read_into([3], edit replies[..2])
+  expect replies == [:fault(:silent), :fault(:silent), :fault(:garbled)]
+}
