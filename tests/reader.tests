@@ -129,7 +129,7 @@ test "a motor that stops partway has a garbled reply" {
 }
 
 test "the slowest replies on the fastest clock" {
-  reader = Reader(Pins([0]), Timer { clock_hz: 0xffff_ffff }, 10)
+  reader = Reader(Pins([0]), Timer { clock_hz: 0xffff_ffff }, 100)
   expect reader.read(List.filled(999, u32(1)) + [0, 0, 0]) == [:fault(:cut_short)]
 }
 
