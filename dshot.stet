@@ -5,6 +5,8 @@
 
 pub module
 
+must not panic
+
 import ./motor_pulses { PulseCode }
 
 pub table Rate | bit_hz: Int | reply_bit_hz: Int {

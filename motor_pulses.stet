@@ -2,6 +2,9 @@
 
 pub module
 
+// A controller that crashed would drop its drone. This covers the modules in src/ too.
+must not panic
+
 import ./src/builder
 import ./src/pins
 import ./src/reader

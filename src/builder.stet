@@ -31,6 +31,8 @@ BuildError is Shown {
 }
 
 pub fn Builder.new(take pins: Pins, timer: Timer, code: PulseCode) -> Builder fails TimingError {
+  claim if succeeds { timing.is_within_tolerance(result.timing, timer, code) }
+
   Builder { pins, timing: Timing.choose(timer, code), frame_bits: code.frame_bits, idle: code.idle }
 }
 

@@ -76,6 +76,8 @@ inline fn follow<n>(samples: [u32], pins: [Pin], shortest_runs: ShortestRuns) ->
   no_edges = Block<n> { edges: [0; n], most_edges: 0 }
   var block = no_edges, start: Size = 1, end: Size = 1
   while start < samples.size {
+    decreases 2 * samples.size - start - end
+
     next_start = next_change(samples, end, pin_mask)
     next = if next_start < samples.size {
       block_at(samples, next_start, lane_pins)
@@ -133,7 +135,7 @@ inline fn block_at<n>(samples: [u32], start: Size, lane_pins: [u32; n]) -> Block
 
 // Bit j of row i becomes bit i of row j.
 inline fn transpose(rows: [u32; 32]) -> [u32; 32] {
-  tested claim every i in 0..32 {
+  claim every i in 0..32 {
     every j in 0..32 { has_bit(result[j], i) == has_bit(rows[i], j) }
   }
 

@@ -1,7 +1,5 @@
 // Which pin of the port each motor is wired to.
 
-must not panic
-
 pub const port_width = 32
 
 pub type Pin = Int where 0 <= it < port_width

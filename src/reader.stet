@@ -1,7 +1,5 @@
 // Separates the replies in a list of sampled port words, and checks each one.
 
-must not panic
-
 import ./lanes { RunLength, ShortestRuns }
 import ./pins { Pins }
 import ./reply { Reply }

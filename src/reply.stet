@@ -9,8 +9,6 @@
 //
 // Only this module can make a Speed, so none can be made without passing `decode`'s check.
 
-must not panic
-
 pub const symbol_bits = 20
 
 const symbols: [u8; 16] = [

@@ -3,8 +3,6 @@
 // Lengths are compared in nanocycles, which are billionths of a clock cycle. Both a tick and a
 // nanosecond are a whole number of those, so no comparison is rounded.
 
-must not panic
-
 const nanocycles_per_cycle = 1_000_000_000
 
 // With these ranges, any length in nanocycles fits in an Int.
@@ -69,14 +67,32 @@ pub fn Timing.choose(timer: Timer, code: PulseCode) -> Timing fails TimingError 
       and is_within_tolerance(result, timer, code)
   }
 
+  // A clear code is only refused if no divider and no numbers of ticks would do.
+  claim if fails and code.is_unambiguous() {
+    every divider in timer.min_divider..=timer.max_divider {
+      nothing_fits(divider, timer.clock_hz, code)
+    }
+  }
+
   if not code.is_unambiguous() { fail :ambiguous_code }
   if timer.min_divider > timer.max_divider { fail :no_dividers }
 
   // With a larger divider, a single tick would be too long for a zero's pulse.
   slowest = (code.zero_ns + code.pulse_tolerance_ns) * timer.clock_hz / nanocycles_per_cycle
+  prove every divider in slowest + 1..=timer.max_divider {
+    nothing_fits(divider, timer.clock_hz, code)
+  } by {
+    tick_is_too_long(divider, timer.clock_hz, code)
+  }
 
   var best: Timing? = none
   for divider in reverse timer.min_divider..min(timer.max_divider, slowest) + 1 {
+    invariant if best is none {
+      every tried in divider..min(timer.max_divider, slowest) + 1 {
+        nothing_fits(tried, timer.clock_hz, code)
+      }
+    }
+
     timing = try_divider(divider, timer, code) else continue
     if best is some(earlier) {
       // A bit only gains ticks as the divider shrinks.
@@ -99,6 +115,7 @@ fn PulseCode.is_unambiguous(self) -> Bool {
 
 fn try_divider(divider: Divider, timer: Timer, code: PulseCode) -> Timing? {
   proved require code.is_unambiguous()
+  claim if result is none { nothing_fits(divider, timer.clock_hz, code) }
 
   hz = timer.clock_hz
   Timing {
@@ -117,6 +134,10 @@ fn nearest_ticks(
   hz: Hertz,
   divider: Divider,
 ) -> Ticks? {
+  claim if result is none {
+    every count: Int { not lasts(count * divider, hz, ns, tolerance_ns) }
+  }
+
   tick = divider * nanocycles_per_cycle
   wanted = ns * hz
   ticks = (wanted + tick / 2) / tick
@@ -127,12 +148,25 @@ fn Timing.bit_error(self, timer: Timer, code: PulseCode) -> i128 {
   (i128(@bit_ticks) * @divider * nanocycles_per_cycle - code.bit_ns * timer.clock_hz).abs()
 }
 
-spec fn is_within_tolerance(timing: Timing, timer: Timer, code: PulseCode) -> Bool {
-  hz = timer.clock_hz
-  lasts(timing.bit_ticks * timing.divider, hz, code.bit_ns, code.bit_tolerance_ns)
-    and lasts(timing.zero_ticks * timing.divider, hz, code.zero_ns, code.pulse_tolerance_ns)
-    and lasts(timing.one_ticks * timing.divider, hz, code.one_ns, code.pulse_tolerance_ns)
-    and timing.gap_ticks * timing.divider * 1_000_000_000 >= code.gap_ns * hz
+pub spec fn is_within_tolerance(timing: Timing, timer: Timer, code: PulseCode) -> Bool {
+  fits(timing.divider, timing.bit_ticks, timing.zero_ticks, timing.one_ticks, timer.clock_hz, code)
+    and timing.gap_ticks * timing.divider * 1_000_000_000 >= code.gap_ns * timer.clock_hz
+}
+
+spec fn fits(divider: Int, bit: Int, zero: Int, one: Int, hz: Int, code: PulseCode) -> Bool {
+  lasts(bit * divider, hz, code.bit_ns, code.bit_tolerance_ns)
+    and lasts(zero * divider, hz, code.zero_ns, code.pulse_tolerance_ns)
+    and lasts(one * divider, hz, code.one_ns, code.pulse_tolerance_ns)
+}
+
+spec fn nothing_fits(divider: Int, hz: Int, code: PulseCode) -> Bool {
+  every bit: Int, zero: Int, one: Int { not fits(divider, bit, zero, one, hz, code) }
+}
+
+proof fn tick_is_too_long(divider: Int, hz: Hertz, code: PulseCode) {
+  require code.is_unambiguous(),
+    divider * 1_000_000_000 > (code.zero_ns + code.pulse_tolerance_ns) * hz
+  claim nothing_fits(divider, hz, code)
 }
 
 // Whether cycles / hz seconds is within the tolerance of ns.
