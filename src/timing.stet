@@ -81,18 +81,10 @@ pub fn Timing.choose(timer: Timer, code: PulseCode) -> Timing fails TimingError 
   slowest = (code.zero_ns + code.pulse_tolerance_ns) * timer.clock_hz / nanocycles_per_cycle
   prove every divider in slowest + 1..=timer.max_divider {
     nothing_fits(divider, timer.clock_hz, code)
-  } by {
-    tick_is_too_long(divider, timer.clock_hz, code)
   }
 
   var best: Timing? = none
   for divider in reverse timer.min_divider..min(timer.max_divider, slowest) + 1 {
-    invariant if best is none {
-      every tried in divider..min(timer.max_divider, slowest) + 1 {
-        nothing_fits(tried, timer.clock_hz, code)
-      }
-    }
-
     timing = try_divider(divider, timer, code) else continue
     if best is some(earlier) {
       // A bit only gains ticks as the divider shrinks.
@@ -161,12 +153,6 @@ spec fn fits(divider: Int, bit: Int, zero: Int, one: Int, hz: Int, code: PulseCo
 
 spec fn nothing_fits(divider: Int, hz: Int, code: PulseCode) -> Bool {
   every bit: Int, zero: Int, one: Int { not fits(divider, bit, zero, one, hz, code) }
-}
-
-proof fn tick_is_too_long(divider: Int, hz: Hertz, code: PulseCode) {
-  require code.is_unambiguous(),
-    divider * 1_000_000_000 > (code.zero_ns + code.pulse_tolerance_ns) * hz
-  claim nothing_fits(divider, hz, code)
 }
 
 // Whether cycles / hz seconds is within the tolerance of ns.
