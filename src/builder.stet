@@ -57,6 +57,13 @@ pub simd fn Builder.build_into(self, frames: [u32], levels: u32, edit words: [u3
       or words.size != @word_count()
       or frames.any(frame => frame >= 1 << @frame_bits))
 
+  // Each motor's pin carries its own frame's waveform.
+  tested claim if succeeds {
+    every motor, pin in @pins.by_motor {
+      every tick, word in words { has_bit(word, pin) == @is_high(frames[motor], tick) }
+    }
+  }
+
   // Pins with no motor keep their levels, and the motors' pins are idle when the frame ends.
   tested claim if succeeds { words.all(word => (word ^ levels) & ~@pins.mask == 0) }
   tested claim if succeeds { words.last() == @idle_word(levels) }
@@ -131,4 +138,13 @@ inline fn Builder.expand(self, planes: [u32], idle_word: u32, edit words: [u32])
   }
 
   words[planes.size * bit_ticks..].fill(idle_word)
+}
+
+// The level of a single motor's line.
+spec fn Builder.is_high(self, frame: u32, tick: Int) -> Bool {
+  bits_sent = tick / @timing.bit_ticks
+  is_one = has_bit(frame, @frame_bits - 1 - bits_sent)
+  pulse_ticks = if is_one { @timing.one_ticks } else { @timing.zero_ticks }
+  is_pulsing = bits_sent < @frame_bits and tick % @timing.bit_ticks < pulse_ticks
+  is_pulsing != (@idle == :high)
 }
