@@ -32,6 +32,9 @@ BuildError is Shown {
 
 pub fn Builder.new(take pins: Pins, timer: Timer, code: PulseCode) -> Builder fails TimingError {
   claim if succeeds { timing.is_within_tolerance(result.timing, timer, code) }
+  claim if succeeds {
+    timer.min_divider <= result.timing.divider <= timer.max_divider
+  }
 
   Builder { pins, timing: Timing.choose(timer, code), frame_bits: code.frame_bits, idle: code.idle }
 }
