@@ -19,3 +19,17 @@
 5. A reply that fails its check never becomes a speed.
 6. A good reply gives the speed that its motor sent, whatever happens on the other pins.
 7. A call that's refused leaves my buffer as it was, so half a command is never sent.
+
+## Other rules that a user would notice
+- Each length is rounded to the nearest tick, and a half goes up. The gap is always rounded up.
+- If two dividers give the same ticks per bit, the one whose bit is nearer to `bit_ns` is chosen, and
+  then the larger.
+- A code is refused if its tolerances touch or overlap, or allow a pulse of no length, even on a clock
+  that would hit each length exactly.
+- A frame that's too wide for the code is refused, and isn't cut to fit.
+- Only a line's first reply is read, and whatever follows it is ignored. A spike before or inside it
+  garbles it.
+- A line that's low at the first sample gives `not_idle`, since its reply may have begun earlier.
+- A reply with an exponent above 0 and a mantissa under 256 is a sensor's reading, even if extended
+  telemetry was never turned on. It's given as the raw byte.
+- The longest period that a reply can hold means 0 rpm, and a period of 0 is a fault.
