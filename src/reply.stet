@@ -19,14 +19,22 @@ const symbols: [u8; 16] = [
 const not_a_symbol: u32 = 1 << 16
 const nibbles: [u32; 32] = invert_symbols()
 
-const stopped_period_us = 0x1ff << 7
+// A reply can hold 2,304 periods, counting 0. The longest one means that the motor has stopped.
+const period_count = 9 * 256
+const stopped: Rank = period_count - 1
+
+// These save `rpm` its two divisions. The first has twice the electrical rpm of each period, and
+// the second has 2^64 / (2 * pole_pairs), rounded up, for the motors of up to 62 magnets.
+const half_turns_by_rank: [u32; period_count] = list_half_turns()
+const reciprocals: [u64; 32] = list_reciprocals()
 
 pub type Symbols = u32 where it < 1 << symbol_bits
 pub type PolePairs = Int where it >= 1
 
-type Period = u16 where it >= 1
+// A period's place among all of them, from the shortest. It's 256 * exponent + mantissa.
+type Rank = u16 where it < period_count
 
-pub type Speed { period_us: Period }
+pub type Speed { rank: Rank }
 
 Speed is Equal
 
@@ -55,16 +63,35 @@ Fault is Shown {
 // Returns the shaft's revolutions per minute, to the nearest one. A motor has half as many pairs of
 // poles as magnets, so that's 7 for a common one with 14.
 pub fn Speed.rpm(self, pole_pairs: PolePairs) -> Int {
-  if @period_us == stopped_period_us { return 0 }
-  half_revolutions = 120_000_000 / Int(@period_us) / pole_pairs
-  (half_revolutions + 1) / 2
+  half_turns = half_turns_by_rank[@rank]
+  if pole_pairs >= reciprocals.size { return (half_turns / pole_pairs + 1) / 2 }
+  Int((u64(half_turns) + u64(pole_pairs)).mul_high(reciprocals[pole_pairs]))
+}
+
+fn period_us(rank: Rank) -> Int {
+  if rank < 512 { rank } else { Int(256 + rank % 256) << (rank / 256 - 1) }
+}
+
+fn list_half_turns() -> [u32; period_count] {
+  var listed = [u32(0); period_count]
+  for rank in 1..stopped { listed[rank] = u32(120_000_000 / period_us(rank)) }
+  listed
+}
+
+fn list_reciprocals() -> [u64; 32] {
+  var listed = [u64(0); 32]
+  for pole_pairs in 1..32 {
+    listed[pole_pairs] = u64.max_value() / u64(2 * pole_pairs) + 1
+  }
+
+  listed
 }
 
 pub inline fn decode(received: Symbols) -> Reply {
   // A reply becomes a speed exactly when it passes its check and holds one, and it's that speed.
   claim (result is :speed(_)) == (passes_check(received) and holds_speed(received))
   claim if result is :speed(speed) {
-    speed.period_us == mantissa_of(received) << exponent_of(received)
+    period_us(speed.rank) == mantissa_of(received) << exponent_of(received)
   }
 
   claim if not passes_check(received) { result is :fault(_) }
@@ -87,7 +114,7 @@ pub inline fn decode(received: Symbols) -> Reply {
   }
 
   if mantissa == 0 { return :fault(:zero_period) }
-  :speed(Speed { period_us: u16(mantissa << exponent) })
+  :speed(Speed { rank: u16(256 * exponent + mantissa) })
 }
 
 fn invert_symbols() -> [u32; 32] {

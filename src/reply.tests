@@ -23,7 +23,7 @@ fn rpm_of(payload: Int, pole_pairs: PolePairs) -> Int? {
 
 test "a reply, worked by hand" {
   // 0x577 has an exponent of 2 and a mantissa of 375, and its checksum is 0xa.
-  expect decode(0b10101_10111_10111_01010) == :speed(Speed { period_us: 1500 })
+  expect decode(0b10101_10111_10111_01010) is :speed(speed) and period_us(speed.rank) == 1500
   expect decode(0b10101_10111_10111_11011) == :fault(:bad_checksum)
   expect decode(0b10101_10111_00111_01010) == :fault(:garbled)
 }
@@ -36,6 +36,21 @@ test rpm_of {
   0xffe, 1 => 919
   0xfff, 1 => 0  // The longest period means that the motor has stopped.
   0x000, 1 => none
+}
+
+test "every speed's rpm is what dividing gives, with few poles or absurdly many" {
+  for payload in 1..0xfff {
+    (exponent, mantissa) = (payload / 512, payload % 512)
+    if exponent > 0 and mantissa < 256 { continue }
+    :speed(speed) = decode(spell(with_checksum(payload))) else panic("it holds a speed")
+    half_turns = 120_000_000 / (mantissa << exponent)
+    for pole_pairs in 1..40 {
+      expect speed.rpm(pole_pairs) == (half_turns / pole_pairs + 1) / 2
+    }
+
+    expect speed.rpm(half_turns) == 1 and speed.rpm(half_turns + 1) == 0
+    expect speed.rpm(Int.max_value()) == 0
+  }
 }
 
 test "a sensor's reading isn't taken for a speed" {
