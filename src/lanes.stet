@@ -6,6 +6,7 @@
 // and then all of the lanes step through their edges together.
 
 import masks
+import cpu/simd512
 import ./pins { Pin }
 import ./reply { Reply, symbol_bits }
 
@@ -40,29 +41,40 @@ pub simd fn read<n>(
 ) {
   require samples.size > 0, 1 <= pins.size <= n, replies.size == pins.size
 
-  lanes = follow<n>(samples, pins, shortest_runs)
-  for k, pin in pins {
-    replies[k] = if (samples[0] >> pin) & 1 == 0 {
-      :fault(:not_idle)
-    } else if lanes.glitches[k] != 0 {
-      :fault(:garbled)
-    } else if lanes.cursor[k] == 0 {
-      reply.decode(lanes.edges_seen[k] & (start_bit - 1))
-    } else if lanes.cursor[k] == not_started {
-      :fault(:silent)
-    } else {
-      :fault(:cut_short)
-    }
-  }
-}
-
-inline fn follow<n>(samples: [u32], pins: [Pin], shortest_runs: ShortestRuns) -> Lanes<n> {
-  require samples.size > 0, 1 <= pins.size <= n
+  simd512.enable()
 
   // A spare lane repeats the first pin, so that it never adds a step.
   var lane_pins = [u32(pins[0]); n], pin_mask = u32(0)
   for k, pin in pins { lane_pins[k] = u32(pin) }
   for pin in pins { pin_mask |= u32(1) << pin }
+
+  lanes = follow(samples, lane_pins, pin_mask, shortest_runs)
+  var digits = [u32(0); n], faults = [u32(0); n]
+  for k in 0..n {
+    digits[k] = lanes.edges_seen[k].reverse_bits() >> (32 - symbol_bits)
+    faults[k] = if samples[0] & (u32(1) << (lane_pins[k] & 31)) == 0 {
+      reply.not_idle
+    } else if lanes.glitches[k] != 0 {
+      reply.garbled
+    } else if lanes.cursor[k] == 0 {
+      0
+    } else if lanes.cursor[k] == not_started {
+      reply.silent
+    } else {
+      reply.cut_short
+    }
+  }
+
+  reply.decode_all(digits, faults, edit replies)
+}
+
+inline fn follow<n>(
+  samples: [u32],
+  lane_pins: [u32; n],
+  pin_mask: u32,
+  shortest_runs: ShortestRuns,
+) -> Lanes<n> {
+  require samples.size > 0
 
   pause = shortest_runs[3]
   var lanes = Lanes<n> {

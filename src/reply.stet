@@ -7,7 +7,10 @@
 //   9 bits  a mantissa. The mantissa << exponent is an electrical revolution's time, in microseconds
 //   4 bits  a checksum, which makes the XOR of the word's four nibbles 0xf
 //
-// Only this module can make a Speed, so none can be made without passing `decode`'s check.
+// Only this module can make a Speed, so none can be made without passing the check. `decode` is the
+// plain version of it, and the readers use the one in the part `verdicts`.
+
+part verdicts
 
 pub const symbol_bits = 20
 
@@ -87,7 +90,7 @@ fn list_reciprocals() -> [u64; 32] {
   listed
 }
 
-pub inline fn decode(received: Symbols) -> Reply {
+pub fn decode(received: Symbols) -> Reply {
   // A reply becomes a speed exactly when it passes its check and holds one, and it's that speed.
   claim (result is :speed(_)) == (passes_check(received) and holds_speed(received))
   claim if result is :speed(speed) {

@@ -69,3 +69,27 @@ test "each payload has one checksum that passes" {
 test "a period of zero is a fault" {
   expect decode(spell(with_checksum(0))) == :fault(:zero_period)
 }
+
+test "the vector check agrees with the plain one on every 20 bits, whatever follows them" {
+  set_time_limit(120s)
+  var digits = [u32(0); 16], replies = [Reply.fault(:silent); 16]
+  for first in 0..1 << symbol_bits by 16 {
+    for k in 0..16 {
+      digits[k] = (u32(first + k) << 12).reverse_bits() | (u32(k * 273) << 20)
+    }
+
+    decode_all(digits, [0; 16], edit replies)
+    for k in 0..16 { expect replies[k] == decode(u32(first + k)) }
+  }
+}
+
+test "a reader's fault takes the place of any reply" {
+  received = each(spell(with_checksum(0x577)), spell(with_checksum(0x22d)), spell(0x5770), 0)
+  var replies = [Reply.fault(:zero_period); 4]
+  decode_all(
+    [received.reverse_bits() >> 12; 4],
+    [garbled, silent, cut_short, not_idle],
+    edit replies,
+  )
+  expect replies == [:fault(:garbled), :fault(:silent), :fault(:cut_short), :fault(:not_idle)]
+}

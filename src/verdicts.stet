@@ -1,0 +1,111 @@
+// Checks several replies at once, one in each lane of a vector.
+//
+// Each symbol is looked up in a table for its place, and the XOR of the four entries is a verdict:
+//
+//   bits 0 to 11   a speed's rank, or from period_count up, a sensor's kind and value
+//   bits 12 to 15  how the checksum differs from the right one
+//   bits 16 to 19  which of the four aren't symbols
+//   bits 20 to 22  what the reader found wrong with the line
+//
+// So one comparison tells whether a reply is a good speed, and otherwise the highest bit says why.
+
+part of reply
+
+// These are the faults that a reader can give to `decode_all`.
+pub const garbled: u32 = 1 << 16
+pub const silent: u32 = 1 << 20
+pub const cut_short: u32 = 1 << 21
+pub const not_idle: u32 = 1 << 22
+
+const first_entries: [u32; 32] = list_entries(0)
+const second_entries: [u32; 32] = list_entries(1)
+const third_entries: [u32; 32] = list_entries(2)
+const last_entries: [u32; 32] = list_entries(3)
+const faults_by_width: [Fault; 33] = list_faults()
+
+// Each lane of `digits` starts with a reply's 20 bits, the first one lowest, and the rest of it is
+// ignored. A lane of `faults` is 0, unless there's a fault to give in that reply's place.
+pub inline fn decode_all<n>(digits: [u32; n], faults: [u32; n], edit replies: [Reply]) {
+  require replies.size <= n <= 32
+  tested claim every k, reply in replies {
+    if faults[k] == 0 { reply == decode(digits[k].reverse_bits() >> 12) }
+  }
+
+  var verdicts = [u32(0); n], ranks = [Rank(0); n], others = u32(0)
+  for k in 0..n { verdicts[k] = verdict_on(digits[k]) | faults[k] }
+  for k in 0..n {
+    others |= if is_speed(verdicts[k]) { 0 } else { u32(1) << k }
+  }
+
+  for k in 0..n { ranks[k] = u16(min(verdicts[k], u32(stopped))) }
+
+  // Nearly all replies are speeds. So each is written as one, with no branch, and the others are
+  // then written over.
+  for k, _ in replies { replies[k] = :speed(Speed { rank: ranks[k] }) }
+  while others != 0 {
+    decreases others
+
+    k = others.trailing_zeros()
+    if k >= replies.size { break }
+    replies[k] = other_reply(verdicts[k])
+    others &= others - 1
+  }
+}
+
+inline fn verdict_on(digits: u32) -> u32 {
+  first_entries[digits & 31]
+    ^ second_entries[(digits >> 5) & 31]
+    ^ third_entries[(digits >> 10) & 31]
+    ^ last_entries[(digits >> 15) & 31]
+}
+
+inline fn is_speed(verdict: u32) -> Bool { verdict -% 1 < u32(stopped) }
+
+inline fn other_reply(verdict: u32) -> Reply {
+  if period_count <= verdict < 1 << 12 {
+    :sensor(Sensor { kind: SensorKind.all[(verdict - period_count) >> 8], value: u8.wrap(verdict) })
+  } else {
+    :fault(faults_by_width[verdict.bit_width()])
+  }
+}
+
+// Returns the table for a reply's first, second, third or last symbol, indexed first bit lowest.
+fn list_entries(place: Int) -> [u32; 32] {
+  require 0 <= place < 4
+
+  var entries = [garbled << place; 32]
+  for nibble in 0..16 {
+    entries[symbols[nibble].reverse_bits() >> 3] = u32(
+      (nibble << 12) ^ match place {
+        0 => first_of_page(nibble)
+        1 => nibble << 4
+        2 => nibble
+        else => 0xf << 12
+      }
+    )
+  }
+
+  entries
+}
+
+// The first nibble is an exponent and a mantissa's top bit, which pick 256 speeds or one sensor.
+fn first_of_page(nibble: Int) -> Int {
+  require 0 <= nibble < 16
+
+  (exponent, top_bit) = (nibble / 2, nibble % 2)
+  if exponent > 0 and top_bit == 0 {
+    period_count + 256 * (exponent - 1)
+  } else {
+    256 * (exponent + top_bit)
+  }
+}
+
+fn list_faults() -> [Fault; 33] {
+  var faults = [Fault.not_idle; 33]
+  faults[0] = :zero_period
+  faults[13..17].fill(:bad_checksum)
+  faults[17..21].fill(:garbled)
+  faults[silent.bit_width()] = :silent
+  faults[cut_short.bit_width()] = :cut_short
+  faults
+}
