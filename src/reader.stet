@@ -4,6 +4,8 @@ import ./lanes { RunLength, ShortestRuns }
 import ./pins { Pins }
 import ./reply { Reply }
 import ./timing { Divider, Timer }
+import ./triples
+import ./window { Wiring }
 
 // A run is measured to within a sample. With fewer than this, that leaves too little room for a
 // motor's clock to be off.
@@ -16,6 +18,7 @@ pub type Reader {
   pub readonly pins: Pins,
   pub readonly divider: Divider,  // The port has to be sampled with the timer set to this.
   shortest_runs: ShortestRuns,
+  wiring: Wiring?,  // This is there if the rate suits `triples`, which is the quicker way to read.
 }
 
 pub type SamplingError = no_dividers | too_slow
@@ -55,7 +58,8 @@ pub fn Reader.new(take pins: Pins, timer: Timer, bit_hz: BitRate) -> Reader fail
       RunLength((half_bits * timer.clock_hz).ceil_div(2 * bit_hz * divider))
   }
 
-  Reader { pins, divider, shortest_runs }
+  wiring: Wiring? = if shortest_runs == triples.shortest_runs { Wiring(pins) } else { none }
+  Reader { pins, divider, shortest_runs, wiring }
 }
 
 // Returns each motor's reply. The samples have to begin while the lines are idle.
@@ -76,6 +80,20 @@ pub fn Reader.read_into(self, samples: [u32], edit replies: [Reply]) fails ReadE
 }
 
 fn Reader.read_all(self, samples: [u32], edit replies: [Reply]) {
+  require replies.size == @pins.by_motor.size
+
+  if @wiring is some(wiring) and samples.size >= window.size {
+    if replies.size <= 16 {
+      triples.read<16>(samples, wiring, edit replies)
+    } else {
+      triples.read<32>(samples, wiring, edit replies)
+    }
+  } else {
+    @read_by_edges(samples, edit replies)
+  }
+}
+
+fn Reader.read_by_edges(self, samples: [u32], edit replies: [Reply]) {
   require replies.size == @pins.by_motor.size
 
   if samples.is_empty() {

@@ -1,6 +1,7 @@
 import motor_pulses { Pins, Reader, Reply, Timer }
 import random
 import ./plain { Reading }
+import ./trials { noise, random_pins }
 
 const bit_hz = 750_000
 const good_levels = plain.reply_levels(plain.reply_word(0x577))  // 40,000 electrical rpm.
@@ -10,16 +11,6 @@ fn read_one(line: [Bool]) -> Reading {
   var samples = List.filled(line.size, u32(0))
   plain.put_line(edit samples, 31, line)
   plain.reading_of(Reader(Pins([31]), Timer { clock_hz: 3 * bit_hz }, bit_hz).read(samples)[0])
-}
-
-fn random_pins(edit rng: random.Rng) -> Pins {
-  var shuffled = List.filled_by(32, pin => pin)
-  rng.shuffle(edit shuffled)
-  Pins(shuffled[..rng.below(33)])
-}
-
-fn noise(size: Size, edit rng: random.Rng) -> List<u32> {
-  List.filled_by(size, _ => u32(rng.below(1 << 32)))
 }
 
 test "the divider is the largest that gives three samples for each bit" {
@@ -88,6 +79,24 @@ test "damaged replies are read as the plain reader reads them" (seed: u64) {
   expect reader.read(samples).map(plain.reading_of) == pins.by_motor.map(pin => {
     plain.read_line(plain.line_at(samples, pin), timer.clock_hz, reader.divider, bit_hz)
   })
+}
+
+test "at three samples a bit, early, late, ragged and damaged replies are read as plainly" (
+  seed: u64,
+) {
+  var rng = random.new(seed)
+  expect trials.reads_as_plain(edit rng)
+}
+
+test "a reply is read as plainly wherever a spike or the last sample falls" {
+  set_time_limit(120s)
+  good = plain.sample(good_levels, F64(each(30, 31, 32, 97)), each(2.85, 3.0, 3.15), 200)
+  for at in 0..good.size {
+    var spiked = copy good
+    spiked[at] = not spiked[at]
+    expect read_one(spiked) == plain.read_line(spiked, 3 * bit_hz, 1, bit_hz)
+    expect read_one(good[..at]) == plain.read_line(good[..at], 3 * bit_hz, 1, bit_hz)
+  }
 }
 
 test "one wrong sample never gives another speed" {

@@ -1,0 +1,191 @@
+// Reads replies that were sampled about three times a bit, with no step for each edge.
+//
+// At that rate a triple of samples is a bit, so the triples that have an edge nearly spell the
+// reply's digits, in which an edge is a one. They're only off where a motor's clock has slipped
+// against ours, so that an edge falls on the other side of a triple's border:
+//
+// - From an early edge to a late one is 2, 5 or 8 samples, which rounds up. That run gains a digit.
+// - From a late edge to an early one is 4, 7 or 10 samples, which rounds down. That run loses one.
+//
+// Any other run has as many digits as its edges are triples apart, unless it's a single sample,
+// which is a glitch. Three zeros in a row are never valid symbols, so a pause needs no test of its
+// own.
+
+import cpu/simd512
+import ./lanes { ShortestRuns }
+import ./reply { Reply, symbol_bits }
+import ./window { Edges, Wiring }
+
+// This module is for any rate at which runs round like this, which is 3 to 3.14 samples a bit.
+pub const shortest_runs: ShortestRuns = [2, 5, 8, 11]
+
+const reply_digits = 1 + symbol_bits
+
+// A lane's fault, while its reply is still to be found in a later window.
+const unread = u32.max_value()
+
+// What `reply.decode_all` takes.
+type Lines<n> { digits: [u32; n], faults: [u32; n] }
+
+// Each lane's digits from its start bit on, and the slips that they still have to be corrected for.
+type Drafts<n> {
+  digits: [u32; n],
+  gains: [u32; n],   // At the late edge that ends each run which gains a digit.
+  losses: [u32; n],  // At the last zero of each run which loses one.
+  early: [u32; n],
+}
+
+pub simd fn read<n>(samples: [u32], wiring: Wiring, edit replies: [Reply]) {
+  require samples.size >= window.size, replies.size <= n <= 32
+
+  simd512.enable()
+  start = window.next_start(samples, 0, wiring.mask & samples[0])
+  edges = window.edges_in<n>(samples[start..start + window.size], wiring)
+  lines = read_windows(samples, start, edges, wiring)
+  reply.decode_all(lines.digits, lines.faults, edit replies)
+}
+
+// Reads the first window, whose edges are given, and as many more as it takes. No reply is as long
+// as a window, so each one finishes at least the reply that it starts at.
+inline fn read_windows<n>(
+  samples: [u32],
+  first_start: Size,
+  first_edges: Edges<n>,
+  wiring: Wiring,
+) -> Lines<n> {
+  require first_start + window.size <= samples.size, n <= 32
+
+  var digits = [u32(0); n], faults = [u32(0); n]
+  for k in 0..n {
+    faults[k] = if samples[0] & wiring.pin_bits[k] == 0 { reply.not_idle } else { unread }
+  }
+
+  var start: Size = first_start, edges = first_edges
+  loop {
+    decreases samples.size - start
+
+    is_last = start + window.size == samples.size
+    lines = read_window(edges, is_last)
+    for k in 0..n {
+      digits[k] = if faults[k] == unread { lines.digits[k] } else { digits[k] }
+      faults[k] = if faults[k] == unread { lines.faults[k] } else { faults[k] }
+    }
+
+    if is_last { break }
+    var waiting = u32(0)
+    for k in 0..n {
+      waiting |= if faults[k] == unread { wiring.pin_bits[k] } else { 0 }
+    }
+
+    if waiting == 0 { break }
+    start = window.next_start(samples, start + 1, waiting)
+    edges = window.edges_in<n>(samples[start..start + window.size], wiring)
+  }
+
+  Lines { digits, faults }
+}
+
+inline fn read_window<n>(edges: Edges<n>, is_last: Bool) -> Lines<n> {
+  require n <= 32
+
+  var drafted = [u32(0); n], gains = [u32(0); n], losses = [u32(0); n], earlies = [u32(0); n]
+  var glitches = [u32(0); n], counts = [i32(0); n]
+  for k in 0..n {
+    (early, middle, late) = (edges.early[k], edges.middle[k], edges.late[k])
+    any = early | middle | late
+    start = any.trailing_zeros() & 31
+
+    // Slips only count up to a glitch's first edge.
+    glitches[k] = glitches_in(early, middle, late)
+    counted = glitches[k] ^ (glitches[k] -% 1)
+    drafted[k] = any >> start
+    gains[k] = (gains_in(early, late, any) & ~middle & counted) >> start
+    losses[k] = ((losses_in(early, late, any) & counted) >> 1) >> start
+    earlies[k] = early >> start
+
+    // The window's end is like an early edge, so the last run loses a digit if it began late.
+    ends_late = (glitches[k] == 0) & ((early | middle) & ~late < late)
+    slipped = i32(gains[k].count_ones()) - i32(losses[k].count_ones())
+    counts[k] = i32(glitches[k].trailing_zeros())
+      - i32(start)
+      + slipped
+      - if ends_late { 1 } else { 0 }
+  }
+
+  var drafts = Drafts { digits: drafted, gains, losses, early: earlies }
+  for _ in 0..32 {
+    drafts.correct_first_slips()
+    if not drafts.has_slips() { break }
+  }
+
+  var digits = [u32(0); n], faults = [u32(0); n]
+  for k in 0..n {
+    digits[k] = drafts.digits[k] >> 1
+    faults[k] = fault_of(drafts.digits[k], counts[k], glitches[k] != 0, is_last)
+  }
+
+  Lines { digits, faults }
+}
+
+// `count` is how many digits there are from the start bit up to a glitch or the window's end.
+inline fn fault_of(digits: u32, count: i32, has_glitch: Bool, is_last: Bool) -> u32 {
+  zeros = ~digits & ((u32(1) << (count & 31)) - 1)
+  has_pause = zeros & (zeros >> 1) & (zeros >> 2) != 0
+  if digits == 0 {
+    if is_last { reply.silent } else { unread }
+  } else if count >= reply_digits {
+    0
+  } else if has_glitch | has_pause {
+    reply.garbled
+  } else {
+    if is_last { reply.cut_short } else { unread }
+  }
+}
+
+// Marks each triple that has the first of two edges which are one sample apart.
+inline fn glitches_in(early: u32, middle: u32, late: u32) -> u32 {
+  (middle & (early | late)) | (late & (early >> 1))
+}
+
+// Marks the late edges that follow an early one, in their own triple or before it.
+inline fn gains_in(early: u32, late: u32, any: u32) -> u32 {
+  late & (early | follows(early & ~late, any))
+}
+
+// Marks the early edges that follow a late one.
+inline fn losses_in(early: u32, late: u32, any: u32) -> u32 { early & follows(late, any) }
+
+// Of the bits in `any`, this marks the next one above each of `chosen`, where a borrow stops. Its
+// other bits mean nothing.
+inline fn follows(chosen: u32, any: u32) -> u32 { ~(any -% (chosen <<% 1)) }
+
+inline fn Drafts.has_slips<n>(self) -> Bool {
+  require n <= 32
+
+  var lanes = u32(0)
+  for k in 0..n {
+    lanes |= if @gains[k] | @losses[k] != 0 { u32(1) << k } else { 0 }
+  }
+
+  lanes != 0
+}
+
+// Corrects each lane for its first slip, and moves the later ones along with their digits.
+inline fn Drafts.correct_first_slips<n>(edit self) {
+  for k in 0..n {
+    slips = @gains[k] | @losses[k]
+    slip = slips & ~(slips -% 1)
+    is_gain = @gains[k] & slip != 0
+    @digits[k] = corrected(@digits[k], slip, is_gain, @early[k])
+    @gains[k] = if is_gain { (@gains[k] ^ slip) <<% 1 } else { @gains[k] >> 1 }
+    @losses[k] = if is_gain { @losses[k] <<% 1 } else { (@losses[k] ^ slip) >> 1 }
+    @early[k] = if is_gain { @early[k] <<% 1 } else { @early[k] >> 1 }
+  }
+}
+
+// Moves the digits from the bit `slip` on, if there is one, up or down by a place. The digit that
+// a gain makes room for is a one if that triple has an early edge as well as its late one.
+inline fn corrected(digits: u32, slip: u32, is_gain: Bool, early: u32) -> u32 {
+  later = digits & ~(slip -% 1)
+  if is_gain { (digits +% later) | (early & slip) } else { digits -% (later >> 1) }
+}

@@ -1,0 +1,18 @@
+// Runs many trials in an optimized build, since tests only run vector code a lane at a time.
+
+import random
+import ./trials
+
+fn main() -> u8 {
+  trial_count = Env.args().first()?.to_int() else 20_000
+  for seed in 0..trial_count {
+    var rng = random.new(u64(seed))
+    if not trials.reads_as_plain(edit rng) {
+      Console.print("reading differs from the plain version with seed {seed}")
+      return 1
+    }
+  }
+
+  Console.print("{trial_count} trials agreed")
+  0
+}

@@ -1,0 +1,70 @@
+// Random trials that compare the package with the plain versions. The tests run a few of each.
+
+import motor_pulses { Pins, Reader, Timer }
+import random
+import ./plain
+
+const bit_hz = 750_000
+
+pub fn random_pins(edit rng: random.Rng) -> Pins {
+  var shuffled = List.filled_by(32, pin => pin)
+  rng.shuffle(edit shuffled)
+  Pins(shuffled[..rng.below(33)])
+}
+
+pub fn noise(size: Size, edit rng: random.Rng) -> List<u32> {
+  List.filled_by(size, _ => u32(rng.below(1 << 32)))
+}
+
+// Reads replies at about three samples a bit. A trial has few mishaps or many, since one bad line
+// can change how all of them are read.
+pub fn reads_as_plain(edit rng: random.Rng) -> Bool {
+  pins = random_pins(edit rng)
+  clock_hz = 3 * bit_hz + rng.below(bit_hz / 6)
+  size = 90 + rng.below([20, 80, 300][rng.below(3)])
+  earliest = 1 + rng.below(size - 60)
+  spread = 1 + rng.below([8, 40, size][rng.below(3)])
+  odds = [2, 30, 300][rng.below(3)]
+
+  var samples = noise(size, edit rng)
+  for pin in pins.by_motor {
+    start = F64(earliest) + F64(spread) * rng.float()
+    var line = if rng.below(odds) == 0 {
+      ragged_line(earliest + rng.below(spread), size, edit rng)
+    } else {
+      word = plain.reply_word(rng.below(1 << 12))
+        ^ if rng.below(odds) == 0 { rng.below(16) } else { 0 }
+      plain.sample(plain.reply_levels(word), start, 2.93 + 0.2 * rng.float(), size)
+    }
+
+    while rng.below(odds) == 0 { damage(edit line, edit rng) }
+    plain.put_line(edit samples, pin, line)
+  }
+
+  Reader(pins, Timer { clock_hz }, bit_hz).read(samples).map(plain.reading_of)
+    == pins.by_motor.map(pin => plain.read_line(plain.line_at(samples, pin), clock_hz, 1, bit_hz))
+}
+
+// Returns a good reply in which any run may be a sample short or long, and then random runs.
+fn ragged_line(start: Size, size: Size, edit rng: random.Rng) -> List<Bool> {
+  (least, choices) = [(-1, 3), (-1, 2), (0, 2), (-1, 1), (1, 1)][rng.below(5)]
+  var line = List.filled(start, true)
+  for run in plain.reply_levels(plain.reply_word(rng.below(1 << 12))).chunks_by(level => level) {
+    line.grow_by(3 * run.size + least + rng.below(choices), run[0])
+  }
+
+  longest = [3, 12, 99][rng.below(3)]
+  while line.size < size { line.grow_by(1 + rng.below(longest), rng.below(2) == 0) }
+  line.truncate(size)
+  line
+}
+
+fn damage(edit line: [Bool], edit rng: random.Rng) {
+  from = rng.below(line.size)
+  match rng.below(8) {
+    0 => line.fill(true)
+    1 => line[..from].fill(false)
+    2 => line[from..].fill(rng.below(2) == 0)
+    else => for edit level in line[from..].first_items(1 + rng.below(4)) { level = not level }
+  }
+}
