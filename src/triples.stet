@@ -21,6 +21,9 @@ pub const shortest_runs: ShortestRuns = [2, 5, 8, 11]
 
 const reply_digits = 1 + symbol_bits
 
+// A reply that starts in one of these triples, and loses a digit, may not be whole in its window.
+const too_late: u32 = ~0x3ff
+
 // A lane's fault, while its reply is still to be found in a later window.
 const unread = u32.max_value()
 
@@ -39,10 +42,41 @@ pub simd fn read<n>(samples: [u32], wiring: Wiring, edit replies: [Reply]) {
   require samples.size >= window.size, replies.size <= n <= 32
 
   simd512.enable()
-  start = window.next_start(samples, 0, wiring.mask & samples[0])
+  idle_pins = wiring.mask & samples[0]
+  start = window.next_start(samples, 0, idle_pins)
   edges = window.edges_in<n>(samples[start..start + window.size], wiring)
-  lines = read_windows(samples, start, edges, wiring)
-  reply.decode_all(lines.digits, lines.faults, edit replies)
+  (usual, is_usual) = read_usual(edges, start + window.size == samples.size)
+  if is_usual and idle_pins == wiring.mask {
+    reply.decode_all(usual.digits, usual.faults, edit replies)
+  } else {
+    lines = read_windows(samples, start, edges, wiring)
+    reply.decode_all(lines.digits, lines.faults, edit replies)
+  }
+}
+
+// A shortcut for a window in which each line is silent, or has a reply that starts early enough to
+// be whole and has no glitch and at most one slip. A steady clock seldom slips twice in a reply.
+// If any line is otherwise, it returns false, with lines that mean nothing.
+inline fn read_usual<n>(edges: Edges<n>, is_last: Bool) -> (Lines<n>, Bool) {
+  require n <= 32
+
+  // A line without edges is only silent if there are no more samples.
+  unseen = if is_last { 0 } else { u32.max_value() }
+  var digits = [u32(0); n], faults = [u32(0); n], doubts = [u32(0); n]
+  for k in 0..n {
+    (early, middle, late) = (edges.early[k], edges.middle[k], edges.late[k])
+    any = early | middle | late
+    (gains, losses) = (gains_in(early, late, any), losses_in(early, late, any) >> 1)
+    slips = gains | losses
+    up_to_start = any ^ (any -% 1)
+    doubts[k] = glitches_in(early, middle, late)
+      | (slips & (slips -% 1))
+      | (up_to_start & (any | unseen) & too_late)
+    digits[k] = corrected(any, slips, gains != 0, early) >> (up_to_start & ~too_late).count_ones()
+    faults[k] = if any == 0 { reply.silent } else { 0 }
+  }
+
+  (Lines { digits, faults }, is_zero(doubts))
 }
 
 // Reads the first window, whose edges are given, and as many more as it takes. No reply is as long
@@ -115,7 +149,7 @@ inline fn read_window<n>(edges: Edges<n>, is_last: Bool) -> Lines<n> {
   var drafts = Drafts { digits: drafted, gains, losses, early: earlies }
   for _ in 0..32 {
     drafts.correct_first_slips()
-    if not drafts.has_slips() { break }
+    if is_zero(drafts.gains) & is_zero(drafts.losses) { break }
   }
 
   var digits = [u32(0); n], faults = [u32(0); n]
@@ -159,15 +193,15 @@ inline fn losses_in(early: u32, late: u32, any: u32) -> u32 { early & follows(la
 // other bits mean nothing.
 inline fn follows(chosen: u32, any: u32) -> u32 { ~(any -% (chosen <<% 1)) }
 
-inline fn Drafts.has_slips<n>(self) -> Bool {
+inline fn is_zero<n>(row: [u32; n]) -> Bool {
   require n <= 32
 
   var lanes = u32(0)
   for k in 0..n {
-    lanes |= if @gains[k] | @losses[k] != 0 { u32(1) << k } else { 0 }
+    lanes |= if row[k] != 0 { u32(1) << k } else { 0 }
   }
 
-  lanes != 0
+  lanes == 0
 }
 
 // Corrects each lane for its first slip, and moves the later ones along with their digits.
