@@ -3,9 +3,10 @@
 // It takes two steps. The frames are transposed into bit planes: plane b is a port word with a 1 at
 // each pin whose motor's bit b is a one. Then each plane is expanded into the ticks of that bit.
 // All of the motors' pins pulse until a zero's pulse ends, and those in the plane until a one's
-// does.
+// does. A `Plan` does both from tables, for the sizes that most codes have.
 
 import ./pins { Pins }
+import ./plan { Plan }
 import ./timing { FrameBits, Level, PulseCode, Timer, Timing, TimingError }
 
 const planes_per_row = 16
@@ -16,6 +17,7 @@ pub type Builder {
   pub readonly timing: Timing,
   frame_bits: FrameBits,
   idle: Level,
+  plan: Plan?,
 }
 
 pub type BuildError = wrong_frame_count | wrong_word_count | frame_too_wide(Size)
@@ -36,7 +38,9 @@ pub fn Builder.new(take pins: Pins, timer: Timer, code: PulseCode) -> Builder fa
     timer.min_divider <= result.timing.divider <= timer.max_divider
   }
 
-  Builder { pins, timing: Timing.choose(timer, code), frame_bits: code.frame_bits, idle: code.idle }
+  chosen = Timing.choose(timer, code)
+  planned = Plan.of(pins, chosen, code.frame_bits)
+  Builder { pins, timing: chosen, frame_bits: code.frame_bits, idle: code.idle, plan: planned }
 }
 
 // The number of words in a frame and its gap. The port is given one at each tick.
@@ -51,8 +55,7 @@ pub fn Builder.build(self, frames: [u32], levels: u32) -> List<u32> fails BuildE
 }
 
 // Like `build`, but fills a buffer of the caller's.
-pub simd fn Builder.build_into(self, frames: [u32], levels: u32, edit words: [u32])
-    fails BuildError {
+pub fn Builder.build_into(self, frames: [u32], levels: u32, edit words: [u32]) fails BuildError {
   claim never allocates
   claim if fails { words == old words }
   claim fails
@@ -73,6 +76,22 @@ pub simd fn Builder.build_into(self, frames: [u32], levels: u32, edit words: [u3
 
   if frames.size != @pins.motor_count() { fail :wrong_frame_count }
   if words.size != @word_count() { fail :wrong_word_count }
+
+  if @plan is some(tables)
+      and frames.size >= plan.min_motors
+      and plan.min_words <= words.size <= plan.max_words {
+    if tables.build(frames, @idle_word(levels), edit words) { return }
+  }
+
+  @build_by_bits(frames, levels, edit words)
+}
+
+// This is for any code, and also finds which frame is too wide.
+simd fn Builder.build_by_bits(self, frames: [u32], levels: u32, edit words: [u32])
+    fails BuildError {
+  require frames.size == @pins.by_motor.size, words.size == @word_count()
+  claim fails == frames.any(frame => frame >= 1 << @frame_bits)
+  claim if fails { words == old words }
 
   largest = u32.max_value() >> (32 - @frame_bits)
   if frames.find_where(frame => frame > largest) is some(motor) { fail :frame_too_wide(motor) }

@@ -1,6 +1,7 @@
 import motor_pulses { Builder, FrameBits, Level, Pins, PulseCode, Timer }
 import random
 import ./plain
+import ./trials
 
 const timer = Timer { clock_hz: 1_000_000_000 }  // A tick is a nanosecond.
 
@@ -70,6 +71,21 @@ test "every size of frame, on an empty, a partly used and a full port" {
     for motor_count in [0, 1, 9, 32] {
       check_every_pin(exact_code(1, 2, 3, frame_bits), motor_count, edit rng)
     }
+  }
+}
+
+test "a short list is the plain encoder's, or else the first frame that's too wide is named" (
+  seed: u64,
+) {
+  var rng = random.new(seed)
+  expect trials.builds_as_plain(edit rng)
+}
+
+test "every number of motors, in the shortest and longest lists that are planned and just beyond" {
+  var rng = random.new(3)
+  (frame_bits, gap_ns) = each((5, 0), (5, 1), (16, 112), (16, 113))
+  for motor_count in 0..=32 {
+    check_every_pin(PulseCode { ..exact_code(1, 2, 3, frame_bits), gap_ns }, motor_count, edit rng)
   }
 }
 

@@ -7,8 +7,8 @@ fn main() -> u8 {
   trial_count = Env.args().first()?.to_int() else 20_000
   for seed in 0..trial_count {
     var rng = random.new(u64(seed))
-    if not trials.reads_as_plain(edit rng) {
-      Console.print("reading differs from the plain version with seed {seed}")
+    if not (trials.reads_as_plain(edit rng) and trials.builds_as_plain(edit rng)) {
+      Console.print("the package differs from the plain versions with seed {seed}")
       return 1
     }
   }

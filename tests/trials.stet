@@ -1,6 +1,6 @@
 // Random trials that compare the package with the plain versions. The tests run a few of each.
 
-import motor_pulses { Pins, Reader, Timer }
+import motor_pulses { Builder, Pins, PulseCode, Reader, Timer }
 import random
 import ./plain
 
@@ -14,6 +14,49 @@ pub fn random_pins(edit rng: random.Rng) -> Pins {
 
 pub fn noise(size: Size, edit rng: random.Rng) -> List<u32> {
   List.filled_by(size, _ => u32(rng.below(1 << 32)))
+}
+
+// Builds a list of up to some 200 words, in a buffer that starts with junk. Now and then a frame is
+// too wide.
+pub fn builds_as_plain(edit rng: random.Rng) -> Bool {
+  pins = random_pins(edit rng)
+  zero_ns = 1 + rng.below(3)
+  one_ns = zero_ns + 1 + rng.below(4)
+  code = PulseCode {
+    bit_ns: one_ns + 1 + rng.below(3),
+    zero_ns,
+    one_ns,
+    bit_tolerance_ns: 0,
+    pulse_tolerance_ns: 0,
+    frame_bits: [16, 1 + rng.below(18)][rng.below(2)],
+    gap_ns: rng.below(60),
+    idle: if rng.below(2) == 0 { :low } else { :high },
+  }
+
+  builder = Builder(pins, Timer { clock_hz: 1_000_000_000 }, code)
+  frames = pins.by_motor.map(_ => {
+    wide_bit = if rng.below(100) == 0 {
+      1 << (code.frame_bits + rng.below(32 - code.frame_bits))
+    } else {
+      0
+    }
+
+    u32(wide_bit + rng.below(1 << code.frame_bits))
+  })
+
+  levels = u32(rng.below(1 << 32))
+  junk = noise(builder.word_count(), edit rng)
+  var words = copy junk, expected = List.filled(junk.size, levels)
+  too_wide = frames.find_where(frame => frame >= 1 << code.frame_bits)
+  builder.build_into(frames, levels, edit words) catch e {
+    return e is :frame_too_wide(motor) and too_wide == motor and words == junk
+  }
+
+  for motor, pin in pins.by_motor {
+    plain.put_line(edit expected, pin, plain.encode(frames[motor], code, builder.timing))
+  }
+
+  too_wide is none and words == expected
 }
 
 // Reads replies at about three samples a bit. A trial has few mishaps or many, since one bad line

@@ -1,0 +1,140 @@
+// Builds a short list of words from tables that are worked out once.
+//
+// The frames' bytes are put in the order of their pins, and transposed 8 by 8 into bit planes. Any
+// word of the list is then one of 18 choices: a plane, the word in which every motor pulses, or
+// the idle word. So a lookup in those makes 16 words at a time.
+
+import cpu/simd512
+import ./pins { Pins, port_width }
+import ./timing { FrameBits, Timing }
+
+// A plan is for lists of these sizes, which DShot's are on any usual clock.
+pub const min_words = 16
+pub const max_words = 160
+pub const min_motors = 4
+
+const plane_count = 16
+
+// A choice below these is the plane of that bit of the frames.
+type Choice = u32 where it < 32
+const all_pulsing: Choice = plane_count
+const all_idle: Choice = plane_count + 1
+
+pub type Plan {
+  frame_bytes: [u8; 2 * port_width],  // Where each pin's low byte is loaded, and then its high one.
+  choices: [Choice; max_words],
+  pin_mask: u32,
+  too_wide: u32,  // The bits that a frame mustn't have.
+}
+
+// Returns none if the frames are too wide for a plan, or the list or the motors don't suit one.
+pub fn Plan.of(pins: Pins, timing: Timing, frame_bits: FrameBits) -> Plan? {
+  motor_count = pins.by_motor.size
+  pulsed_ticks = frame_bits * timing.bit_ticks
+  if frame_bits > plane_count or motor_count < min_motors { return none }
+  if not (min_words <= pulsed_ticks + timing.gap_ticks <= max_words) { return none }
+
+  half = half_row(motor_count)
+  var frame_bytes = [u8(0); 2 * port_width]
+  for motor, pin in pins.by_motor {
+    lane = if motor < half { motor } else { 2 * half - (motor_count - motor) }
+    frame_bytes[pin] = u8(4 * lane)
+    frame_bytes[port_width + pin] = u8(4 * lane + 1)
+  }
+
+  var choices = [all_idle; max_words]
+  for at in 0..pulsed_ticks {
+    (bits_sent, tick) = (at / timing.bit_ticks, at % timing.bit_ticks)
+    if tick < timing.one_ticks {
+      choices[at] = if tick < timing.zero_ticks {
+        all_pulsing
+      } else {
+        u32(frame_bits - 1 - bits_sent)
+      }
+    }
+  }
+
+  too_wide = ~(u32.max_value() >> (32 - frame_bits))
+  Plan { frame_bytes, choices, pin_mask: pins.mask, too_wide }
+}
+
+// The frames are loaded as two halves of a row, the first few and the last few, which may overlap.
+fn half_row(motor_count: Size) -> Int {
+  if motor_count < 8 { 4 } else if motor_count <= 16 { 8 } else { 16 }
+}
+
+// Returns false, and leaves the words alone, if a frame is too wide.
+pub inline fn Plan.build(self, frames: [u32], idle_word: u32, edit words: [u32]) -> Bool {
+  require min_motors <= frames.size <= port_width, min_words <= words.size <= max_words
+
+  match half_row(frames.size) {
+    4 => @build_from_halves<4>(frames, idle_word, edit words)
+    8 => @build_from_halves<8>(frames, idle_word, edit words)
+    else => @build_from_halves<16>(frames, idle_word, edit words)
+  }
+}
+
+simd fn Plan.build_from_halves<half>(
+  self,
+  frames: [u32],
+  idle_word: u32,
+  edit words: [u32],
+) -> Bool {
+  require half <= frames.size, min_words <= words.size <= max_words
+  claim result or words == old words
+
+  simd512.enable()
+  var row = [u32(0); 2 * half], wide_lanes = u32(0)
+  for k in 0..half { row[k] = frames[k] }
+  for k in 0..half { row[half + k] = frames[frames.size - half + k] }
+  for k in 0..2 * half {
+    wide_lanes |= if row[k] & @too_wide != 0 { u32(1) << k } else { 0 }
+  }
+
+  if wide_lanes != 0 { return false }
+
+  planes = @transpose(row)
+  var choices = [idle_word; 32]
+  for k in 0..plane_count { choices[k] ^= planes[k] & @pin_mask }
+  for k in 0..16 {
+    choices[plane_count + k] ^= if k == 0 { @pin_mask } else { 0 }
+  }
+
+  // The last row may overlap the one before it.
+  last = words.size - 16
+  for at in 0..last by 16 {
+    for k in 0..16 { words[at + k] = choices[@choices[at + k]] }
+  }
+
+  for k in 0..16 { words[last + k] = choices[@choices[last + k]] }
+  true
+}
+
+// Plane b has bit b of each motor's frame at its pin, and junk at the other pins.
+inline fn Plan.transpose<n>(self, row: [u32; n]) -> [u32; plane_count] {
+  var loaded = [u8(0); 4 * n], by_pin = [u8(0); 64], squares = [u64(0); 8]
+  for i in 0..4 * n { loaded[i] = u8.wrap(row[i / 4] >> (8 * (i % 4))) }
+  for i in 0..64 { by_pin[i] = loaded[@frame_bytes[i] % (4 * n)] }
+  for k in 0..8 { squares[k] = transpose_square(by_pin.load_le64(8 * k)) }
+
+  // A square has a byte for each of 8 planes, and four squares have a plane's 32 pins.
+  var by_square = [u8(0); 64], by_plane = [u8(0); 64], planes = [u32(0); plane_count]
+  for i in 0..64 { by_square[i] = u8.wrap(squares[i / 8] >> (8 * (i % 8))) }
+  for i in 0..64 { by_plane[i] = by_square[i / 32 * 32 + i % 4 * 8 + i / 4 % 8] }
+  for k in 0..plane_count { planes[k] = by_plane.load_le32(4 * k) }
+  planes
+}
+
+// Bit j of byte i becomes bit i of byte j.
+inline fn transpose_square(square: u64) -> u64 {
+  pairs = swap_bits<7>(square, 0x00aa_00aa_00aa_00aa)
+  nibbles = swap_bits<14>(pairs, 0x0000_cccc_0000_cccc)
+  swap_bits<28>(nibbles, 0x0000_0000_f0f0_f0f0)
+}
+
+// Swaps each of the bits in `lower` with the one that's `distance` above it.
+inline fn swap_bits<distance>(bits: u64, lower: u64) -> u64 {
+  upper = lower <<% distance
+  lowered = ((bits >> distance) & lower) | (bits & ~lower)
+  ((bits <<% distance) & upper) | (lowered & ~upper)
+}
