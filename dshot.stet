@@ -61,9 +61,11 @@ pub fn frame(command: Command, link: Link, asks_for_telemetry: Bool = false) -> 
     :throttle(throttle) => 48 + throttle
   }
 
-  payload = u32(value * 2 + Int(asks_for_telemetry))
-  checksum = (payload ^ (payload >> 4) ^ (payload >> 8)) & 0xf
-  (payload << 4) | match link {
+  // The checksum is the XOR of the payload's three nibbles.
+  payload = u32(value) * 2 + u32(Int(asks_for_telemetry))
+  shifted = payload << 4
+  checksum = (((shifted ^ payload) >> 8) ^ payload) & 0xf
+  shifted | match link {
     :one_way => checksum
     :bidirectional => checksum ^ 0xf
   }
