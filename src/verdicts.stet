@@ -31,24 +31,15 @@ pub inline fn decode_all<n>(digits: [u32; n], faults: [u32; n], edit replies: [R
     if faults[k] == 0 { reply == decode(digits[k].reverse_bits() >> 12) }
   }
 
-  var verdicts = [u32(0); n], ranks = [Rank(0); n], others = u32(0)
+  var verdicts = [u32(0); n]
   for k in 0..n { verdicts[k] = verdict_on(digits[k]) | faults[k] }
-  for k in 0..n {
-    others |= if is_speed(verdicts[k]) { 0 } else { u32(1) << k }
-  }
-
-  for k in 0..n { ranks[k] = u16(min(verdicts[k], u32(stopped))) }
-
-  // Nearly all replies are speeds. So each is written as one, with no branch, and the others are
-  // then written over.
-  for k, _ in replies { replies[k] = :speed(Speed { rank: ranks[k] }) }
-  while others != 0 {
-    decreases others
-
-    k = others.trailing_zeros()
-    if k >= replies.size { break }
-    replies[k] = other_reply(verdicts[k])
-    others &= others - 1
+  for k, _ in replies {
+    if 1 <= verdicts[k] < period_count {
+      replies[k] = :speed(Speed { rank: u16(verdicts[k]) })
+    } else {
+      hint.cold_path()
+      replies[k] = other_reply(verdicts[k])
+    }
   }
 }
 
@@ -58,8 +49,6 @@ inline fn verdict_on(digits: u32) -> u32 {
     ^ third_entries[(digits >> 10) & 31]
     ^ last_entries[(digits >> 15) & 31]
 }
-
-inline fn is_speed(verdict: u32) -> Bool { verdict -% 1 < u32(stopped) }
 
 inline fn other_reply(verdict: u32) -> Reply {
   if period_count <= verdict < 1 << 12 {
