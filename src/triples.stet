@@ -46,12 +46,13 @@ pub simd fn read<n>(samples: [u32], wiring: Wiring, edit replies: [Reply]) {
   start = window.next_start(samples, 0, idle_pins)
   edges = window.edges_in<n>(samples[start..start + window.size], wiring)
   (usual, is_usual) = read_usual(edges, start + window.size == samples.size)
-  if is_usual and idle_pins == wiring.mask {
-    reply.decode_all(usual.digits, usual.faults, edit replies)
+  lines = if is_usual and idle_pins == wiring.mask {
+    usual
   } else {
-    lines = read_windows(samples, start, edges, wiring)
-    reply.decode_all(lines.digits, lines.faults, edit replies)
+    read_windows(samples, start, edges, wiring)
   }
+
+  reply.decode_all(lines.digits, lines.faults, edit replies)
 }
 
 // A shortcut for a window in which each line is silent, or has a reply that starts early enough to
