@@ -42,19 +42,11 @@ pub simd fn read<n>(
   require samples.size > 0, 1 <= pins.size <= n, replies.size == pins.size
 
   simd512.enable()
-
-  // A spare lane repeats the first pin, so that it never adds a step.
-  var lane_pins = [u32(pins[0]); n], pin_mask = u32(0)
-  for k, pin in pins { lane_pins[k] = u32(pin) }
-  for pin in pins { pin_mask |= u32(1) << pin }
-
-  lanes = follow(samples, lane_pins, pin_mask, shortest_runs)
+  lanes = follow<n>(samples, pins, shortest_runs)
   var digits = [u32(0); n], faults = [u32(0); n]
   for k in 0..n {
     digits[k] = lanes.edges_seen[k].reverse_bits() >> (32 - symbol_bits)
-    faults[k] = if samples[0] & (u32(1) << (lane_pins[k] & 31)) == 0 {
-      reply.not_idle
-    } else if lanes.glitches[k] != 0 {
+    faults[k] = if lanes.glitches[k] != 0 {
       reply.garbled
     } else if lanes.cursor[k] == 0 {
       0
@@ -66,15 +58,18 @@ pub simd fn read<n>(
   }
 
   reply.decode_all(digits, faults, edit replies)
+  for k, pin in pins {
+    if (samples[0] >> pin) & 1 == 0 { replies[k] = :fault(:not_idle) }
+  }
 }
 
-inline fn follow<n>(
-  samples: [u32],
-  lane_pins: [u32; n],
-  pin_mask: u32,
-  shortest_runs: ShortestRuns,
-) -> Lanes<n> {
-  require samples.size > 0
+inline fn follow<n>(samples: [u32], pins: [Pin], shortest_runs: ShortestRuns) -> Lanes<n> {
+  require samples.size > 0, 1 <= pins.size <= n
+
+  // A spare lane repeats the first pin, so that it never adds a step.
+  var lane_pins = [u32(pins[0]); n], pin_mask = u32(0)
+  for k, pin in pins { lane_pins[k] = u32(pin) }
+  for pin in pins { pin_mask |= u32(1) << pin }
 
   pause = shortest_runs[3]
   var lanes = Lanes<n> {
