@@ -19,6 +19,7 @@ pub type Builder {
   idle: Level,
   plan: Plan?,
 }
+  claim if @plan is some(tables) { tables.largest_frame == (1 << @frame_bits) - 1 }
 
 pub type BuildError = wrong_frame_count | wrong_word_count | frame_too_wide(Size)
 

@@ -1,4 +1,5 @@
-// Reads several motors' replies side by side, one in each lane of a vector.
+// Reads several motors' replies side by side, one in each lane of a vector, at any rate of
+// sampling. At the usual rate, `triples` is quicker.
 //
 // A line idles high, and a reply starts when it falls. Each motor starts when it likes and keeps
 // its own time, so its bits are counted from one edge to the next: each run of one level is rounded

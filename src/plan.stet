@@ -24,11 +24,13 @@ pub type Plan {
   frame_bytes: [u8; 2 * port_width],  // Where each pin's low byte is loaded, and then its high one.
   choices: [Choice; max_words],
   pin_mask: u32,
-  too_wide: u32,  // The bits that a frame mustn't have.
+  pub readonly largest_frame: u32,
 }
 
 // Returns none if the frames are too wide for a plan, or the list or the motors don't suit one.
 pub fn Plan.of(pins: Pins, timing: Timing, frame_bits: FrameBits) -> Plan? {
+  claim if result is some(plan) { plan.largest_frame == (1 << frame_bits) - 1 }
+
   motor_count = pins.by_motor.size
   pulsed_ticks = frame_bits * timing.bit_ticks
   if frame_bits > plane_count or motor_count < min_motors { return none }
@@ -54,8 +56,7 @@ pub fn Plan.of(pins: Pins, timing: Timing, frame_bits: FrameBits) -> Plan? {
     }
   }
 
-  too_wide = ~(u32.max_value() >> (32 - frame_bits))
-  Plan { frame_bytes, choices, pin_mask: pins.mask, too_wide }
+  Plan { frame_bytes, choices, pin_mask: pins.mask, largest_frame: u32((1 << frame_bits) - 1) }
 }
 
 // The frames are loaded as two halves of a row, the first few and the last few, which may overlap.
@@ -80,7 +81,8 @@ simd fn Plan.build_from_halves<half>(
   idle_word: u32,
   edit words: [u32],
 ) -> Bool {
-  require half <= frames.size, min_words <= words.size <= max_words
+  require half <= frames.size <= 2 * half, min_words <= words.size <= max_words
+  claim if result { frames.all(frame => frame <= @largest_frame) }
   claim result or words == old words
 
   simd512.enable()
@@ -88,7 +90,7 @@ simd fn Plan.build_from_halves<half>(
   for k in 0..half { row[k] = frames[k] }
   for k in 0..half { row[half + k] = frames[frames.size - half + k] }
   for k in 0..2 * half {
-    wide_lanes |= if row[k] & @too_wide != 0 { u32(1) << k } else { 0 }
+    wide_lanes |= if row[k] > @largest_frame { u32(1) << k } else { 0 }
   }
 
   if wide_lanes != 0 { return false }

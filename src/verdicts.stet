@@ -27,14 +27,36 @@ const faults_by_width: [Fault; 33] = list_faults()
 // ignored. A lane of `faults` is 0, unless there's a fault to give in that reply's place.
 pub inline fn decode_all<n>(digits: [u32; n], faults: [u32; n], edit replies: [Reply]) {
   require replies.size <= n <= 32
+
+  // These are `decode`'s claims. A reply becomes a speed exactly when it passes its check and holds
+  // one, and it's that speed.
+  claim every k, reply in replies {
+    if faults[k] == 0 {
+      (reply is :speed(_))
+        == (passes_check(received_in(digits[k])) and holds_speed(received_in(digits[k])))
+    }
+  }
+
+  claim every k, reply in replies {
+    if faults[k] == 0 and reply is :speed(speed) {
+      period_us(speed.rank)
+        == mantissa_of(received_in(digits[k])) << exponent_of(received_in(digits[k]))
+    }
+  }
+
+  claim every k, reply in replies {
+    if faults[k] >= garbled or not passes_check(received_in(digits[k])) { reply is :fault(_) }
+  }
+
+  // It's also the same sensor's reading or fault.
   tested claim every k, reply in replies {
-    if faults[k] == 0 { reply == decode(digits[k].reverse_bits() >> 12) }
+    if faults[k] == 0 { reply == decode(received_in(digits[k])) }
   }
 
   var verdicts = [u32(0); n]
   for k in 0..n { verdicts[k] = verdict_on(digits[k]) | faults[k] }
   for k, _ in replies {
-    if 1 <= verdicts[k] < period_count {
+    if is_speed(verdicts[k]) {
       replies[k] = :speed(Speed { rank: u16(verdicts[k]) })
     } else {
       hint.cold_path()
@@ -43,7 +65,16 @@ pub inline fn decode_all<n>(digits: [u32; n], faults: [u32; n], edit replies: [R
   }
 }
 
+inline fn is_speed(verdict: u32) -> Bool { 1 <= verdict < period_count }
+
 inline fn verdict_on(digits: u32) -> u32 {
+  spec received = received_in(digits)
+  claim (result < 1 << 12) == passes_check(received) by bits
+  claim is_speed(result) == (passes_check(received) and holds_speed(received)) by bits
+  claim if is_speed(result) {
+    result == 256 * exponent_of(received) + mantissa_of(received)
+  } by bits
+
   first_entries[digits & 31]
     ^ second_entries[(digits >> 5) & 31]
     ^ third_entries[(digits >> 10) & 31]
@@ -98,3 +129,5 @@ fn list_faults() -> [Fault; 33] {
   faults[cut_short.bit_width()] = :cut_short
   faults
 }
+
+spec fn received_in(digits: u32) -> u32 { digits.reverse_bits() >> 12 }
