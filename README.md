@@ -78,7 +78,8 @@ only four bits, so damage to two or more symbols can pass it.
 - No two motors share a pin.
 - A reply's 20 bits become a speed exactly when their symbols and checksum are right and they hold a
   speed, and its period is the one that they spell. Damage to one symbol of a good reply always
-  gives a fault. Getting those bits from the samples, and rpm from the period, is only tested.
+  gives a fault. Getting those bits from the samples, and rpm from the period, is only tested, as is
+  which sensor's reading or which fault the other replies give.
 - `dshot.frame` never encodes a throttle as a stop or a special command, or one of those as a
   throttle.
 - A refused `build_into` or `read_into` leaves your buffer as it was, and neither call allocates.
@@ -87,21 +88,35 @@ only four bits, so damage to two or more symbols can pass it.
 
 ## What's only tested
 The vector code is compared with the single-motor versions in tests/plain.stet, on generated pins,
-codes, frames and samples. Nothing has been tried on real motors.
+codes, frames and samples. test/vectors.sh repeats that on optimized builds, with and without
+AVX-512. Nothing has been tried on real motors.
 - Each motor's pin carries the plain encoder's waveform, and every other pin keeps its level.
 - A good reply is read whatever is on the other pins, and a damaged one is read as the plain reader
   reads it.
 - The chosen timing has the fewest ticks per bit, and DShot's frames match worked examples.
 
 ## Speed
-These are the times for one call with DShot600, writing 86 words or reading 150 samples, on an AMD
-EPYC with AVX-512. To measure yours, run `stet build bench/main.stet -o tmp/bench`, and then `tmp/bench`.
+These times are for DShot600 on an AMD EPYC with AVX-512, writing 86 words and reading 150 samples.
+A turn makes the frames, builds the words, reads the samples and turns each speed into rpm.
 
-| Motors | `build_into` | With AVX2 alone | Plain | `read_into` | With AVX2 alone | Plain |
+| Motors | A turn | With AVX2 alone | `build_into` | Plain | `read_into` | Plain |
 |-:|-:|-:|-:|-:|-:|-:|
-| 8 | 23 ns | 29 ns | 2.0 µs | 180 ns | 240 ns | 2.0 µs |
-| 16 | 30 ns | 33 ns | 3.9 µs | 230 ns | 360 ns | 4.1 µs |
-| 32 | 35 ns | 48 ns | 7.8 µs | 470 ns | 750 ns | 8.7 µs |
+| 8 | 40 ns | 120 ns | 8 ns | 1.8 µs | 26 ns | 1.8 µs |
+| 16 | 55 ns | 145 ns | 8 ns | 3.5 µs | 38 ns | 3.6 µs |
+| 32 | 77 ns | 270 ns | 8 ns | 7.0 µs | 61 ns | 7.2 µs |
+
+To measure yours, run `stet build bench/flight.stet -o tmp/flight`, and then `tmp/flight`, which times
+twenty million turns. bench/main.stet times the two calls beside the plain versions, and
+bench/unusual.stet times tiny and unusual inputs.
+
+Other sizes give the same answers more slowly:
+- Building is quickest for 4 or more motors, frames of up to 16 bits and lists of 16 to 160 words.
+  Otherwise it takes two or three times as long.
+- Reading is quickest for 96 or more samples, at 3 to 3.14 for each bit. That's the rate whenever
+  `reader.divider` is at least 21 and below your `max_divider`. Otherwise it takes about four times
+  as long.
+
+A `Builder` and a `Reader` each hold under 1 KB of tables, and the package has 10 KB of constant ones.
 
 Choosing a timing tries each divider in turn, so give the range that your timer really has. A 16-bit
 range takes under a millisecond, and the worst case of a 32-bit one takes 12 seconds.
