@@ -7,7 +7,6 @@
 // and then all of the lanes step through their edges together.
 
 import masks
-import cpu/simd512
 import ./pins { Pin }
 import ./reply { Reply, symbol_bits }
 
@@ -42,7 +41,6 @@ pub simd fn read<n>(
 ) {
   require samples.size > 0, 1 <= pins.size <= n, replies.size == pins.size
 
-  simd512.enable()
   lanes = follow<n>(samples, pins, shortest_runs)
   var digits = [u32(0); n], faults = [u32(0); n]
   for k in 0..n {

@@ -4,7 +4,6 @@
 // word of the list is then one of 18 choices: a plane, the word in which every motor pulses, or
 // the idle word. So a lookup in those makes 16 words at a time.
 
-import cpu/simd512
 import ./pins { Pins, port_width }
 import ./timing { FrameBits, Timing }
 
@@ -85,7 +84,6 @@ simd fn Plan.build_from_halves<half>(
   claim if result { frames.all(frame => frame <= @largest_frame) }
   claim result or words == old words
 
-  simd512.enable()
   var row = [u32(0); 2 * half], wide_lanes = u32(0)
   for k in 0..half { row[k] = frames[k] }
   for k in 0..half { row[half + k] = frames[frames.size - half + k] }

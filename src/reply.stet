@@ -12,8 +12,6 @@
 
 part verdicts
 
-import hint
-
 pub const symbol_bits = 20
 
 const symbols: [u8; 16] = [

@@ -11,7 +11,6 @@
 // which is a glitch. Three zeros in a row are never valid symbols, so a pause needs no test of its
 // own.
 
-import cpu/simd512
 import ./lanes { ShortestRuns }
 import ./reply { Reply, symbol_bits }
 import ./window { Edges, Wiring }
@@ -41,7 +40,6 @@ type Drafts<n> {
 pub simd fn read<n>(samples: [u32], wiring: Wiring, edit replies: [Reply]) {
   require samples.size >= window.size, replies.size <= n <= 32
 
-  simd512.enable()
   idle_pins = wiring.mask & samples[0]
   start = window.next_start(samples, 0, idle_pins)
   edges = window.edges_in<n>(samples[start..start + window.size], wiring)

@@ -59,7 +59,6 @@ pub inline fn decode_all<n>(digits: [u32; n], faults: [u32; n], edit replies: [R
     if is_speed(verdicts[k]) {
       replies[k] = :speed(Speed { rank: u16(verdicts[k]) })
     } else {
-      hint.cold_path()
       replies[k] = other_reply(verdicts[k])
     }
   }
