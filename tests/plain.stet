@@ -50,6 +50,19 @@ pub fn sample(levels: [Bool], start: F64, bit_length: F64, size: Size) -> List<B
   })
 }
 
+// Like `sample`, at three samples a bit, but each low and each high run has that many extra
+// samples.
+pub fn sample_skewed(levels: [Bool], start: Size, low: Int, high: Int, size: Size) -> List<Bool> {
+  var line = List.filled(start, true)
+  for run in levels.chunks_by(level => level) {
+    line.grow_by(3 * run.size + if run[0] { high } else { low }, run[0])
+  }
+
+  line.grow_to(size, true)
+  line.truncate(size)
+  line
+}
+
 pub fn put_line(edit words: [u32], pin: Int, line: [Bool]) {
   require line.size == words.size
 

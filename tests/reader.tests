@@ -88,6 +88,30 @@ test "at three samples a bit, early, late, ragged and damaged replies are read a
   expect trials.reads_as_plain(edit rng)
 }
 
+// Slow rising edges make each low run a sample long and each high run a sample short. Where that
+// takes an edge across a triple's border depends on how long after another motor's the reply
+// starts.
+test "every payload is read when it slips at nearly every edge" {
+  set_time_limit(120s)
+  (low, high) = each((1, -1), (-1, 1), (1, 1), (-1, -1))
+  delay = each(0..3)
+  reader = Reader(Pins(List.filled_by(17, pin => pin)), Timer { clock_hz: 3 * bit_hz }, bit_hz)
+  var samples = List.filled(150, u32(0))
+  plain.put_line(edit samples, 16, plain.sample(good_levels, 9.0, 3.0, samples.size))
+  for first in 0..1 << 12 by 16 {
+    for pin in 0..16 {
+      levels = plain.reply_levels(plain.reply_word(first + pin))
+      line = plain.sample_skewed(levels, 9 + delay, low, high, samples.size)
+      plain.put_line(edit samples, pin, line)
+    }
+
+    replies = reader.read(samples)
+    for pin in 0..16 {
+      expect plain.reading_of(replies[pin]) == plain.read_payload(first + pin)
+    }
+  }
+}
+
 test "a reply is read as plainly wherever a spike or the last sample falls" {
   set_time_limit(120s)
   good = plain.sample(good_levels, F64(each(30, 31, 32, 97)), each(2.85, 3.0, 3.15), 200)

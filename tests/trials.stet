@@ -88,12 +88,15 @@ pub fn reads_as_plain(edit rng: random.Rng) -> Bool {
     == pins.by_motor.map(pin => plain.read_line(plain.line_at(samples, pin), clock_hz, 1, bit_hz))
 }
 
-// Returns a good reply in which any run may be a sample short or long, and then random runs.
+// Returns a good reply in which any run may be a sample short or long, and then random runs. Low
+// and high runs may lean opposite ways, as they do when one kind of edge is slow.
 fn ragged_line(start: Size, size: Size, edit rng: random.Rng) -> List<Bool> {
   (least, choices) = [(-1, 3), (-1, 2), (0, 2), (-1, 1), (1, 1)][rng.below(5)]
+  high_sign = [1, -1][rng.below(2)]
   var line = List.filled(start, true)
   for run in plain.reply_levels(plain.reply_word(rng.below(1 << 12))).chunks_by(level => level) {
-    line.grow_by(3 * run.size + least + rng.below(choices), run[0])
+    extra = (least + rng.below(choices)) * if run[0] { high_sign } else { 1 }
+    line.grow_by(3 * run.size + extra, run[0])
   }
 
   longest = [3, 12, 99][rng.below(3)]
