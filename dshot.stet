@@ -55,6 +55,18 @@ pub fn frame(command: Command, link: Link, asks_for_telemetry: Bool = false) -> 
   // A throttle is never sent as a stop, or as a special command such as one that reverses a motor.
   claim (result >> 5 >= 48) == (command is :throttle(_))
 
+  // The frame holds the command's value and the request for telemetry.
+  claim match command {
+    :stop => result / 32 == 0
+    :special(code) => result / 32 == code
+    :throttle(throttle) => result / 32 == 48 + throttle
+  }
+
+  claim has_bit(result, 4) == asks_for_telemetry
+
+  // It passes the check that a motor makes.
+  claim xor_of_nibbles(result) == if link is :bidirectional { 15 } else { 0 }
+
   value = match command {
     :stop => 0
     :special(code) => code
@@ -69,4 +81,8 @@ pub fn frame(command: Command, link: Link, asks_for_telemetry: Bool = false) -> 
     :one_way => checksum
     :bidirectional => checksum ^ 0xf
   }
+}
+
+spec fn xor_of_nibbles(word: u32) -> u32 {
+  (word / 0x1000) ^ (word / 0x100 % 16) ^ (word / 0x10 % 16) ^ (word % 16)
 }

@@ -11,6 +11,22 @@ test frame {
   :throttle(1999), :one_way, true       => 0xffff
 }
 
+test "every frame has its value, its request and the protocol's checksum" {
+  (link, asks) = (each(Link.all), each(false, true))
+  for value in 0..2048 {
+    command: Command = match value {
+      0 => :stop
+      1..=47 => :special(value)
+      else => :throttle(value - 48)
+    }
+
+    payload = 2 * value + Int(asks)
+    sum = (payload / 256) ^ (payload / 16 % 16) ^ (payload % 16)
+    expect frame(command, link, asks)
+      == 16 * payload + if link == :one_way { sum } else { 15 - sum }
+  }
+}
+
 test "DShot600's lengths" {
   code = pulse_code(:dshot600, :one_way)
   expect [code.zero_ns, code.one_ns, code.bit_ns] == [625, 1250, 1667]
