@@ -67,7 +67,9 @@ a looser tolerance gives a shorter list. DShot publishes no tolerances, and `dsh
 
 **Replies** are those of bidirectional DShot. The samples have to begin while the lines are idle, and
 go on until the last reply is over. A motor's clock may be off by 5%. The protocol's checksum has
-only four bits, so damage to two or more symbols can pass it.
+only four bits, so damage to two or more symbols can pass it. **One wrong sample can do that,** and
+give a wrong speed: if it changes how many bits a run rounds to, all the later bits move along. So
+don't act on one speed that's far from its neighbors.
 
 ## What's proved
 - `Timing.choose`, and so a `Builder`, only accepts timing in which the short pulse, the long pulse

@@ -123,7 +123,7 @@ test "a reply is read as plainly wherever a spike or the last sample falls" {
   }
 }
 
-test "one wrong sample never gives another speed" {
+test "at exactly three samples a bit, one wrong sample never gives another speed" {
   for payload in 0..1 << 12 by 97 {
     good = plain.sample(plain.reply_levels(plain.reply_word(payload)), 9.0, 3.0, 80)
     for at in 0..good.size {
@@ -132,6 +132,23 @@ test "one wrong sample never gives another speed" {
       reading = read_one(line)
       expect reading == plain.read_payload(payload) or reading is :fault(_)
     }
+  }
+}
+
+// This reply has a run of 7 samples, which is two bits. If a wrong sample makes that 8, it's three,
+// and the later digits move along by one. Here they happen to pass the protocol's check.
+test "when a bit is a little over three samples, one wrong sample can give another speed" {
+  reader = Reader(Pins([0]), Timer { clock_hz: 168_000_000, max_divider: 74 }, bit_hz)
+  good = "---______---------___---_______------___------______------___-----------"
+  padding = each(0, 50)  // With this, it's read by triples.
+  samples = (good + "-".repeat(padding)).bytes.map(c => u32(Int(c == '-')))
+  expect reader.read(samples)[0] is :speed(speed) and speed.rpm(7) == 1367
+
+  for at in 0..samples.size {
+    var damaged = copy samples
+    damaged[at] ^= 1
+    rpm = if reader.read(damaged)[0] is :speed(speed) { speed.rpm(7) } else { 1367 }
+    expect rpm == if at == 23 or at == 31 { 1992 } else { 1367 }
   }
 }
 
