@@ -25,17 +25,25 @@ const nibbles: [u32; 32] = invert_symbols()
 // A reply can hold 2,304 periods, counting 0. The longest one means that the motor has stopped.
 const period_count = 9 * 256
 const stopped: Rank = period_count - 1
+const stopped_us = 511 * 128
 
-// These save `rpm` its two divisions. The first has twice the electrical rpm of each period, and
-// the second has 2^64 / (2 * pole_pairs), rounded up, for the motors of up to 62 magnets.
-const half_turns_by_rank: [u32; period_count] = list_half_turns()
-const reciprocals: [u64; 32] = list_reciprocals()
+const rpm_tables = RpmTables.new()
 
 pub type Symbols = u32 where it < 1 << symbol_bits
 pub type PolePairs = Int where it >= 1
 
-// A period's place among all of them, from the shortest. It's 256 * exponent + mantissa.
-type Rank = u16 where it < period_count
+// A period's place among all of them, from the shortest. It's 256 * exponent + mantissa. A period
+// of 0 has no rank, since it would read as a motor that has stopped.
+type Rank = u16 where 1 <= it < period_count
+
+// These save `rpm` its two divisions. The first has twice the electrical rpm of each period, and
+// the second has 2^64 / (2 * pole_pairs), rounded up, for the motors of up to 62 magnets.
+type RpmTables { half_turns: [u32; period_count], reciprocals: [u64; 32] }
+  claim every rank in 1..stopped { @half_turns[rank] == 120_000_000 / period_us(rank) }
+  claim @half_turns[stopped] == 0
+  claim every pole_pairs in 1..32 {
+    @reciprocals[pole_pairs] == ((1 << 64) - 1) / (2 * pole_pairs) + 1
+  }
 
 pub type Speed { rank: Rank }
 
@@ -66,28 +74,34 @@ Fault is Shown {
 // Returns the shaft's revolutions per minute, to the nearest one. A motor has half as many pairs of
 // poles as magnets, so that's 7 for a common one with 14.
 pub fn Speed.rpm(self, pole_pairs: PolePairs) -> Int {
-  half_turns = half_turns_by_rank[@rank]
-  if pole_pairs >= reciprocals.size { return (half_turns / pole_pairs + 1) / 2 }
-  Int((u64(half_turns) + u64(pole_pairs)).mul_high(reciprocals[pole_pairs]))
+  claim result == rpm_at(period_us(@rank), pole_pairs)
+
+  // A motor that's turning never reads as stopped, unless it has thousands of magnets.
+  claim if period_us(@rank) != stopped_us and pole_pairs <= 1000 { result > 0 }
+
+  half_turns = rpm_tables.half_turns[@rank]
+  proof halving_rounds(period_us(@rank), pole_pairs)
+  if pole_pairs >= rpm_tables.reciprocals.size { return (half_turns / pole_pairs + 1) / 2 }
+
+  proof reciprocal_divides(half_turns, pole_pairs)
+  Int((u64(half_turns) + u64(pole_pairs)).mul_high(rpm_tables.reciprocals[pole_pairs]))
 }
 
 fn period_us(rank: Rank) -> Int {
+  claim 1 <= result <= stopped_us
+  claim (result == stopped_us) == (rank == stopped)
+
   if rank < 512 { rank } else { Int(256 + rank % 256) << (rank / 256 - 1) }
 }
 
-fn list_half_turns() -> [u32; period_count] {
-  var listed = [u32(0); period_count]
-  for rank in 1..stopped { listed[rank] = u32(120_000_000 / period_us(rank)) }
-  listed
-}
-
-fn list_reciprocals() -> [u64; 32] {
-  var listed = [u64(0); 32]
+fn RpmTables.new() -> RpmTables {
+  var half_turns = [u32(0); period_count], reciprocals = [u64(0); 32]
+  for rank in 1..stopped { half_turns[rank] = u32(120_000_000 / period_us(rank)) }
   for pole_pairs in 1..32 {
-    listed[pole_pairs] = u64.max_value() / u64(2 * pole_pairs) + 1
+    reciprocals[pole_pairs] = u64.max_value() / u64(2 * pole_pairs) + 1
   }
 
-  listed
+  RpmTables { half_turns, reciprocals }
 }
 
 pub fn decode(received: Symbols) -> Reply {
@@ -124,6 +138,14 @@ fn invert_symbols() -> [u32; 32] {
   var inverse = [not_a_symbol; 32]
   for nibble, symbol in symbols { inverse[symbol] = u32(nibble) }
   inverse
+}
+
+// A minute over the time of one turn of the shaft, to the nearest whole number. A half goes up.
+spec fn rpm_at(period: Int, pole_pairs: Int) -> Int {
+  require period >= 1, pole_pairs >= 1
+
+  turn_us = period * pole_pairs
+  if period == stopped_us { 0 } else { (2 * 60_000_000 + turn_us) / (2 * turn_us) }
 }
 
 // The nibble that a reply's symbol stands for, counting from the first one sent, or 16 for none.
@@ -185,4 +207,19 @@ pub proof fn damage_to_one_symbol_is_caught(sent: Symbols, received: Symbols) {
     or (sent ^ received) & ~0xf8000 == 0
 
   claim decode(sent) is :fault(_) or decode(received) is :fault(_)
+}
+
+proof fn halving_rounds(period: Int, pole_pairs: Int) {
+  require period >= 1, pole_pairs >= 1
+  claim if period != stopped_us {
+    (120_000_000 / period / pole_pairs + 1) / 2 == rpm_at(period, pole_pairs)
+  }
+}
+
+proof fn reciprocal_divides(half_turns: u32, pole_pairs: Int) {
+  require 1 <= pole_pairs < 32
+  claim (half_turns + pole_pairs) * (((1 << 64) - 1) / (2 * pole_pairs) + 1) / (1 << 64)
+      == (half_turns / pole_pairs + 1) / 2 by {
+    cases pole_pairs
+  }
 }
