@@ -10,7 +10,7 @@
 // Only this module can make a Speed, so none can be made without passing the check. `decode` is the
 // plain version of it, and the readers use the one in the part `verdicts`.
 
-part verdicts
+part verdicts, proofs/reply
 
 pub const symbol_bits = 20
 
@@ -108,10 +108,27 @@ pub fn decode(received: Symbols) -> Reply {
   // A reply becomes a speed exactly when it passes its check and holds one, and it's that speed.
   claim (result is :speed(_)) == (passes_check(received) and holds_speed(received))
   claim if result is :speed(speed) {
+    speed.rank == 256 * exponent_of(received) + mantissa_of(received)
+  }
+
+  claim if result is :speed(speed) {
     period_us(speed.rank) == mantissa_of(received) << exponent_of(received)
   }
 
-  claim if not passes_check(received) { result is :fault(_) }
+  claim if not passes_check(received) {
+    result == :fault(if has_symbols(received) { :bad_checksum } else { :garbled })
+  }
+
+  // What's left is a sensor's reading, whose kind is in the exponent, or a period of 0.
+  claim if passes_check(received) and not holds_speed(received) {
+    if exponent_of(received) == 0 {
+      result == :fault(:zero_period)
+    } else {
+      result is :sensor(sensor)
+        and Int(sensor.kind) == exponent_of(received) - 1
+        and sensor.value == mantissa_of(received)
+    }
+  }
 
   word = (nibbles[received >> 15] << 12)
     | (nibbles[(received >> 10) & 31] << 8)
@@ -182,6 +199,13 @@ spec fn nibble_of(symbol: u32) -> u32 {
   }
 }
 
+spec fn has_symbols(received: u32) -> Bool {
+  nibble_at(received, 0) < 16
+    and nibble_at(received, 1) < 16
+    and nibble_at(received, 2) < 16
+    and nibble_at(received, 3) < 16
+}
+
 spec fn passes_check(received: u32) -> Bool {
   (a, b, c, d) =
     (nibble_at(received, 0), nibble_at(received, 1), nibble_at(received, 2), nibble_at(received, 3))
@@ -207,19 +231,4 @@ pub proof fn damage_to_one_symbol_is_caught(sent: Symbols, received: Symbols) {
     or (sent ^ received) & ~0xf8000 == 0
 
   claim decode(sent) is :fault(_) or decode(received) is :fault(_)
-}
-
-proof fn halving_rounds(period: Int, pole_pairs: Int) {
-  require period >= 1, pole_pairs >= 1
-  claim if period != stopped_us {
-    (120_000_000 / period / pole_pairs + 1) / 2 == rpm_at(period, pole_pairs)
-  }
-}
-
-proof fn reciprocal_divides(half_turns: u32, pole_pairs: Int) {
-  require 1 <= pole_pairs < 32
-  claim (half_turns + pole_pairs) * (((1 << 64) - 1) / (2 * pole_pairs) + 1) / (1 << 64)
-      == (half_turns / pole_pairs + 1) / 2 by {
-    cases pole_pairs
-  }
 }

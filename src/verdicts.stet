@@ -48,14 +48,15 @@ pub inline fn decode_all<n>(digits: [u32; n], faults: [u32; n], edit replies: [R
     if faults[k] >= garbled or not passes_check(received_in(digits[k])) { reply is :fault(_) }
   }
 
-  // It's also the same sensor's reading or fault.
-  tested claim every k, reply in replies {
-    if faults[k] == 0 { reply == decode(received_in(digits[k])) }
+  // It's also the same sensor's reading or fault, unless the reader gave one.
+  claim every k, reply in replies {
+    if is_code(faults[k]) { reply == reply_for(digits[k], faults[k]) }
   }
 
   var verdicts = [u32(0); n]
   for k in 0..n { verdicts[k] = verdict_on(digits[k]) | faults[k] }
   for k, _ in replies {
+    proof verdict_gives_reply(digits[k], faults[k])
     if is_speed(verdicts[k]) {
       replies[k] = :speed(Speed { rank: u16(verdicts[k]) })
     } else {
@@ -74,6 +75,17 @@ inline fn verdict_on(digits: u32) -> u32 {
     result == 256 * exponent_of(received) + mantissa_of(received)
   } by bits
 
+  claim result < silent by bits
+  claim (result < garbled) == has_symbols(received) by bits
+  claim if passes_check(received) and not holds_speed(received) {
+    result
+      == if exponent_of(received) == 0 {
+        0
+      } else {
+        period_count + 256 * (exponent_of(received) - 1) + mantissa_of(received)
+      }
+  } by bits
+
   first_entries[digits & 31]
     ^ second_entries[(digits >> 5) & 31]
     ^ third_entries[(digits >> 10) & 31]
@@ -81,6 +93,13 @@ inline fn verdict_on(digits: u32) -> u32 {
 }
 
 inline fn other_reply(verdict: u32) -> Reply {
+  claim if verdict == 0 { result == :fault(:zero_period) }
+  claim if 1 << 12 <= verdict < garbled { result == :fault(:bad_checksum) }
+  claim if garbled <= verdict < silent { result == :fault(:garbled) }
+  claim if silent <= verdict < cut_short { result == :fault(:silent) }
+  claim if cut_short <= verdict < not_idle { result == :fault(:cut_short) }
+  claim if not_idle <= verdict { result == :fault(:not_idle) }
+
   if period_count <= verdict < 1 << 12 {
     :sensor(Sensor { kind: SensorKind.all[(verdict - period_count) >> 8], value: u8.wrap(verdict) })
   } else {
@@ -130,3 +149,15 @@ fn list_faults() -> [Fault; 33] {
 }
 
 spec fn received_in(digits: u32) -> u32 { digits.reverse_bits() >> 12 }
+
+// True for 0 and for each of the faults that a reader can give.
+pub spec fn is_code(fault: u32) -> Bool {
+  fault == 0 or fault == garbled or fault == silent or fault == cut_short or fault == not_idle
+}
+
+pub spec fn reply_for(digits: u32, fault: u32) -> Reply {
+  if fault == 0 { return decode(received_in(digits)) }
+  if fault == garbled { return :fault(:garbled) }
+  if fault == silent { return :fault(:silent) }
+  if fault == cut_short { :fault(:cut_short) } else { :fault(:not_idle) }
+}
