@@ -5,6 +5,8 @@
 // All of the motors' pins pulse until a zero's pulse ends, and those in the plane until a one's
 // does. A `Plan` does both from tables, for the sizes that most codes have.
 
+part proofs/builder
+
 import ./pins { Pins }
 import ./plan { Plan }
 import ./timing { FrameBits, Level, PulseCode, Timer, Timing, TimingError }
@@ -20,6 +22,7 @@ pub type Builder {
   plan: Plan?,
 }
   claim if @plan is some(tables) { tables.largest_frame == (1 << @frame_bits) - 1 }
+  claim if @plan is some(tables) { tables.is_for(@pins, @timing, @frame_bits) }
 
 pub type BuildError = wrong_frame_count | wrong_word_count | frame_too_wide(Size)
 
@@ -39,6 +42,9 @@ pub fn Builder.new(take pins: Pins, timer: Timer, code: PulseCode) -> Builder fa
     timer.min_divider <= result.timing.divider <= timer.max_divider
   }
 
+  // It keeps the pins and the code that it's given, and is only refused if the timing is.
+  claim if succeeds { identical(result.pins, old pins) and result.is_for(code) }
+
   chosen = Timing.choose(timer, code)
   planned = Plan.of(pins, chosen, code.frame_bits)
   Builder { pins, timing: chosen, frame_bits: code.frame_bits, idle: code.idle, plan: planned }
@@ -50,6 +56,12 @@ pub fn Builder.word_count(self) -> Size { @frame_bits * @timing.bit_ticks + @tim
 // Returns the words that send frames[m] to motor m. A pin with no motor stays at its level in
 // `levels`, whose bits at the motors' pins are ignored.
 pub fn Builder.build(self, frames: [u32], levels: u32) -> List<u32> fails BuildError {
+  claim fails
+    == (frames.size != @pins.motor_count() or frames.any(frame => frame >= 1 << @frame_bits))
+  claim if succeeds {
+    result.size == @word_count() and @sends(frames, levels, result)
+  }
+
   var words = List.filled(@word_count(), u32(0))
   @build_into(frames, levels, edit words)
   words
@@ -65,15 +77,15 @@ pub fn Builder.build_into(self, frames: [u32], levels: u32, edit words: [u32]) f
       or frames.any(frame => frame >= 1 << @frame_bits))
 
   // Each motor's pin carries its own frame's waveform.
-  tested claim if succeeds {
+  claim if succeeds {
     every motor, pin in @pins.by_motor {
       every tick, word in words { has_bit(word, pin) == @is_high(frames[motor], tick) }
     }
   }
 
   // Pins with no motor keep their levels, and the motors' pins are idle when the frame ends.
-  tested claim if succeeds { words.all(word => (word ^ levels) & ~@pins.mask == 0) }
-  tested claim if succeeds { words.last() == @idle_word(levels) }
+  claim if succeeds { words.all(word => (word ^ levels) & ~@pins.mask == 0) }
+  claim if succeeds { words.last() == @idle_word(levels) }
 
   if frames.size != @pins.motor_count() { fail :wrong_frame_count }
   if words.size != @word_count() { fail :wrong_word_count }
@@ -81,10 +93,15 @@ pub fn Builder.build_into(self, frames: [u32], levels: u32, edit words: [u32]) f
   if @plan is some(tables)
       and frames.size >= plan.min_motors
       and plan.min_words <= words.size <= plan.max_words {
-    if tables.build(frames, @idle_word(levels), edit words) { return }
+    if tables.build(frames, @idle_word(levels), edit words) {
+      proof planned_words_pulse(self, tables, frames, @idle_word(levels), words)
+      proof pulses_make_waveforms(self, frames, levels, words)
+      return
+    }
   }
 
   @build_by_bits(frames, levels, edit words)
+  proof pulses_make_waveforms(self, frames, levels, words)
 }
 
 // This is for any code, and also finds which frame is too wide.
@@ -93,12 +110,14 @@ simd fn Builder.build_by_bits(self, frames: [u32], levels: u32, edit words: [u32
   require frames.size == @pins.by_motor.size, words.size == @word_count()
   claim fails == frames.any(frame => frame >= 1 << @frame_bits)
   claim if fails { words == old words }
+  claim if succeeds { @has_pulses(frames, @idle_word(levels), words) }
 
   largest = u32.max_value() >> (32 - @frame_bits)
   if frames.find_where(frame => frame > largest) is some(motor) { fail :frame_too_wide(motor) }
 
   planes = @transpose(frames)
   @expand(planes[..@frame_bits], @idle_word(levels), edit words)
+  proof expanded_words_pulse(self, planes[..@frame_bits], frames, @idle_word(levels), words)
 }
 
 fn Builder.idle_word(self, levels: u32) -> u32 {
@@ -112,14 +131,22 @@ fn Builder.idle_word(self, levels: u32) -> u32 {
 // motors, that's faster than putting frames in lanes by pin and taking a mask of their top bits.
 inline fn Builder.transpose(self, frames: [u32]) -> [u32; 32] {
   require frames.size == @pins.by_motor.size
+  claim every b in 0..@frame_bits { result[b] == @plane(frames, frames.size, @bit_sent(b)) }
 
   var planes = [u32(0); 32]
   for first in 0..@frame_bits by planes_per_row {
+    invariant every b in 0..min(first, @frame_bits) {
+      planes[b] == @plane(frames, frames.size, @bit_sent(b))
+    }
+
     var frame_bit = [u32(0); planes_per_row], row = [u32(0); planes_per_row]
     top_bit = u32(1) << (@frame_bits - 1 - first)
     for k in 0..planes_per_row { frame_bit[k] = top_bit >> k }
 
+    prove every k in 0..planes_per_row { frame_bit[k] == @bit_sent(first + k) }
     for motor, frame in frames {
+      invariant every k in 0..planes_per_row { row[k] == @plane(frames, motor, frame_bit[k]) }
+
       pin_bit = u32(1) << @pins.by_motor[motor]
       for k in 0..planes_per_row {
         row[k] |= if frame & frame_bit[k] == 0 { 0 } else { pin_bit }
@@ -135,8 +162,13 @@ inline fn Builder.transpose(self, frames: [u32]) -> [u32; 32] {
 // A bit's last row may run into the start of the bits that follow it. So rows go from last to first
 // and bits from first to last, which overwrites those words. What runs into the gap is idle anyway.
 inline fn Builder.expand(self, planes: [u32], idle_word: u32, edit words: [u32]) {
+  proved require planes.size * @timing.bit_ticks <= words.size
+  claim every t, word in words { word == @expanded(planes, idle_word, t) }
+
   bit_ticks = @timing.bit_ticks
   for row_number in reverse 0..bit_ticks.ceil_div(ticks_per_row) {
+    invariant @is_expanded(planes, idle_word, words, planes.size, row_number * ticks_per_row)
+
     first = row_number * ticks_per_row
     zero_ends = i32((@timing.zero_ticks - first).clamp(0, ticks_per_row))
     one_ends = i32((@timing.one_ticks - first).clamp(0, ticks_per_row))
@@ -148,19 +180,44 @@ inline fn Builder.expand(self, planes: [u32], idle_word: u32, edit words: [u32])
       differs[k] = if zero_ends <= i32(k) and i32(k) < one_ends { u32.max_value() } else { 0 }
     }
 
+    prove every k in 0..ticks_per_row {
+      every plane in planes {
+        zeros[k] ^ (plane & differs[k]) == idle_word ^ @pulsing(plane, first + k)
+      }
+    }
+
     var at: Size = first
-    for plane in planes {
+    for b, plane in planes {
+      invariant at == first + b * bit_ticks
+      invariant @is_expanded(planes, idle_word, words, b, first)
+      invariant @is_expanded(planes, idle_word, words, planes.size, first + ticks_per_row)
+
+      spec before = words
       if at + ticks_per_row <= words.size {
         for k in 0..ticks_per_row { words[at + k] = zeros[k] ^ (plane & differs[k]) }
       } else {
         for k, _ in words[at..] { words[at + k] = zeros[k] ^ (plane & differs[k]) }
       }
 
+      proof row_is_expanded(self, planes, idle_word, before, words, b, first)
       at += bit_ticks
     }
   }
 
   words[planes.size * bit_ticks..].fill(idle_word)
+}
+
+pub spec fn Builder.is_for(self, code: PulseCode) -> Bool {
+  @frame_bits == code.frame_bits and @idle == code.idle
+}
+
+// True if each motor's pin has its frame's waveform, and each other pin has its level.
+pub spec fn Builder.sends(self, frames: [u32], levels: u32, words: [u32]) -> Bool {
+  frames.size == @pins.by_motor.size
+    and (every word in words { (word ^ levels) & ~@pins.mask == 0 })
+    and every motor, pin in @pins.by_motor {
+      every tick, word in words { has_bit(word, pin) == @is_high(frames[motor], tick) }
+    }
 }
 
 // The level of a single motor's line.

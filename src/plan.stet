@@ -4,7 +4,9 @@
 // word of the list is then one of 18 choices: a plane, the word in which every motor pulses, or
 // the idle word. So a lookup in those makes 16 words at a time.
 
-import ./pins { Pins, port_width }
+part proofs/plan
+
+import ./pins { Pin, Pins, port_width }
 import ./timing { FrameBits, Timing }
 
 // A plan is for lists of these sizes, which DShot's are on any usual clock.
@@ -29,6 +31,7 @@ pub type Plan {
 // Returns none if the frames are too wide for a plan, or the list or the motors don't suit one.
 pub fn Plan.of(pins: Pins, timing: Timing, frame_bits: FrameBits) -> Plan? {
   claim if result is some(plan) { plan.largest_frame == (1 << frame_bits) - 1 }
+  claim if result is some(plan) { plan.is_for(pins, timing, frame_bits) }
 
   motor_count = pins.by_motor.size
   pulsed_ticks = frame_bits * timing.bit_ticks
@@ -38,6 +41,10 @@ pub fn Plan.of(pins: Pins, timing: Timing, frame_bits: FrameBits) -> Plan? {
   half = half_row(motor_count)
   var frame_bytes = [u8(0); 2 * port_width]
   for motor, pin in pins.by_motor {
+    invariant every earlier in 0..motor {
+      loads(frame_bytes, pins.by_motor[earlier], lane_of(earlier, motor_count))
+    }
+
     lane = if motor < half { motor } else { 2 * half - (motor_count - motor) }
     frame_bytes[pin] = u8(4 * lane)
     frame_bytes[port_width + pin] = u8(4 * lane + 1)
@@ -45,6 +52,9 @@ pub fn Plan.of(pins: Pins, timing: Timing, frame_bits: FrameBits) -> Plan? {
 
   var choices = [all_idle; max_words]
   for at in 0..pulsed_ticks {
+    invariant every t in 0..at { choices[t] == choice_at(timing, frame_bits, t) }
+    invariant every t in at..max_words { choices[t] == all_idle }
+
     (bits_sent, tick) = (at / timing.bit_ticks, at % timing.bit_ticks)
     if tick < timing.one_ticks {
       choices[at] = if tick < timing.zero_ticks {
@@ -66,6 +76,7 @@ fn half_row(motor_count: Size) -> Int {
 // Returns false, and leaves the words alone, if a frame is too wide.
 pub inline fn Plan.build(self, frames: [u32], idle_word: u32, edit words: [u32]) -> Bool {
   require min_motors <= frames.size <= port_width, min_words <= words.size <= max_words
+  claim if result { @has_built(frames, idle_word, words) }
 
   match half_row(frames.size) {
     4 => @build_from_halves<4>(frames, idle_word, edit words)
@@ -83,6 +94,7 @@ simd fn Plan.build_from_halves<half>(
   require half <= frames.size <= 2 * half, min_words <= words.size <= max_words
   claim if result { frames.all(frame => frame <= @largest_frame) }
   claim result or words == old words
+  claim if result and half == half_row(frames.size) { @has_built(frames, idle_word, words) }
 
   var row = [u32(0); 2 * half], wide_lanes = u32(0)
   for k in 0..half { row[k] = frames[k] }
@@ -93,28 +105,78 @@ simd fn Plan.build_from_halves<half>(
 
   if wide_lanes != 0 { return false }
 
-  planes = @transpose(row)
+  choices = @words_to_choose(@transpose(row), idle_word)
+  @look_up(choices, edit words)
+  true
+}
+
+inline fn Plan.words_to_choose(self, planes: [u32; plane_count], idle_word: u32) -> [u32; 32] {
+  claim every k in 0..32 {
+    result[k] ^ idle_word
+      == if k < plane_count {
+        planes[k] & @pin_mask
+      } else if k == all_pulsing {
+        @pin_mask
+      } else {
+        0
+      }
+  }
+
   var choices = [idle_word; 32]
   for k in 0..plane_count { choices[k] ^= planes[k] & @pin_mask }
   for k in 0..16 {
     choices[plane_count + k] ^= if k == 0 { @pin_mask } else { 0 }
   }
 
+  choices
+}
+
+inline fn Plan.look_up(self, choices: [u32; 32], edit words: [u32]) {
+  require min_words <= words.size <= max_words
+  claim every at, word in words { word == choices[@choices[at]] }
+
   // The last row may overlap the one before it.
   last = words.size - 16
   for at in 0..last by 16 {
+    invariant every t in 0..at { words[t] == choices[@choices[t]] }
+
     for k in 0..16 { words[at + k] = choices[@choices[at + k]] }
   }
 
   for k in 0..16 { words[last + k] = choices[@choices[last + k]] }
-  true
 }
 
 // Plane b has bit b of each motor's frame at its pin, and junk at the other pins.
 inline fn Plan.transpose<n>(self, row: [u32; n]) -> [u32; plane_count] {
-  var loaded = [u8(0); 4 * n], by_pin = [u8(0); 64], squares = [u64(0); 8]
+  claim every pin in 0..port_width {
+    every lane in 0..n {
+      if loads(@frame_bytes, pin, lane) {
+        every b in 0..plane_count { has_bit(result[b], pin) == has_bit(row[lane], b) }
+      }
+    }
+  }
+
+  transpose_bytes(@bytes_by_pin(row))
+}
+
+inline fn Plan.bytes_by_pin<n>(self, row: [u32; n]) -> [u8; 64] {
+  claim every i in 0..64 { result[i] == byte_of(row, @frame_bytes[i] % (4 * n)) }
+
+  var loaded = [u8(0); 4 * n], by_pin = [u8(0); 64]
   for i in 0..4 * n { loaded[i] = u8.wrap(row[i / 4] >> (8 * (i % 4))) }
   for i in 0..64 { by_pin[i] = loaded[@frame_bytes[i] % (4 * n)] }
+  by_pin
+}
+
+// Takes each pin's low byte, and then each one's high byte.
+inline fn transpose_bytes(by_pin: [u8; 64]) -> [u32; plane_count] {
+  claim every b in 0..plane_count {
+    every pin in 0..port_width {
+      has_bit(result[b], pin) == has_bit(by_pin[b / 8 * 32 + pin], b % 8)
+    }
+  }
+
+  var squares = [u64(0); 8]
   for k in 0..8 { squares[k] = transpose_square(by_pin.load_le64(8 * k)) }
 
   // A square has a byte for each of 8 planes, and four squares have a plane's 32 pins.
@@ -137,4 +199,10 @@ inline fn swap_bits<distance>(bits: u64, lower: u64) -> u64 {
   upper = lower <<% distance
   lowered = ((bits >> distance) & lower) | (bits & ~lower)
   ((bits <<% distance) & upper) | (lowered & ~upper)
+}
+
+spec fn byte_of(row: [u32], at: Int) -> u8 {
+  require 0 <= at < 4 * row.size
+
+  u8.wrap(row[at / 4] >> (8 * (at % 4)))
 }
