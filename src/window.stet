@@ -10,8 +10,10 @@
 // A lane then has the block's sample r at bit pin + 11 * r. So the samples at the same place in
 // their triples are side by side, and a third of them come from each block.
 
+part proofs/window
+
 import masks
-import ./pins { Pins, port_width }
+import ./pins { Pin, Pins, port_width }
 
 pub const size = 96
 
@@ -31,6 +33,8 @@ pub type Wiring {
 pub data Edges<n> { early: [u32; n], middle: [u32; n], late: [u32; n] }
 
 pub fn Wiring.new(pins: Pins) -> Wiring {
+  claim result.is_for(pins)
+
   var wiring = Wiring {
     mask: pins.mask,
     pin_bits: [0; port_width],
@@ -41,6 +45,11 @@ pub fn Wiring.new(pins: Pins) -> Wiring {
   }
 
   for k in 0..port_width {
+    invariant wiring.mask == pins.mask
+    invariant every motor in 0..min(k, pins.by_motor.size) {
+      wiring.connects(motor, pins.by_motor[motor])
+    }
+
     pin = pins.by_motor.get(k) else pins.by_motor.first() else 0
     wiring.pin_bits[k] = u32(1) << pin
     for byte in 0..4 {
@@ -60,10 +69,17 @@ pub fn Wiring.new(pins: Pins) -> Wiring {
 pub inline fn next_start(samples: [u32], from: Size, pin_mask: u32) -> Size {
   require from + size <= samples.size
   claim from <= result <= samples.size - size
+  claim every t in from..result { samples[t] & pin_mask == pin_mask }
+  claim result == samples.size - size or samples[result] & pin_mask != pin_mask
 
   last = samples.size - size
   var at: Size = from
-  while at + 32 < last and is_idle(samples[at..at + 32], pin_mask) { at += 32 }
+  while at + 32 < last and is_idle(samples[at..at + 32], pin_mask) {
+    invariant every t in from..at { samples[t] & pin_mask == pin_mask }
+
+    at += 32
+  }
+
   if at + 32 >= last {
     // Going back over some samples keeps this from looking at the replies that are in that window.
     at = max(from, last - 32)
@@ -75,6 +91,7 @@ pub inline fn next_start(samples: [u32], from: Size, pin_mask: u32) -> Size {
 
 inline fn is_idle(block: [u32], pin_mask: u32) -> Bool {
   require block.size == 32
+  claim result == every sample in block { sample & pin_mask == pin_mask }
 
   masks.bitmask_x16(t => ~(block[t] & block[t + 16]) & pin_mask != 0) == 0
 }
@@ -82,18 +99,37 @@ inline fn is_idle(block: [u32], pin_mask: u32) -> Bool {
 // Each line is taken to have been high before the window.
 pub inline fn edges_in<n>(window: [u32], wiring: Wiring) -> Edges<n> {
   require window.size == size, n <= port_width
+  claim every k in 0..n {
+    every pin in 0..port_width {
+      if wiring.connects(k, pin) {
+        are_edges(result.early[k], result.middle[k], result.late[k], window, pin)
+      }
+    }
+  }
 
   a = transpose<n>(window[..32], wiring)
   b = transpose<n>(window[32..64], wiring)
   c = transpose<n>(window[64..], wiring)
   var early = [u32(0); n], middle = [u32(0); n], late = [u32(0); n]
   for k in 0..n {
+    invariant every j in 0..k {
+      every pin in 0..port_width {
+        if wiring.connects(j, pin) { are_edges(early[j], middle[j], late[j], window, pin) }
+      }
+    }
+
     first = wiring.levels_at(0, k, a[k], b[k], c[k])
     second = wiring.levels_at(1, k, c[k], a[k], b[k])
     third = wiring.levels_at(2, k, b[k], c[k], a[k])
     early[k] = first ^ ((third <<% 1) | 1)
     middle[k] = second ^ first
     late[k] = third ^ second
+    prove every pin in 0..port_width {
+      if wiring.connects(k, pin) { are_edges(early[k], middle[k], late[k], window, pin) }
+    } by {
+      blocks_give_levels(wiring, k, pin, window, a[k], b[k], c[k])
+      levels_give_edges(first, second, third, window, pin)
+    }
   }
 
   Edges { early, middle, late }
@@ -109,6 +145,11 @@ inline fn Wiring.levels_at(self, place: Int, k: Int, low: u32, middle: u32, high
 
 inline fn transpose<n>(block: [u32], wiring: Wiring) -> [u32; n] {
   require block.size == 32, n <= port_width
+  claim every k in 0..n {
+    every pin in 0..port_width {
+      if wiring.connects(k, pin) { is_transposed(result[k], block, pin) }
+    }
+  }
 
   var rows = [u32(0); 32], lanes = [u32(0); n]
   for r in 0..32 { rows[r] = block[r].rotate_left(Int(row_turns[r] & 31)) }
@@ -117,10 +158,22 @@ inline fn transpose<n>(block: [u32], wiring: Wiring) -> [u32; n] {
   // It's quicker to gather the columns that have 12 more rows to go than to move them first.
   (near, far) = (gather<n>(raised, wiring, 0), gather<n>(raised, wiring, 12))
   for k in 0..n { lanes[k] = blend(0xf0f0_f0f0, far[k], near[k]) }
+  prove every k in 0..n {
+    every pin in 0..port_width {
+      if wiring.connects(k, pin) { is_transposed(lanes[k], block, pin) }
+    }
+  } by {
+    gathering_transposes(block, rows, raised, near[k], far[k], pin)
+  }
+
   lanes
 }
 
 inline fn raise_columns<distance>(rows: [u32; 32], columns: u32) -> [u32; 32] {
+  claim every r in 0..32 {
+    result[r] == blend(columns, rows[(r + distance) % 32], rows[r])
+  }
+
   var raised = [u32(0); 32]
   for r in 0..32 {
     raised[r] = blend(columns, rows[(r + distance) % 32], rows[r])
@@ -131,6 +184,11 @@ inline fn raise_columns<distance>(rows: [u32; 32], columns: u32) -> [u32; 32] {
 
 inline fn gather<n>(rows: [u32; 32], wiring: Wiring, rows_below: u8) -> [u32; n] {
   require n <= port_width
+  claim every k in 0..n {
+    every pin in 0..port_width {
+      if wiring.connects(k, pin) { is_gathered(result[k], rows, pin, rows_below) }
+    }
+  }
 
   var bytes = [u8(0); 128], gathered = [u8(0); 4 * n], lanes = [u32(0); n]
   for i in 0..128 { bytes[i] = u8.wrap(rows[i / 4] >> (8 * (i % 4))) }
@@ -139,6 +197,15 @@ inline fn gather<n>(rows: [u32; 32], wiring: Wiring, rows_below: u8) -> [u32; n]
   }
 
   for k in 0..n { lanes[k] = gathered.load_le32(4 * k) }
+  prove are_bytes(bytes, rows) and are_bytes(gathered, lanes)
+  prove every k in 0..n {
+    every pin in 0..port_width {
+      if wiring.connects(k, pin) { is_gathered(lanes[k], rows, pin, rows_below) }
+    }
+  } by {
+    bytes_are_gathered(wiring, k, pin, rows, rows_below, bytes, gathered, lanes)
+  }
+
   lanes
 }
 
