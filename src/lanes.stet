@@ -6,7 +6,10 @@
 // to a whole number of bits. A block of samples is transposed into a mask of edges for each pin,
 // and then all of the lanes step through their edges together.
 
+part proofs/lanes
+
 import masks
+import ./line { Progress, RunLength, ShortestRuns }
 import ./pins { Pin }
 import ./reply { Reply, symbol_bits }
 
@@ -14,11 +17,6 @@ const block_size = 32
 
 const start_bit: u32 = 1 << symbol_bits
 const not_started: u32 = 1 << 31
-
-// The fewest samples that round to 1, 2, 3 and 4 bits. No reply has a run of four, so that's a
-// pause.
-pub type ShortestRuns = [RunLength; 4]
-pub type RunLength = i32 where 0 <= it < 1 << 30
 
 // How far each of n motors has got with its reply.
 type Lanes<n> {
@@ -40,6 +38,8 @@ pub simd fn read<n>(
   edit replies: [Reply],
 ) {
   require samples.size > 0, 1 <= pins.size <= n, replies.size == pins.size
+  proved require line.are_rising(shortest_runs)
+  claim every k, pin in pins { replies[k] == line.reply_on(samples, pin, shortest_runs) }
 
   lanes = follow<n>(samples, pins, shortest_runs)
   var digits = [u32(0); n], faults = [u32(0); n]
@@ -56,19 +56,39 @@ pub simd fn read<n>(
     }
   }
 
+  prove every k in 0..pins.size {
+    reply.is_code(faults[k])
+      and digits[k] == digits_of(lanes.edges_seen[k])
+      and faults[k] == fault_of(lanes.cursor[k], lanes.glitches[k])
+  }
+
   reply.decode_all(digits, faults, edit replies)
   for k, pin in pins {
+    invariant every j in 0..k { replies[j] == line.reply_on(samples, pins[j], shortest_runs) }
+    invariant every j in k..pins.size { replies[j] == reply.reply_for(digits[j], faults[j]) }
+
     if (samples[0] >> pin) & 1 == 0 { replies[k] = :fault(:not_idle) }
   }
 }
 
 inline fn follow<n>(samples: [u32], pins: [Pin], shortest_runs: ShortestRuns) -> Lanes<n> {
   require samples.size > 0, 1 <= pins.size <= n
+  proved require line.are_rising(shortest_runs)
+  claim every k, pin in pins {
+    if has_bit(samples[0], pin) {
+      reply_of(result.cursor[k], result.edges_seen[k], result.glitches[k])
+        == line.reply_on(samples, pin, shortest_runs)
+    }
+  }
 
   // A spare lane repeats the first pin, so that it never adds a step.
   var lane_pins = [u32(pins[0]); n], pin_mask = u32(0)
   for k, pin in pins { lane_pins[k] = u32(pin) }
-  for pin in pins { pin_mask |= u32(1) << pin }
+  for k, pin in pins {
+    invariant every j in 0..k { has_bit(pin_mask, pins[j]) }
+
+    pin_mask |= u32(1) << pin
+  }
 
   pause = shortest_runs[3]
   var lanes = Lanes<n> {
@@ -81,7 +101,20 @@ inline fn follow<n>(samples: [u32], pins: [Pin], shortest_runs: ShortestRuns) ->
   // The next block is transposed before this one is stepped through, so that the two overlap.
   no_edges = Block<n> { edges: [0; n], most_edges: 0 }
   var block = no_edges, start: Size = 1, end: Size = 1
+  prove every k, pin in pins {
+    follows(lanes.lane(k), samples, pin, shortest_runs, 1, 1) and marks(0, samples, pin, 1, 1)
+  } by {
+    a_fresh_lane_follows(samples, pin, shortest_runs)
+  }
+
   while start < samples.size {
+    invariant 1 <= start <= end <= samples.size
+    invariant block.counts_edges()
+    invariant every k, pin in pins { marks(block.edges[k], samples, pin, start, end) }
+    invariant every k, pin in pins {
+      follows(lanes.lane(k), samples, pin, shortest_runs, start, start)
+    }
+
     decreases 2 * samples.size - start - end
 
     next_start = next_change(samples, end, pin_mask)
@@ -91,15 +124,43 @@ inline fn follow<n>(samples: [u32], pins: [Pin], shortest_runs: ShortestRuns) ->
       no_edges
     }
 
+    spec before = lanes
     lanes.step_through(block, shortest_runs)
     lanes.pass_time(next_start - start, pause)
+    prove every k, pin in pins {
+      follows(lanes.lane(k), samples, pin, shortest_runs, next_start, next_start)
+    } by {
+      still_pins_have_no_edges(samples, pin, pin_mask, end, next_start)
+      a_block_is_followed(
+        before.lane(k),
+        block.edges[k],
+        block.most_edges,
+        samples,
+        pin,
+        shortest_runs,
+        start,
+        end,
+        next_start,
+      )
+    }
+
     (block, start, end) = (next, next_start, min(next_start + block_size, samples.size))
   }
 
   // The last run has no edge to end it, so it counts for as long as it was sampled.
+  spec unfinished = lanes
   for k in 0..n {
     moved = advance(lanes.cursor[k], i32(0) -% lanes.last_edge[k], shortest_runs)
     lanes.cursor[k] = if lanes.cursor[k] == not_started { not_started } else { moved }
+  }
+
+  prove every k, pin in pins {
+    if has_bit(samples[0], pin) {
+      reply_of(lanes.cursor[k], lanes.edges_seen[k], lanes.glitches[k])
+        == line.reply_on(samples, pin, shortest_runs)
+    }
+  } by {
+    the_last_run_gives_the_reply(unfinished.lane(k), samples, pin, shortest_runs)
   }
 
   lanes
@@ -109,6 +170,7 @@ inline fn follow<n>(samples: [u32], pins: [Pin], shortest_runs: ShortestRuns) ->
 inline fn next_change(samples: [u32], from: Size, pin_mask: u32) -> Size {
   require 1 <= from <= samples.size
   claim from <= result <= samples.size
+  claim every t in from..result { (samples[t] ^ samples[from - 1]) & pin_mask == 0 }
 
   before = samples[from - 1]
   var at: Size = from
@@ -124,6 +186,12 @@ inline fn next_change(samples: [u32], from: Size, pin_mask: u32) -> Size {
 
 inline fn block_at<n>(samples: [u32], start: Size, lane_pins: [u32; n]) -> Block<n> {
   require 1 <= start <= samples.size
+  claim result.counts_edges()
+  claim every k, pin in lane_pins {
+    if pin < 32 {
+      marks(result.edges[k], samples, Int(pin), start, min(start + block_size, samples.size))
+    }
+  }
 
   var changes = [u32(0); block_size]
   if start + block_size <= samples.size {
@@ -133,6 +201,7 @@ inline fn block_at<n>(samples: [u32], start: Size, lane_pins: [u32; n]) -> Block
   }
 
   edges_by_pin = transpose(changes)
+  proof changes_mark_edges(samples, start, changes, edges_by_pin)
   var edges = [u32(0); n], most_edges = u32(0)
   for k in 0..n { edges[k] = edges_by_pin[lane_pins[k] & 31] }
   for k in 0..n { most_edges = max(most_edges, u32(edges[k].count_ones())) }
@@ -170,9 +239,27 @@ inline fn swap_corners<width>(rows: [u32; 32], low_bits: u32) -> [u32; 32] {
 // A lane that has run out of edges takes runs of no samples, which change nothing. The arithmetic
 // can't overflow, since last_edge is between -pause and block_size, and `-%` keeps it unguarded.
 inline fn Lanes.step_through<n>(edit self, block: Block<n>, shortest_runs: ShortestRuns) {
+  claim every k in 0..n {
+    @lane(k) == after_steps((old self).lane(k), block.edges[k], block.most_edges, shortest_runs)
+  }
+
   var edges = block.edges
-  for _ in 0..block.most_edges {
+  for taken in 0..block.most_edges {
+    invariant every k in 0..n {
+      after_steps(@lane(k), edges[k], block.most_edges - taken, shortest_runs)
+        == after_steps((old self).lane(k), block.edges[k], block.most_edges, shortest_runs)
+    }
+
+    spec before = self
+    spec edges_before = edges
     for k in 0..n {
+      invariant every j in 0..k {
+        @lane(j) == after_step(before.lane(j), edges_before[j], shortest_runs)
+          and edges[j] == without_first(edges_before[j])
+      }
+
+      invariant every j in k..n { @lane(j) == before.lane(j) and edges[j] == edges_before[j] }
+
       has_edge = edges[k] != 0
       later_edges = edges[k] & (edges[k] -% 1)
       edge = if has_edge { position_of(edges[k] ^ later_edges) } else { @last_edge[k] }
@@ -188,6 +275,10 @@ inline fn Lanes.step_through<n>(edit self, block: Block<n>, shortest_runs: Short
 
 // Moves the start of the block forward.
 inline fn Lanes.pass_time<n>(edit self, sample_count: Size, pause: RunLength) {
+  claim every k in 0..n {
+    @lane(k) == after_time((old self).lane(k), sample_count, pause)
+  }
+
   // After this long, every edge is more than a pause ago, and it doesn't matter how much more.
   passed = i32(min(sample_count, Int(pause) + block_size))
   for k in 0..n { @last_edge[k] = max(@last_edge[k] -% passed, -pause) }

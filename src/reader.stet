@@ -1,6 +1,7 @@
 // Separates the replies in a list of sampled port words, and checks each one.
 
-import ./lanes { RunLength, ShortestRuns }
+import ./lanes
+import ./line { RunLength, ShortestRuns }
 import ./pins { Pins }
 import ./reply { Reply }
 import ./timing { Divider, Timer }
@@ -20,6 +21,7 @@ pub type Reader {
   shortest_runs: ShortestRuns,
   wiring: Wiring?,  // This is there if the rate suits `triples`, which is the quicker way to read.
 }
+  claim line.are_rising(@shortest_runs)
 
 pub type SamplingError = no_dividers | too_slow
 pub type ReadError = wrong_reply_count
@@ -95,6 +97,7 @@ fn Reader.read_all(self, samples: [u32], edit replies: [Reply]) {
 
 fn Reader.read_by_edges(self, samples: [u32], edit replies: [Reply]) {
   require replies.size == @pins.by_motor.size
+  claim @reads(samples, replies)
 
   if samples.is_empty() {
     replies.fill(:fault(:silent))
@@ -103,6 +106,10 @@ fn Reader.read_by_edges(self, samples: [u32], edit replies: [Reply]) {
 
   // Sixteen lanes take less time than eight do twice.
   for first in 0..replies.size by 16 {
+    invariant every motor in 0..min(first, replies.size) {
+      replies[motor] == line.reply_on(samples, @pins.by_motor[motor], @shortest_runs)
+    }
+
     end = min(first + 16, replies.size)
     pins = @pins.by_motor[first..end]
     if pins.size <= 8 {
@@ -110,5 +117,12 @@ fn Reader.read_by_edges(self, samples: [u32], edit replies: [Reply]) {
     } else {
       lanes.read<16>(samples, pins, @shortest_runs, edit replies[first..end])
     }
+  }
+}
+
+// True if each motor's reply is what its own pin says.
+pub spec fn Reader.reads(self, samples: [u32], replies: [Reply]) -> Bool {
+  replies.size == @pins.by_motor.size and every motor, pin in @pins.by_motor {
+    replies[motor] == line.reply_on(samples, pin, @shortest_runs)
   }
 }

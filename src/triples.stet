@@ -11,14 +11,12 @@
 // which is a glitch. Three zeros in a row are never valid symbols, so a pause needs no test of its
 // own.
 
-import ./lanes { ShortestRuns }
-import ./reply { Reply, symbol_bits }
+import ./line { ShortestRuns, reply_digits }
+import ./reply { Reply }
 import ./window { Edges, Wiring }
 
 // This module is for any rate at which runs round like this, which is 3 to 3.14 samples a bit.
 pub const shortest_runs: ShortestRuns = [2, 5, 8, 11]
-
-const reply_digits = 1 + symbol_bits
 
 // A reply that starts in one of these triples, and loses a digit, may not be whole in its window.
 const too_late: u32 = ~0x3ff

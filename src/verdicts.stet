@@ -155,8 +155,15 @@ pub spec fn is_code(fault: u32) -> Bool {
   fault == 0 or fault == garbled or fault == silent or fault == cut_short or fault == not_idle
 }
 
+// The reply that 20 digits stand for, with the first one lowest.
+pub spec fn spelled_by(digits: u32) -> Reply {
+  opaque
+
+  decode(received_in(digits))
+}
+
 pub spec fn reply_for(digits: u32, fault: u32) -> Reply {
-  if fault == 0 { return decode(received_in(digits)) }
+  if fault == 0 { return spelled_by(digits) }
   if fault == garbled { return :fault(:garbled) }
   if fault == silent { return :fault(:silent) }
   if fault == cut_short { :fault(:cut_short) } else { :fault(:not_idle) }

@@ -1,4 +1,4 @@
-// Lemmas for the claims on `rpm` and `decode_all`.
+// Lemmas for the claims on `rpm` and `decode_all`, and for the readers.
 
 part of reply
 
@@ -28,4 +28,19 @@ proof fn verdict_gives_reply(digits: u32, fault: u32) {
   } by {
     cases fault == 0
   }
+}
+
+pub proof fn later_digits_are_ignored(a: u32, b: u32) {
+  require (a ^ b) & 0xf_ffff == 0
+  claim spelled_by(a) == spelled_by(b)
+
+  prove received_in(a) == received_in(b) by bits
+}
+
+// No symbols have three zeros in a row, even between two of them.
+pub proof fn three_zeros_are_garbled(digits: u32) {
+  require ~digits & (~digits >> 1) & (~digits >> 2) & 0x3_ffff != 0
+  claim spelled_by(digits) == :fault(:garbled)
+
+  prove not has_symbols(received_in(digits)) by bits
 }
