@@ -11,6 +11,8 @@
 // which is a glitch. Three zeros in a row are never valid symbols, so a pause needs no test of its
 // own.
 
+part proofs/slips
+
 import ./line { ShortestRuns, reply_digits }
 import ./reply { Reply }
 import ./window { Edges, Wiring }
@@ -144,10 +146,7 @@ inline fn read_window<n>(edges: Edges<n>, is_last: Bool) -> Lines<n> {
   }
 
   var drafts = Drafts { digits: drafted, gains, losses, early: earlies }
-  for _ in 0..32 {
-    drafts.correct_first_slips()
-    if is_zero(drafts.gains) & is_zero(drafts.losses) { break }
-  }
+  drafts.correct_slips()
 
   var digits = [u32(0); n], faults = [u32(0); n]
   for k in 0..n {
@@ -192,6 +191,7 @@ inline fn follows(chosen: u32, any: u32) -> u32 { ~(any -% (chosen <<% 1)) }
 
 inline fn is_zero<n>(row: [u32; n]) -> Bool {
   require n <= 32
+  claim result == every lane in row { lane == 0 }
 
   var lanes = u32(0)
   for k in 0..n {
@@ -201,9 +201,34 @@ inline fn is_zero<n>(row: [u32; n]) -> Bool {
   lanes == 0
 }
 
+inline fn Drafts.correct_slips<n>(edit self) {
+  require n <= 32
+  claim every k in 0..n { @digits[k] == final_digits((old self).lane(k), 32) }
+
+  for round in 0..32 {
+    invariant every k in 0..n {
+      final_digits(@lane(k), 32 - round) == final_digits((old self).lane(k), 32)
+    }
+
+    @correct_first_slips()
+    if is_zero(@gains) & is_zero(@losses) {
+      prove every k in 0..n { final_digits(@lane(k), 31 - round) == @digits[k] } by {
+        settled_digits_are_final(@lane(k), 32, 31 - round)
+      }
+
+      break
+    }
+  }
+}
+
 // Corrects each lane for its first slip, and moves the later ones along with their digits.
 inline fn Drafts.correct_first_slips<n>(edit self) {
+  claim every k in 0..n { @lane(k) == after_round((old self).lane(k)) }
+
   for k in 0..n {
+    invariant every j in 0..k { @lane(j) == after_round((old self).lane(j)) }
+    invariant every j in k..n { @lane(j) == (old self).lane(j) }
+
     slips = @gains[k] | @losses[k]
     slip = slips & ~(slips -% 1)
     is_gain = @gains[k] & slip != 0
