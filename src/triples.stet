@@ -11,9 +11,9 @@
 // which is a glitch. Three zeros in a row are never valid symbols, so a pause needs no test of its
 // own.
 
-part proofs/slips
+part proofs/slips, proofs/tally, proofs/window_lane
 
-import ./line { ShortestRuns, reply_digits }
+import ./line { Progress, ShortestRuns, reply_digits }
 import ./reply { Reply }
 import ./window { Edges, Wiring }
 
