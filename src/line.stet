@@ -4,6 +4,8 @@
 // A line idles high, and a reply starts when it falls. Each edge starts a run of one level. That
 // gives a digit as it passes the middle of each bit: a one for the first, and then zeros.
 
+part proofs/line
+
 import ./pins { Pin }
 import ./reply { Reply, symbol_bits }
 

@@ -22,6 +22,9 @@ pub type Reader {
   wiring: Wiring?,  // This is there if the rate suits `triples`, which is the quicker way to read.
 }
   claim line.are_rising(@shortest_runs)
+  claim if @wiring is some(wiring) {
+    wiring.is_for(@pins) and @shortest_runs == triples.shortest_runs
+  }
 
 pub type SamplingError = no_dividers | too_slow
 pub type ReadError = wrong_reply_count
@@ -66,6 +69,8 @@ pub fn Reader.new(take pins: Pins, timer: Timer, bit_hz: BitRate) -> Reader fail
 
 // Returns each motor's reply. The samples have to begin while the lines are idle.
 pub fn Reader.read(self, samples: [u32]) -> List<Reply> {
+  claim @reads(samples, result)
+
   var replies = List.filled(@pins.motor_count(), Reply.fault(:silent))
   @read_all(samples, edit replies)
   replies
@@ -76,6 +81,7 @@ pub fn Reader.read_into(self, samples: [u32], edit replies: [Reply]) fails ReadE
   claim never allocates
   claim fails == (replies.size != @pins.motor_count())
   claim if fails { replies == old replies }
+  claim if succeeds { @reads(samples, replies) }
 
   if replies.size != @pins.motor_count() { fail :wrong_reply_count }
   @read_all(samples, edit replies)
@@ -83,8 +89,10 @@ pub fn Reader.read_into(self, samples: [u32], edit replies: [Reply]) fails ReadE
 
 fn Reader.read_all(self, samples: [u32], edit replies: [Reply]) {
   require replies.size == @pins.by_motor.size
+  claim @reads(samples, replies)
 
   if @wiring is some(wiring) and samples.size >= window.size {
+    proof window.each_motor_has_a_lane(wiring, @pins)
     if replies.size <= 16 {
       triples.read<16>(samples, wiring, edit replies)
     } else {

@@ -11,9 +11,10 @@
 // which is a glitch. Three zeros in a row are never valid symbols, so a pause needs no test of its
 // own.
 
-part proofs/slips, proofs/tally, proofs/window_lane
+part proofs/slips, proofs/tally, proofs/window_lane, proofs/windows
 
 import ./line { Progress, ShortestRuns, reply_digits }
+import ./pins { Pin }
 import ./reply { Reply }
 import ./window { Edges, Wiring }
 
@@ -39,12 +40,43 @@ type Drafts<n> {
 
 pub simd fn read<n>(samples: [u32], wiring: Wiring, edit replies: [Reply]) {
   require samples.size >= window.size, replies.size <= n <= 32
+  claim every k, given in replies {
+    if wiring.is_in_use(k) {
+      given == line.reply_on(samples, wiring.pin(k), shortest_runs)
+    }
+  }
 
   idle_pins = wiring.mask & samples[0]
   start = window.next_start(samples, 0, idle_pins)
   edges = window.edges_in<n>(samples[start..start + window.size], wiring)
+  prove every k in 0..n {
+    if wiring.is_in_use(k) and has_bit(samples[0], wiring.pin(k)) {
+      is_idle_before(samples, wiring.pin(k), start)
+    }
+  } by {
+    a_waiting_line_is_idle(samples, wiring.pin(k), idle_pins, 0, start)
+  }
+
+  prove are_edges_at(edges, samples, wiring, start)
+
   (usual, is_usual) = read_usual(edges, start + window.size == samples.size)
   lines = if is_usual and idle_pins == wiring.mask {
+    prove every k in 0..n {
+      if wiring.is_in_use(k) {
+        is_read(usual.digits[k], usual.faults[k], samples, wiring.pin(k))
+      }
+    } by {
+      prove has_bit(samples[0], wiring.pin(k))
+      a_window_reads_the_line(
+        marks_at(edges, k),
+        usual.digits[k],
+        usual.faults[k],
+        samples,
+        wiring.pin(k),
+        start,
+      )
+    }
+
     usual
   } else {
     read_windows(samples, start, edges, wiring)
@@ -58,11 +90,23 @@ pub simd fn read<n>(samples: [u32], wiring: Wiring, edit replies: [Reply]) {
 // If any line is otherwise, it returns false, with lines that mean nothing.
 inline fn read_usual<n>(edges: Edges<n>, is_last: Bool) -> (Lines<n>, Bool) {
   require n <= 32
+  claim every k in 0..n {
+    if result.1 {
+      result.0.faults[k] != unread
+        and marks_at(edges, k).is_read_as(result.0.digits[k], result.0.faults[k], is_last)
+    }
+  }
 
   // A line without edges is only silent if there are no more samples.
   unseen = if is_last { 0 } else { u32.max_value() }
   var digits = [u32(0); n], faults = [u32(0); n], doubts = [u32(0); n]
   for k in 0..n {
+    invariant every j in 0..k {
+      (doubts[j] == 0) == marks_at(edges, j).is_usual(is_last)
+        and digits[j] == marks_at(edges, j).usual_digits()
+        and faults[j] == if marks_at(edges, j).any() == 0 { reply.silent } else { 0 }
+    }
+
     (early, middle, late) = (edges.early[k], edges.middle[k], edges.late[k])
     any = early | middle | late
     (gains, losses) = (gains_in(early, late, any), losses_in(early, late, any) >> 1)
@@ -73,6 +117,12 @@ inline fn read_usual<n>(edges: Edges<n>, is_last: Bool) -> (Lines<n>, Bool) {
       | (up_to_start & (any | unseen) & too_late)
     digits[k] = corrected(any, slips, gains != 0, early) >> (up_to_start & ~too_late).count_ones()
     faults[k] = if any == 0 { reply.silent } else { 0 }
+  }
+
+  prove every k in 0..n {
+    if doubts[k] == 0 { marks_at(edges, k).is_read_as(digits[k], faults[k], is_last) }
+  } by {
+    the_shortcut_reads_alike(marks_at(edges, k), is_last)
   }
 
   (Lines { digits, faults }, is_zero(doubts))
@@ -87,6 +137,18 @@ inline fn read_windows<n>(
   wiring: Wiring,
 ) -> Lines<n> {
   require first_start + window.size <= samples.size, n <= 32
+  proved require are_edges_at(first_edges, samples, wiring, first_start)
+  proved require every k in 0..n {
+    if wiring.is_in_use(k) and has_bit(samples[0], wiring.pin(k)) {
+      is_idle_before(samples, wiring.pin(k), first_start)
+    }
+  }
+
+  claim every k in 0..n {
+    if wiring.is_in_use(k) {
+      is_read(result.digits[k], result.faults[k], samples, wiring.pin(k))
+    }
+  }
 
   var digits = [u32(0); n], faults = [u32(0); n]
   for k in 0..n {
@@ -94,24 +156,51 @@ inline fn read_windows<n>(
   }
 
   var start: Size = first_start, edges = first_edges
+  prove every k in 0..n {
+    if wiring.is_in_use(k) {
+      is_known(digits[k], faults[k], samples, wiring.pin(k), start)
+    }
+  } by {
+    the_first_sample_is_checked(digits[k], faults[k], samples, wiring.pin(k), start)
+  }
+
   loop {
+    invariant are_edges_at(edges, samples, wiring, start)
+    invariant are_known(digits, faults, samples, wiring, start)
     decreases samples.size - start
 
     is_last = start + window.size == samples.size
     lines = read_window(edges, is_last)
+    spec (old_digits, old_faults) = (digits, faults)
     for k in 0..n {
       digits[k] = if faults[k] == unread { lines.digits[k] } else { digits[k] }
       faults[k] = if faults[k] == unread { lines.faults[k] } else { faults[k] }
     }
 
+    proof a_window_adds_what_it_read(
+      Lines { digits: old_digits, faults: old_faults },
+      lines,
+      digits,
+      faults,
+      edges,
+      samples,
+      wiring,
+      start,
+    )
     if is_last { break }
     var waiting = u32(0)
     for k in 0..n {
+      invariant every j in 0..k {
+        if wiring.is_in_use(j) and faults[j] == unread { has_bit(waiting, wiring.pin(j)) }
+      }
+
       waiting |= if faults[k] == unread { wiring.pin_bits[k] } else { 0 }
     }
 
     if waiting == 0 { break }
+    spec from = start + 1
     start = window.next_start(samples, start + 1, waiting)
+    proof idle_samples_are_skipped(digits, faults, samples, wiring, waiting, from, start)
     edges = window.edges_in<n>(samples[start..start + window.size], wiring)
   }
 
@@ -120,10 +209,20 @@ inline fn read_windows<n>(
 
 inline fn read_window<n>(edges: Edges<n>, is_last: Bool) -> Lines<n> {
   require n <= 32
+  claim every k in 0..n {
+    marks_at(edges, k).is_read_as(result.digits[k], result.faults[k], is_last)
+  }
 
   var drafted = [u32(0); n], gains = [u32(0); n], losses = [u32(0); n], earlies = [u32(0); n]
   var glitches = [u32(0); n], counts = [i32(0); n]
   for k in 0..n {
+    invariant every j in 0..k {
+      Draft { digits: drafted[j], gains: gains[j], losses: losses[j], early: earlies[j] }
+          == marks_at(edges, j).triples().aligned()
+        and glitches[j] == marks_at(edges, j).glitches()
+        and counts[j] == marks_at(edges, j).count()
+    }
+
     (early, middle, late) = (edges.early[k], edges.middle[k], edges.late[k])
     any = early | middle | late
     start = any.trailing_zeros() & 31
@@ -150,8 +249,13 @@ inline fn read_window<n>(edges: Edges<n>, is_last: Bool) -> Lines<n> {
 
   var digits = [u32(0); n], faults = [u32(0); n]
   for k in 0..n {
+    invariant every j in 0..k { marks_at(edges, j).is_read_as(digits[j], faults[j], is_last) }
+
     digits[k] = drafts.digits[k] >> 1
     faults[k] = fault_of(drafts.digits[k], counts[k], glitches[k] != 0, is_last)
+    prove drafts.digits[k] == marks_at(edges, k).digits()
+      and faults[k] == marks_at(edges, k).fault(is_last)
+    proof a_window_is_read(marks_at(edges, k), is_last)
   }
 
   Lines { digits, faults }

@@ -328,7 +328,7 @@ proof fn nothing_is_spelled_before(triples: Draft, end: Int) {
 // A draft starts at its first edge.
 spec fn Draft.aligned(self) -> Draft { @starting_at(@digits.trailing_zeros() & 31) }
 
-pub proof fn corrections_spell_the_triples(triples: Draft, end: Int) {
+proof fn corrections_spell_the_triples(triples: Draft, end: Int) {
   require triples.digits != 0, triples.digits.trailing_zeros() <= end <= 32
   require triples.is_settled(0), triples.has_spaced_losses()
 

@@ -14,7 +14,9 @@ spec fn Tally.step(self, has_edge: Bool) -> Tally {
 
 // True if it starts with a one, and has nothing past its count.
 spec fn Spelling.is_sound(self) -> Bool {
-  @count >= 0 and @digits & ~below(min(@count, reply_digits)) == 0 and (@count == 0 or @digits != 0)
+  @count >= 0
+    and @digits & ~below(min(@count, reply_digits)) == 0
+    and (@count == 0 or has_bit(@digits, 0))
 }
 
 spec fn has_pause(digits: u32, count: Int) -> Bool {
@@ -62,7 +64,8 @@ proof fn a_one_is_added(digits: u32, count: Int) {
   require 0 <= count < reply_digits, digits & ~below(count) == 0
 
   spec with_one = digits | line.only_bit(count)
-  claim with_one & ~below(count + 1) == 0 and with_one != 0 by bits
+  claim with_one & ~below(count + 1) == 0
+    and has_bit(with_one, 0) == (count == 0 or has_bit(digits, 0)) by bits
   claim ends_with_run(with_one, count + 1, 1) by bits
   claim has_pause(with_one, count + 1) == has_pause(digits, count) by bits
 }

@@ -6,6 +6,21 @@ pub spec fn Wiring.is_for(self, pins: Pins) -> Bool {
   @mask == pins.mask and every motor, pin in pins.by_motor { @connects(motor, pin) }
 }
 
+// The pin that lane k is for.
+pub spec fn Wiring.pin(self, k: Int) -> Pin { (@pin_bits.get(k) else 1).trailing_zeros() % 32 }
+
+// True if lane k is for one of the motors' pins, as it is unless there are no motors.
+pub spec fn Wiring.is_in_use(self, k: Int) -> Bool {
+  @connects(k, @pin(k)) and has_bit(@mask, @pin(k))
+}
+
+pub proof fn each_motor_has_a_lane(wiring: Wiring, pins: Pins) {
+  require wiring.is_for(pins)
+  claim every motor, pin in pins.by_motor { wiring.is_in_use(motor) and wiring.pin(motor) == pin }
+
+  prove every pin in 0..port_width { (u32(1) << pin).trailing_zeros() == pin }
+}
+
 // True if lane k's entries in the tables are those for this pin.
 pub spec fn Wiring.connects(self, k: Int, pin: Pin) -> Bool {
   0 <= k < port_width

@@ -369,11 +369,11 @@ proof fn the_count_is_spelled(marks: Marks) {
 
 spec fn Marks.digits(self) -> u32 { final_digits(@triples().aligned(), 32) }
 
-pub proof fn digits_and_count_tell_the_line(marks: Marks) {
+proof fn digits_and_count_tell_the_line(marks: Marks) {
   require marks.any() != 0
 
   spec count = marks.count()
-  claim 0 <= count <= 64 and marks.digits() != 0
+  claim 0 <= count <= 64 and has_bit(marks.digits(), 0)
   claim is_told(
     marks.progress(32),
     marks.digits() & below(min(count, reply_digits)),
@@ -404,7 +404,7 @@ spec fn extends(whole: Spelling, spelled: Spelling) -> Bool {
 
 proof fn the_last_digit_is_dropped(digits: u32, spelled: Spelling, whole: Spelling) {
   require extends(whole, spelled), digits & below(min(whole.count, reply_digits)) == whole.digits
-  claim digits != 0 and digits & below(min(spelled.count, reply_digits)) == spelled.digits
+  claim has_bit(digits, 0) and digits & below(min(spelled.count, reply_digits)) == spelled.digits
 
   if spelled.count < reply_digits and whole != spelled {
     a_digit_is_masked_off(digits, spelled.digits, spelled.count)
