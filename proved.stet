@@ -1,6 +1,10 @@
 // The rules that have to hold, stated from a caller's side: what goes in, and what comes out.
 
-import ./motor_pulses { Builder, Level, Pins, PulseCode, Timer, Timing }
+import ./motor_pulses { Builder, Pins, PulseCode, Reader, Timer, Timing }
+import ./src/line
+import ./src/pins { Pin }
+import ./src/reader { runs_of }
+import ./src/reply { Symbols }
 
 // Each motor's pin carries a single-motor encoder's waveform, and each other pin keeps its level.
 pub proof fn each_pin_has_its_waveform(
@@ -37,4 +41,58 @@ spec fn is_high(code: PulseCode, timing: Timing, frame: u32, tick: Int) -> Bool 
   } else {
     code.idle == :high
   }
+}
+
+// A motor's reply doesn't depend on the other pins.
+pub proof fn other_pins_change_nothing(reader: Reader, motor: Size, a: [u32], b: [u32]) {
+  require motor < reader.pins.by_motor.size, a.size == b.size
+
+  spec pin = reader.pins.by_motor[motor]
+
+  require every t, sample in a { has_bit(sample, pin) == has_bit(b[t], pin) }
+
+  claim reader.read(a)[motor] == reader.read(b)[motor]
+
+  line.other_pins_are_ignored(a, b, pin, runs_of(reader), a.size)
+}
+
+// Whatever the samples are, anything but a fault means that the motor's line started idle and then
+// had a whole reply, whose bits pass the check.
+pub proof fn only_a_checked_reply_counts(reader: Reader, motor: Size, samples: [u32]) {
+  require motor < reader.pins.by_motor.size
+
+  spec pin = reader.pins.by_motor[motor]
+  spec heard = line.progress(samples, pin, runs_of(reader), samples.size)
+  claim if reader.read(samples)[motor] is not :fault(_) {
+    line.is_high(samples, pin, 0)
+      and heard.count == 21
+      and not heard.is_garbled
+      and reply.passes_check(bits_on(reader, pin, samples))
+  }
+
+  reply.digits_are_decoded(heard.digits >> 1)
+}
+
+// If the bits on a line are a good reply's but for one symbol, the motor's reply is a fault.
+pub proof fn one_damaged_symbol_gives_a_fault(
+  reader: Reader,
+  motor: Size,
+  samples: [u32],
+  sent: Symbols,
+) {
+  require motor < reader.pins.by_motor.size, reply.passes_check(sent)
+
+  spec pin = reader.pins.by_motor[motor]
+
+  require reply.are_one_symbol_apart(sent, bits_on(reader, pin, samples))
+
+  claim reader.read(samples)[motor] is :fault(_)
+
+  only_a_checked_reply_counts(reader, motor, samples)
+  reply.one_symbol_spoils_the_check(sent, bits_on(reader, pin, samples))
+}
+
+// The 20 bits that follow a line's start bit, when each run is rounded to whole bits.
+spec fn bits_on(reader: Reader, pin: Pin, samples: [u32]) -> u32 {
+  reply.received_in(line.progress(samples, pin, runs_of(reader), samples.size).digits >> 1)
 }

@@ -85,3 +85,11 @@ pub spec fn only_bit(place: Int) -> u32 {
 
 // True at any rate of three or more samples a bit.
 pub spec fn are_rising(runs: ShortestRuns) -> Bool { 1 < runs[0] < runs[1] < runs[2] < runs[3] }
+
+// True if these are the fewest samples that last a half, one and a half, and so on, of a bit, when
+// `bits` bits take as long as `samples` samples.
+pub spec fn round_to_nearest(runs: ShortestRuns, samples: Int, bits: Int) -> Bool {
+  every i, run in runs {
+    2 * (run - 1) * bits < (2 * i + 1) * samples <= 2 * run * bits
+  }
+}

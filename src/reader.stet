@@ -52,6 +52,12 @@ pub fn Reader.new(take pins: Pins, timer: Timer, bit_hz: BitRate) -> Reader fail
       and timer.clock_hz >= 3 * bit_hz * result.divider
   }
 
+  // It keeps the pins, and rounds each run to the nearest number of bits at this rate.
+  claim if succeeds {
+    identical(result.pins, old pins)
+      and line.round_to_nearest(runs_of(result), timer.clock_hz, bit_hz * result.divider)
+  }
+
   if timer.min_divider > timer.max_divider { fail :no_dividers }
   divider = min(timer.max_divider, timer.clock_hz / (min_samples_per_bit * bit_hz))
   if divider < timer.min_divider { fail :too_slow }
@@ -127,6 +133,8 @@ fn Reader.read_by_edges(self, samples: [u32], edit replies: [Reply]) {
     }
   }
 }
+
+pub spec fn runs_of(reader: Reader) -> ShortestRuns { reader.shortest_runs }
 
 // True if each motor's reply is what its own pin says.
 pub spec fn Reader.reads(self, samples: [u32], replies: [Reply]) -> Bool {

@@ -158,7 +158,7 @@ fn invert_symbols() -> [u32; 32] {
 }
 
 // A minute over the time of one turn of the shaft, to the nearest whole number. A half goes up.
-spec fn rpm_at(period: Int, pole_pairs: Int) -> Int {
+pub spec fn rpm_at(period: Int, pole_pairs: Int) -> Int {
   require period >= 1, pole_pairs >= 1
 
   turn_us = period * pole_pairs
@@ -206,29 +206,34 @@ spec fn has_symbols(received: u32) -> Bool {
     and nibble_at(received, 3) < 16
 }
 
-spec fn passes_check(received: u32) -> Bool {
+pub spec fn passes_check(received: u32) -> Bool {
   (a, b, c, d) =
     (nibble_at(received, 0), nibble_at(received, 1), nibble_at(received, 2), nibble_at(received, 3))
   a < 16 and b < 16 and c < 16 and d < 16 and a ^ b ^ c ^ d == 15
 }
 
-spec fn exponent_of(received: u32) -> Int { nibble_at(received, 0) / 2 }
+pub spec fn exponent_of(received: u32) -> Int { nibble_at(received, 0) / 2 }
 
-spec fn mantissa_of(received: u32) -> Int {
+pub spec fn mantissa_of(received: u32) -> Int {
   nibble_at(received, 0) % 2 * 256 + nibble_at(received, 1) * 16 + nibble_at(received, 2)
 }
 
-spec fn holds_speed(received: u32) -> Bool {
+pub spec fn holds_speed(received: u32) -> Bool {
   mantissa_of(received) >= if exponent_of(received) == 0 { 1 } else { 256 }
+}
+
+pub spec fn are_one_symbol_apart(a: u32, b: u32) -> Bool {
+  changed = a ^ b
+  changed != 0
+    and (changed & ~0x1f == 0
+      or changed & ~0x3e0 == 0
+      or changed & ~0x7c00 == 0
+      or changed & ~0xf8000 == 0)
 }
 
 // One wrong bit never turns a good reply into a speed. Nor does any other damage to one symbol.
 pub proof fn damage_to_one_symbol_is_caught(sent: Symbols, received: Symbols) {
-  require sent != received
-  require (sent ^ received) & ~0x1f == 0
-    or (sent ^ received) & ~0x3e0 == 0
-    or (sent ^ received) & ~0x7c00 == 0
-    or (sent ^ received) & ~0xf8000 == 0
+  require are_one_symbol_apart(sent, received)
 
   claim decode(sent) is :fault(_) or decode(received) is :fault(_)
 }

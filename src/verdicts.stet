@@ -148,7 +148,7 @@ fn list_faults() -> [Fault; 33] {
   faults
 }
 
-spec fn received_in(digits: u32) -> u32 { digits.reverse_bits() >> 12 }
+pub spec fn received_in(digits: u32) -> u32 { digits.reverse_bits() >> 12 }
 
 // True for 0 and for each of the faults that a reader can give.
 pub spec fn is_code(fault: u32) -> Bool {

@@ -30,6 +30,10 @@ proof fn verdict_gives_reply(digits: u32, fault: u32) {
   }
 }
 
+pub proof fn digits_are_decoded(digits: u32) {
+  claim received_in(digits) < 1 << symbol_bits and spelled_by(digits) == decode(received_in(digits))
+}
+
 pub proof fn later_digits_are_ignored(a: u32, b: u32) {
   require (a ^ b) & 0xf_ffff == 0
   claim spelled_by(a) == spelled_by(b)
@@ -43,4 +47,9 @@ pub proof fn three_zeros_are_garbled(digits: u32) {
   claim spelled_by(digits) == :fault(:garbled)
 
   prove not has_symbols(received_in(digits)) by bits
+}
+
+pub proof fn one_symbol_spoils_the_check(sent: Symbols, received: Symbols) {
+  require are_one_symbol_apart(sent, received), passes_check(sent)
+  claim not passes_check(received) by bits
 }
