@@ -1,10 +1,11 @@
 // The rules that have to hold, stated from a caller's side: what goes in, and what comes out.
 
-import ./motor_pulses { Builder, Pins, PulseCode, Reader, Timer, Timing }
+import ./motor_pulses { BitRate, Builder, Pins, PolePairs, PulseCode, Reader, Timer, Timing }
 import ./src/line
 import ./src/pins { Pin }
 import ./src/reader { runs_of }
 import ./src/reply { Symbols }
+import ./src/sender { Times }
 
 // Each motor's pin carries a single-motor encoder's waveform, and each other pin keeps its level.
 pub proof fn each_pin_has_its_waveform(
@@ -41,6 +42,47 @@ spec fn is_high(code: PulseCode, timing: Timing, frame: u32, tick: Int) -> Bool 
   } else {
     code.idle == :high
   }
+}
+
+// If a motor sends valid symbols, on a clock that's within 5% of `bit_hz`, its reply is what they
+// decode to. That's so whenever it starts, and whatever is on the other pins or follows it.
+pub proof fn a_reply_is_read_as_it_was_sent(
+  numbers: [Int],
+  timer: Timer,
+  bit_hz: BitRate,
+  reader: Reader,
+  samples: [u32],
+  motor: Size,
+  sent: Symbols,
+  times: Times,
+) {
+  require Pins(numbers) returns pins
+    and Reader(pins, timer, bit_hz) returns made
+    and identical(made, reader)
+  require motor < numbers.size, 0 <= numbers[motor] < 32
+  require reply.has_symbols(sent), sender.carries(samples, numbers[motor], sent, times)
+  require sender.is_within_5_percent(times, timer.clock_hz, bit_hz * reader.divider)
+  claim reader.read(samples)[motor] == reply.decode(sent)
+
+  sender.a_carried_reply_is_read(
+    samples,
+    numbers[motor],
+    sent,
+    times,
+    runs_of(reader),
+    timer.clock_hz,
+    bit_hz * reader.divider,
+  )
+}
+
+// So a good reply gives the speed that its motor sent, to the nearest rpm.
+pub proof fn a_good_reply_gives_its_speed(sent: Symbols, pole_pairs: PolePairs) {
+  require reply.passes_check(sent), reply.holds_speed(sent)
+
+  spec period_us = reply.mantissa_of(sent) << reply.exponent_of(sent)
+  claim reply.has_symbols(sent)
+  claim reply.decode(sent) is :speed(speed)
+    and speed.rpm(pole_pairs) == reply.rpm_at(period_us, pole_pairs)
 }
 
 // A motor's reply doesn't depend on the other pins.

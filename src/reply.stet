@@ -199,7 +199,7 @@ spec fn nibble_of(symbol: u32) -> u32 {
   }
 }
 
-spec fn has_symbols(received: u32) -> Bool {
+pub spec fn has_symbols(received: u32) -> Bool {
   nibble_at(received, 0) < 16
     and nibble_at(received, 1) < 16
     and nibble_at(received, 2) < 16
