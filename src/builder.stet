@@ -42,7 +42,9 @@ pub fn Builder.new(take pins: Pins, timer: Timer, code: PulseCode) -> Builder fa
     timer.min_divider <= result.timing.divider <= timer.max_divider
   }
 
-  // It keeps the pins and the code that it's given, and is only refused if the timing is.
+  claim if fails and timing.is_clear(code) { timing.is_out_of_reach(timer, code) }
+
+  // It keeps the pins and the code that it's given.
   claim if succeeds { identical(result.pins, old pins) and result.is_for(code) }
 
   chosen = Timing.choose(timer, code)
@@ -70,6 +72,7 @@ pub fn Builder.build(self, frames: [u32], levels: u32) -> List<u32> fails BuildE
 // Like `build`, but fills a buffer of the caller's.
 pub fn Builder.build_into(self, frames: [u32], levels: u32, edit words: [u32]) fails BuildError {
   claim never allocates
+  claim terminates
   claim if fails { words == old words }
   claim fails
     == (frames.size != @pins.motor_count()

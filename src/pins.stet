@@ -25,6 +25,8 @@ PinError is Shown {
 
 // Takes each motor's pin, in the order of the motors. Pin n is the bit `1 << n` of a port word.
 pub fn Pins.new(numbers: [Int]) -> Pins fails PinError {
+  claim succeeds
+    == every motor, number in numbers { 0 <= number < 32 and not numbers[..motor].has(number) }
   claim if succeeds {
     result.by_motor.size == numbers.size
       and every motor, number in numbers { result.by_motor[motor] == number }

@@ -85,6 +85,7 @@ pub fn Reader.read(self, samples: [u32]) -> List<Reply> {
 // Like `read`, but fills a buffer of the caller's.
 pub fn Reader.read_into(self, samples: [u32], edit replies: [Reply]) fails ReadError {
   claim never allocates
+  claim terminates
   claim fails == (replies.size != @pins.motor_count())
   claim if fails { replies == old replies }
   claim if succeeds { @reads(samples, replies) }

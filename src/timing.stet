@@ -67,12 +67,24 @@ pub fn Timing.choose(timer: Timer, code: PulseCode) -> Timing fails TimingError 
       and is_within_tolerance(result, timer, code)
   }
 
-  // A clear code is only refused if no divider and no numbers of ticks would do.
-  claim if fails and code.is_unambiguous() {
-    every divider in timer.min_divider..=timer.max_divider {
-      nothing_fits(divider, timer.clock_hz, code)
-    }
+  // A receiver can't take a zero's pulse for a one's, or a one's for a zero's.
+  claim if succeeds {
+    not lasts(
+      result.zero_ticks * result.divider,
+      timer.clock_hz,
+      code.one_ns,
+      code.pulse_tolerance_ns,
+    )
+      and not lasts(
+        result.one_ticks * result.divider,
+        timer.clock_hz,
+        code.zero_ns,
+        code.pulse_tolerance_ns,
+      )
   }
+
+  // A clear code is only refused if no divider and no numbers of ticks would do.
+  claim if fails and is_clear(code) { is_out_of_reach(timer, code) }
 
   if not code.is_unambiguous() { fail :ambiguous_code }
   if timer.min_divider > timer.max_divider { fail :no_dividers }
@@ -100,6 +112,14 @@ pub fn Timing.choose(timer: Timer, code: PulseCode) -> Timing fails TimingError 
 
 // If the tolerances overlapped, a receiver couldn't tell what a pulse stood for.
 fn PulseCode.is_unambiguous(self) -> Bool {
+  claim result == is_clear(self)
+
+  prove if is_clear(self) {
+    are_in_order(self, @zero_ns - @pulse_tolerance_ns, @one_ns, @bit_ns)
+      and are_in_order(self, @zero_ns + @pulse_tolerance_ns, @one_ns - @pulse_tolerance_ns, @bit_ns)
+      and are_in_order(self, @zero_ns, @one_ns + @pulse_tolerance_ns, @bit_ns - @bit_tolerance_ns)
+  }
+
   0 < @zero_ns - @pulse_tolerance_ns
     and @zero_ns + @pulse_tolerance_ns < @one_ns - @pulse_tolerance_ns
     and @one_ns + @pulse_tolerance_ns < @bit_ns - @bit_tolerance_ns
@@ -143,6 +163,25 @@ fn Timing.bit_error(self, timer: Timer, code: PulseCode) -> i128 {
 pub spec fn is_within_tolerance(timing: Timing, timer: Timer, code: PulseCode) -> Bool {
   fits(timing.divider, timing.bit_ticks, timing.zero_ticks, timing.one_ticks, timer.clock_hz, code)
     and timing.gap_ticks * timing.divider * 1_000_000_000 >= code.gap_ns * timer.clock_hz
+}
+
+// True if at any lengths within tolerance, a zero has a pulse, a one has a longer one, and the bit
+// is longer still.
+pub spec fn is_clear(code: PulseCode) -> Bool {
+  every zero: Int, one: Int, bit: Int { are_in_order(code, zero, one, bit) }
+}
+
+spec fn are_in_order(code: PulseCode, zero: Int, one: Int, bit: Int) -> Bool {
+  (zero - code.zero_ns).abs() > code.pulse_tolerance_ns
+    or (one - code.one_ns).abs() > code.pulse_tolerance_ns
+    or (bit - code.bit_ns).abs() > code.bit_tolerance_ns
+    or 0 < zero < one < bit
+}
+
+pub spec fn is_out_of_reach(timer: Timer, code: PulseCode) -> Bool {
+  every divider in timer.min_divider..=timer.max_divider {
+    nothing_fits(divider, timer.clock_hz, code)
+  }
 }
 
 spec fn fits(divider: Int, bit: Int, zero: Int, one: Int, hz: Int, code: PulseCode) -> Bool {
