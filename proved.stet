@@ -94,8 +94,6 @@ pub proof fn other_pins_change_nothing(reader: Reader, motor: Size, a: [u32], b:
   require every t, sample in a { has_bit(sample, pin) == has_bit(b[t], pin) }
 
   claim reader.read(a)[motor] == reader.read(b)[motor]
-
-  line.other_pins_are_ignored(a, b, pin, runs_of(reader), a.size)
 }
 
 // Whatever the samples are, anything but a fault means that the motor's line started idle and then

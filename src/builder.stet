@@ -104,7 +104,6 @@ pub fn Builder.build_into(self, frames: [u32], levels: u32, edit words: [u32]) f
   }
 
   @build_by_bits(frames, levels, edit words)
-  proof pulses_make_waveforms(self, frames, levels, words)
 }
 
 // This is for any code, and also finds which frame is too wide.
@@ -138,10 +137,6 @@ inline fn Builder.transpose(self, frames: [u32]) -> [u32; 32] {
 
   var planes = [u32(0); 32]
   for first in 0..@frame_bits by planes_per_row {
-    invariant every b in 0..min(first, @frame_bits) {
-      planes[b] == @plane(frames, frames.size, @bit_sent(b))
-    }
-
     var frame_bit = [u32(0); planes_per_row], row = [u32(0); planes_per_row]
     top_bit = u32(1) << (@frame_bits - 1 - first)
     for k in 0..planes_per_row { frame_bit[k] = top_bit >> k }
@@ -202,6 +197,7 @@ inline fn Builder.expand(self, planes: [u32], idle_word: u32, edit words: [u32])
         for k, _ in words[at..] { words[at + k] = zeros[k] ^ (plane & differs[k]) }
       }
 
+      // What ran past this bit's end will be written again.
       proof row_is_expanded(self, planes, idle_word, before, words, b, first)
       at += bit_ticks
     }

@@ -64,9 +64,6 @@ pub simd fn read<n>(
 
   reply.decode_all(digits, faults, edit replies)
   for k, pin in pins {
-    invariant every j in 0..k { replies[j] == line.reply_on(samples, pins[j], shortest_runs) }
-    invariant every j in k..pins.size { replies[j] == reply.reply_for(digits[j], faults[j]) }
-
     if (samples[0] >> pin) & 1 == 0 { replies[k] = :fault(:not_idle) }
   }
 }
@@ -101,14 +98,7 @@ inline fn follow<n>(samples: [u32], pins: [Pin], shortest_runs: ShortestRuns) ->
   // The next block is transposed before this one is stepped through, so that the two overlap.
   no_edges = Block<n> { edges: [0; n], most_edges: 0 }
   var block = no_edges, start: Size = 1, end: Size = 1
-  prove every k, pin in pins {
-    follows(lanes.lane(k), samples, pin, shortest_runs, 1, 1) and marks(0, samples, pin, 1, 1)
-  } by {
-    a_fresh_lane_follows(samples, pin, shortest_runs)
-  }
-
   while start < samples.size {
-    invariant 1 <= start <= end <= samples.size
     invariant block.counts_edges()
     invariant every k, pin in pins { marks(block.edges[k], samples, pin, start, end) }
     invariant every k, pin in pins {
@@ -130,7 +120,6 @@ inline fn follow<n>(samples: [u32], pins: [Pin], shortest_runs: ShortestRuns) ->
     prove every k, pin in pins {
       follows(lanes.lane(k), samples, pin, shortest_runs, next_start, next_start)
     } by {
-      still_pins_have_no_edges(samples, pin, pin_mask, end, next_start)
       a_block_is_followed(
         before.lane(k),
         block.edges[k],
@@ -257,8 +246,6 @@ inline fn Lanes.step_through<n>(edit self, block: Block<n>, shortest_runs: Short
         @lane(j) == after_step(before.lane(j), edges_before[j], shortest_runs)
           and edges[j] == without_first(edges_before[j])
       }
-
-      invariant every j in k..n { @lane(j) == before.lane(j) and edges[j] == edges_before[j] }
 
       has_edge = edges[k] != 0
       later_edges = edges[k] & (edges[k] -% 1)

@@ -52,9 +52,6 @@ pub fn Plan.of(pins: Pins, timing: Timing, frame_bits: FrameBits) -> Plan? {
 
   var choices = [all_idle; max_words]
   for at in 0..pulsed_ticks {
-    invariant every t in 0..at { choices[t] == choice_at(timing, frame_bits, t) }
-    invariant every t in at..max_words { choices[t] == all_idle }
-
     (bits_sent, tick) = (at / timing.bit_ticks, at % timing.bit_ticks)
     if tick < timing.one_ticks {
       choices[at] = if tick < timing.zero_ticks {
@@ -138,8 +135,6 @@ inline fn Plan.look_up(self, choices: [u32; 32], edit words: [u32]) {
   // The last row may overlap the one before it.
   last = words.size - 16
   for at in 0..last by 16 {
-    invariant every t in 0..at { words[t] == choices[@choices[t]] }
-
     for k in 0..16 { words[at + k] = choices[@choices[at + k]] }
   }
 

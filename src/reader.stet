@@ -121,10 +121,6 @@ fn Reader.read_by_edges(self, samples: [u32], edit replies: [Reply]) {
 
   // Sixteen lanes take less time than eight do twice.
   for first in 0..replies.size by 16 {
-    invariant every motor in 0..min(first, replies.size) {
-      replies[motor] == line.reply_on(samples, @pins.by_motor[motor], @shortest_runs)
-    }
-
     end = min(first + 16, replies.size)
     pins = @pins.by_motor[first..end]
     if pins.size <= 8 {

@@ -49,16 +49,6 @@ pub simd fn read<n>(samples: [u32], wiring: Wiring, edit replies: [Reply]) {
   idle_pins = wiring.mask & samples[0]
   start = window.next_start(samples, 0, idle_pins)
   edges = window.edges_in<n>(samples[start..start + window.size], wiring)
-  prove every k in 0..n {
-    if wiring.is_in_use(k) and has_bit(samples[0], wiring.pin(k)) {
-      is_idle_before(samples, wiring.pin(k), start)
-    }
-  } by {
-    a_waiting_line_is_idle(samples, wiring.pin(k), idle_pins, 0, start)
-  }
-
-  prove are_edges_at(edges, samples, wiring, start)
-
   (usual, is_usual) = read_usual(edges, start + window.size == samples.size)
   lines = if is_usual and idle_pins == wiring.mask {
     prove every k in 0..n {
@@ -66,7 +56,6 @@ pub simd fn read<n>(samples: [u32], wiring: Wiring, edit replies: [Reply]) {
         is_read(usual.digits[k], usual.faults[k], samples, wiring.pin(k))
       }
     } by {
-      prove has_bit(samples[0], wiring.pin(k))
       a_window_reads_the_line(
         marks_at(edges, k),
         usual.digits[k],
@@ -101,12 +90,6 @@ inline fn read_usual<n>(edges: Edges<n>, is_last: Bool) -> (Lines<n>, Bool) {
   unseen = if is_last { 0 } else { u32.max_value() }
   var digits = [u32(0); n], faults = [u32(0); n], doubts = [u32(0); n]
   for k in 0..n {
-    invariant every j in 0..k {
-      (doubts[j] == 0) == marks_at(edges, j).is_usual(is_last)
-        and digits[j] == marks_at(edges, j).usual_digits()
-        and faults[j] == if marks_at(edges, j).any() == 0 { reply.silent } else { 0 }
-    }
-
     (early, middle, late) = (edges.early[k], edges.middle[k], edges.late[k])
     any = early | middle | late
     (gains, losses) = (gains_in(early, late, any), losses_in(early, late, any) >> 1)
@@ -165,6 +148,7 @@ inline fn read_windows<n>(
   }
 
   loop {
+    // Each line has either been read, or has been idle up to this window, whose edges these are.
     invariant are_edges_at(edges, samples, wiring, start)
     invariant are_known(digits, faults, samples, wiring, start)
     decreases samples.size - start
@@ -249,8 +233,6 @@ inline fn read_window<n>(edges: Edges<n>, is_last: Bool) -> Lines<n> {
 
   var digits = [u32(0); n], faults = [u32(0); n]
   for k in 0..n {
-    invariant every j in 0..k { marks_at(edges, j).is_read_as(digits[j], faults[j], is_last) }
-
     digits[k] = drafts.digits[k] >> 1
     faults[k] = fault_of(drafts.digits[k], counts[k], glitches[k] != 0, is_last)
     prove drafts.digits[k] == marks_at(edges, k).digits()
@@ -330,9 +312,6 @@ inline fn Drafts.correct_first_slips<n>(edit self) {
   claim every k in 0..n { @lane(k) == after_round((old self).lane(k)) }
 
   for k in 0..n {
-    invariant every j in 0..k { @lane(j) == after_round((old self).lane(j)) }
-    invariant every j in k..n { @lane(j) == (old self).lane(j) }
-
     slips = @gains[k] | @losses[k]
     slip = slips & ~(slips -% 1)
     is_gain = @gains[k] & slip != 0

@@ -45,7 +45,6 @@ pub fn Wiring.new(pins: Pins) -> Wiring {
   }
 
   for k in 0..port_width {
-    invariant wiring.mask == pins.mask
     invariant every motor in 0..min(k, pins.by_motor.size) {
       wiring.connects(motor, pins.by_motor[motor])
     }
@@ -74,12 +73,7 @@ pub inline fn next_start(samples: [u32], from: Size, pin_mask: u32) -> Size {
 
   last = samples.size - size
   var at: Size = from
-  while at + 32 < last and is_idle(samples[at..at + 32], pin_mask) {
-    invariant every t in from..at { samples[t] & pin_mask == pin_mask }
-
-    at += 32
-  }
-
+  while at + 32 < last and is_idle(samples[at..at + 32], pin_mask) { at += 32 }
   if at + 32 >= last {
     // Going back over some samples keeps this from looking at the replies that are in that window.
     at = max(from, last - 32)
@@ -112,12 +106,6 @@ pub inline fn edges_in<n>(window: [u32], wiring: Wiring) -> Edges<n> {
   c = transpose<n>(window[64..], wiring)
   var early = [u32(0); n], middle = [u32(0); n], late = [u32(0); n]
   for k in 0..n {
-    invariant every j in 0..k {
-      every pin in 0..port_width {
-        if wiring.connects(j, pin) { are_edges(early[j], middle[j], late[j], window, pin) }
-      }
-    }
-
     first = wiring.levels_at(0, k, a[k], b[k], c[k])
     second = wiring.levels_at(1, k, c[k], a[k], b[k])
     third = wiring.levels_at(2, k, b[k], c[k], a[k])

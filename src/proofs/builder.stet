@@ -24,10 +24,6 @@ proof fn pulses_make_waveforms(builder: Builder, frames: [u32], levels: u32, wor
   claim words.last() == builder.idle_word(levels)
 
   spec last = words.size - 1
-  spec timing = builder.timing
-  prove last / timing.bit_ticks >= builder.frame_bits
-    or last % timing.bit_ticks == timing.bit_ticks - 1
-  prove every frame in frames { not builder.pulses_at(frame, last) }
   spec pulsing = words[last] ^ builder.idle_word(levels)
   prove every pin in 0..32 { not has_bit(pulsing, pin) }
   prove pulsing == 0

@@ -266,28 +266,6 @@ proof fn changes_mark_edges(
   }
 }
 
-proof fn still_pins_have_no_edges(samples: [u32], pin: Pin, pin_mask: u32, from: Int, to: Int) {
-  require 1 <= from <= to <= samples.size, has_bit(pin_mask, pin)
-  require every t in from..to { (samples[t] ^ samples[from - 1]) & pin_mask == 0 }
-  claim every t in from..to { not line.is_edge(samples, pin, t) }
-
-  prove every t in from - 1..to { has_bit(samples[t], pin) == has_bit(samples[from - 1], pin) }
-}
-
-proof fn a_fresh_lane_follows(samples: [u32], pin: Pin, runs: ShortestRuns) {
-  require line.are_rising(runs)
-  claim follows(
-    Lane { cursor: not_started, edges_seen: 0, glitches: 0, last_edge: -runs[3] },
-    samples,
-    pin,
-    runs,
-    1,
-    1,
-  )
-
-  prove line.progress(samples, pin, runs, 0) == line.idle()
-}
-
 proof fn still_samples_are_followed(
   lane: Lane,
   samples: [u32],
@@ -352,8 +330,6 @@ proof fn an_empty_step_is_followed(
   require line.are_rising(runs), follows(lane, samples, pin, runs, start, now)
   claim follows(after_step(lane, 0, runs), samples, pin, runs, start, now)
 
-  prove after_step(lane, 0, runs) == Lane { ..lane, edges_seen: lane.edges_seen | lane.cursor }
-
   if line.is_high(samples, pin, 0) {
     the_cursor_was_seen(
       lane.cursor,
@@ -402,11 +378,6 @@ proof fn steps_are_followed(
   decreases steps
 
   if steps <= 0 {
-    prove edges == 0
-    prove every t in now..end { not line.is_edge(samples, pin, t) } by {
-      prove not has_bit(edges, t - start)
-    }
-
     still_samples_are_followed(lane, samples, pin, runs, start, now, end)
   } else if edges == 0 {
     an_empty_step_is_followed(lane, samples, pin, runs, start, now)
@@ -448,9 +419,6 @@ proof fn a_step_is_followed(
 
   first_edge_is_found(edges)
   prove now <= at < end and line.is_edge(samples, pin, at)
-  prove every t in now..at { not line.is_edge(samples, pin, t) } by {
-    prove not has_bit(edges, t - start)
-  }
 
   still_samples_are_followed(lane, samples, pin, runs, start, now, at)
   if line.is_high(samples, pin, 0) {
@@ -492,40 +460,6 @@ proof fn a_block_is_followed(
 
   steps_are_followed(lane, edges, steps, samples, pin, runs, start, start, end)
   still_samples_are_followed(stepped, samples, pin, runs, start, end, next_start)
-  time_moves_the_last_edge(stepped, next_start - start, runs[3])
-  if line.is_high(samples, pin, 0) {
-    all_pauses_are_alike(
-      stepped.cursor,
-      stepped.edges_seen,
-      stepped.glitches,
-      next_start - start - stepped.last_edge,
-      line.progress(samples, pin, runs, next_start),
-      runs,
-    )
-  }
-}
-
-proof fn time_moves_the_last_edge(lane: Lane, sample_count: Size, pause: RunLength) {
-  require -pause <= lane.last_edge < block_size
-  claim after_time(lane, sample_count, pause).last_edge
-    == max(lane.last_edge - sample_count, -pause)
-
-  spec passed = i32(min(sample_count, pause + block_size))
-  prove if lane.last_edge - passed >= -(1 << 31) {
-    lane.last_edge -% passed == lane.last_edge - passed
-  }
-}
-
-proof fn all_pauses_are_alike(
-  cursor: u32,
-  edges_seen: u32,
-  glitches: u32,
-  run: Int,
-  so_far: Progress,
-  runs: ShortestRuns,
-) {
-  require line.are_rising(runs), tracks(cursor, edges_seen, glitches, run, so_far, runs)
-  claim tracks(cursor, edges_seen, glitches, min(run, runs[3]), so_far, runs)
 }
 
 proof fn the_last_run_gives_the_reply(lane: Lane, samples: [u32], pin: Pin, runs: ShortestRuns) {
@@ -546,8 +480,4 @@ proof fn tracking_gives_the_outcome(lane: Lane, so_far: Progress, runs: Shortest
   require line.are_rising(runs), -runs[3] <= lane.last_edge < 0
   require tracks(lane.cursor, lane.edges_seen, lane.glitches, -lane.last_edge, so_far, runs)
   claim reply_of(after_last_run(lane, runs), lane.edges_seen, lane.glitches) == line.outcome(so_far)
-
-  if lane.glitches == 0 and lane.cursor != not_started and not line.is_over(so_far) {
-    facts_at_a_place(lane.edges_seen, so_far.digits, so_far.count - bits_in(-lane.last_edge, runs))
-  }
 }

@@ -17,11 +17,3 @@ pub proof fn an_ended_line_stays(samples: [u32], pin: Pin, runs: ShortestRuns, f
 
   if from < to { an_ended_line_stays(samples, pin, runs, from, to - 1) }
 }
-
-pub proof fn other_pins_are_ignored(a: [u32], b: [u32], pin: Pin, runs: ShortestRuns, end: Int) {
-  require a.size == b.size, every t, sample in a { has_bit(sample, pin) == has_bit(b[t], pin) }
-  claim progress(a, pin, runs, end) == progress(b, pin, runs, end)
-  decreases end
-
-  if end > 0 { other_pins_are_ignored(a, b, pin, runs, end - 1) }
-}

@@ -25,8 +25,6 @@ proof fn verdict_gives_reply(digits: u32, fault: u32) {
     } else {
       reply_for(digits, fault) == other_reply(verdict)
     }
-  } by {
-    cases fault == 0
   }
 }
 

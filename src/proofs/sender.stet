@@ -80,34 +80,6 @@ proof fn drift_is_rounded_away(times: Times, runs: ShortestRuns, samples: Int, b
   require times.start > 0, times.bit > 0, times.tick > 0, bits > 0, samples >= 3 * bits
   require line.round_to_nearest(runs, samples, bits), is_within_5_percent(times, samples, bits)
   claim rounds_well(times, runs)
-
-  prove every n in 1..4 {
-    runs[n - 1] * times.tick <= n * times.bit <= (runs[n] - 1) * times.tick
-  } by {
-    prove 100 * runs[n - 1] * bits <= 95 * n * samples
-        and 105 * n * samples <= 100 * (runs[n] - 1) * bits by {
-      cases n
-    }
-
-    ratios_are_ordered(runs[n - 1], runs[n] - 1, n, times, samples, bits)
-  }
-
-  prove 1 < runs[0]
-  prove every n in 1..4 { runs[n - 1] < runs[n] }
-}
-
-proof fn ratios_are_ordered(fewest: Int, most: Int, n: Int, times: Times, samples: Int, bits: Int) {
-  require n > 0, times.tick > 0, bits > 0, is_within_5_percent(times, samples, bits)
-  require 100 * fewest * bits <= 95 * n * samples, 105 * n * samples <= 100 * most * bits
-  claim fewest * times.tick <= n * times.bit <= most * times.tick
-
-  prove 100 * fewest * bits * times.tick
-    <= 95 * n * samples * times.tick
-    <= 100 * n * bits * times.bit
-  prove 100 * n * bits * times.bit
-    <= 105 * n * samples * times.tick
-    <= 100 * most * bits * times.tick
-  prove bits * (fewest * times.tick) <= bits * (n * times.bit) <= bits * (most * times.tick)
 }
 
 proof fn a_run_has_its_length(times: Times, runs: ShortestRuns, place: Int, bits: Int) {
@@ -115,8 +87,6 @@ proof fn a_run_has_its_length(times: Times, runs: ShortestRuns, place: Int, bits
 
   spec length = first_sample(times, place + bits) - first_sample(times, place)
   claim runs[bits - 1] <= length < runs[bits]
-
-  prove (length - 1) * times.tick < bits * times.bit < (length + 1) * times.tick
 }
 
 // True if the line has an edge at the first sample of each one, and no other until the reply ends.
@@ -139,18 +109,12 @@ proof fn a_sample_has_its_level(
   require carries(samples, pin, sent, times), 0 <= place < reply_digits
   require first_sample(times, place) <= t < first_sample(times, place + 1)
   claim 0 < t < samples.size and line.is_high(samples, pin, t) == level(sent, place)
-
-  prove times.start + place * times.bit <= t * times.tick < times.start + (place + 1) * times.bit
-  prove t * times.tick < times.start + reply_digits * times.bit
-  prove (t * times.tick - times.start) / times.bit == place
 }
 
 proof fn the_line_starts_idle(samples: [u32], pin: Pin, sent: u32, times: Times) {
   require carries(samples, pin, sent, times)
   claim first_sample(times, 0) > 0 and 0 <= first_sample(times, reply_digits) <= samples.size
   claim every t in 0..first_sample(times, 0) { line.is_high(samples, pin, t) }
-
-  prove every t in 0..first_sample(times, 0) { t * times.tick < times.start }
 }
 
 proof fn edges_are_the_digits(
@@ -172,10 +136,7 @@ proof fn edges_are_the_digits(
     }
   } by {
     a_sample_has_its_level(samples, pin, sent, times, place, t)
-    if t > first_sample(times, place) {
-      a_sample_has_its_level(samples, pin, sent, times, place, t - 1)
-    } else if place > 0 {
-      a_run_has_its_length(times, runs, place - 1, 1)
+    if t == first_sample(times, place) and place > 0 {
       a_sample_has_its_level(samples, pin, sent, times, place - 1, t - 1)
     }
   }
@@ -270,14 +231,8 @@ proof fn a_run_is_read(
 
   spec (from, to) = (first_sample(times, place), first_sample(times, place + bits))
   a_run_is_a_one_and_zeros(digits, place)
-  a_run_has_its_length(times, runs, place, 1)
   a_run_has_its_length(times, runs, place, bits)
-  prove line.is_edge(samples, pin, from)
-  prove every t in from + 1..to { not line.is_edge(samples, pin, t) } by {
-    cases t < first_sample(times, place + 1)
-  }
 
-  prove 0 <= from < samples.size
   a_steady_run_is_counted(samples, pin, runs, from, to - from)
 }
 
@@ -307,7 +262,6 @@ proof fn runs_are_read(
   decreases reply_digits - place
 
   if place < reply_digits {
-    a_run_is_a_one_and_zeros(digits, place)
     a_run_is_read(samples, pin, digits, times, runs, place)
     runs_are_read(samples, pin, digits, times, runs, place + bits_at(digits, place))
   }

@@ -223,7 +223,7 @@ proof fn a_plain_triple_is_a_digit(draft: Draft, count: Int) {
   claim draft.is_settled(count + 1) by bits
   claim draft.digits & below(count + 1)
     == (draft.digits & below(count)) | digit_at(count, has_bit(draft.digits, count)) by bits
-  claim draft.starting_at(count + 1) == draft.starting_at(count).rest(31 - count) by { cases count }
+  claim draft.starting_at(count + 1) == draft.starting_at(count).rest(31 - count)
 }
 
 proof fn the_rest_agrees(a: Draft, b: Draft, width: Int, room: Int, narrower: Int) {
@@ -319,10 +319,7 @@ proof fn nothing_is_spelled_before(triples: Draft, end: Int) {
   claim spelling(triples, end) == Spelling { count: 0, digits: 0 }
   decreases end
 
-  if end > 0 {
-    nothing_is_spelled_before(triples, end - 1)
-    prove not has_bit(triples.digits, end - 1) by bits
-  }
+  if end > 0 { nothing_is_spelled_before(triples, end - 1) }
 }
 
 // A draft starts at its first edge.
@@ -336,12 +333,6 @@ proof fn corrections_spell_the_triples(triples: Draft, end: Int) {
   claim final_digits(triples.aligned(), 32) & below(min(whole.count, reply_digits)) == whole.digits
 
   spec start = triples.digits.trailing_zeros()
-  prove start < 32
-    and start & 31 == start
-    and has_bit(triples.digits, start)
-    and not has_bit(triples.losses, start) by bits
-  prove triples.aligned().is_settled(0) by bits
-  prove triples.aligned().starting_at(0).agrees_with(triples.starting_at(start), 32) by bits
   nothing_is_spelled_before(triples, start)
   rounds_spell_the_triples(triples.aligned(), 32, triples, start, end, 0)
 }

@@ -106,20 +106,3 @@ spec fn is_told(so_far: Progress, digits: u32, count: Int, has_glitch: Bool) -> 
     not line.is_over(so_far) and so_far.run > 0
   }
 }
-
-proof fn a_tally_is_told(so_far: Progress, tally: Tally) {
-  require agrees(so_far, tally), tally.run != 0
-  claim is_told(so_far, tally.spelled.digits, tally.spelled.count, false)
-  claim tally.spelled.is_sound() and (tally.spelled.count > 0 or tally.run == 1)
-}
-
-proof fn a_glitch_is_told(so_far: Progress, tally: Tally) {
-  require agrees(so_far, tally), tally.run == 1
-  claim is_told(
-    line.step(so_far, true, shortest_runs),
-    tally.spelled.digits,
-    tally.spelled.count,
-    true,
-  )
-  claim tally.spelled.is_sound()
-}

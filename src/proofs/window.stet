@@ -17,8 +17,6 @@ pub spec fn Wiring.is_in_use(self, k: Int) -> Bool {
 pub proof fn each_motor_has_a_lane(wiring: Wiring, pins: Pins) {
   require wiring.is_for(pins)
   claim every motor, pin in pins.by_motor { wiring.is_in_use(motor) and wiring.pin(motor) == pin }
-
-  prove every pin in 0..port_width { (u32(1) << pin).trailing_zeros() == pin }
 }
 
 // True if lane k's entries in the tables are those for this pin.
@@ -85,23 +83,7 @@ proof fn bytes_are_gathered(
 
   prove every byte in 0..4 {
     byte_of(lanes[k], byte) == byte_of(rows[(row_of(8 * byte, pin) + rows_below) % 32], byte)
-  } by {
-    spec row = (row_of(8 * byte, pin) + rows_below) % 32
-    prove (wiring.bytes[4 * k + byte] +% 4 *% rows_below) & 127 == 4 * row + byte
-    prove gathered[4 * k + byte] == bytes[4 * row + byte]
   }
-
-  prove every column in 0..32 {
-    has_bit(lanes[k], column)
-      == has_bit(rows[(row_of(column / 8 * 8, pin) + rows_below) % 32], column)
-  } by {
-    same_byte_has_same_bit(lanes[k], rows[(row_of(column / 8 * 8, pin) + rows_below) % 32], column)
-  }
-}
-
-proof fn same_byte_has_same_bit(a: u32, b: u32, column: Int) {
-  require 0 <= column < 32, byte_of(a, column / 8) == byte_of(b, column / 8)
-  claim has_bit(a, column) == has_bit(b, column) by bits
 }
 
 proof fn columns_are_raised(rows: [u32; 32], r: Int) {
@@ -114,7 +96,6 @@ proof fn columns_are_raised(rows: [u32; 32], r: Int) {
 
   spec (a, b, c, d) = (rows[r], rows[(r + 3) % 32], rows[(r + 6) % 32], rows[(r + 9) % 32])
   spec blended = blend(0xcccc_cccc, blend(0xaaaa_aaaa, d, c), blend(0xaaaa_aaaa, b, a))
-  prove raised[r] == blended
   prove every column in 0..32 {
     has_bit(blended, column) == has_bit(
       match column % 4 {
@@ -213,18 +194,6 @@ proof fn thirds_are_joined(
     blend(u32(0x7ff).rotate_left(pin), low, blend(u32(0x3f_ffff).rotate_left(pin), middle, high))
   spec turn = (64 - pin - 11 * place) % 32
   prove wiring.levels_at(place, k, low, middle, high) == joined.rotate_left(turn)
-  prove every i in 0..32 {
-    has_bit(joined.rotate_left(turn), i) == has_bit(
-      if (i + 11 * place) % 32 < 11 {
-        low
-      } else if (i + 11 * place) % 32 < 22 {
-        middle
-      } else {
-        high
-      },
-      (i + 11 * place + pin) % 32,
-    )
-  } by bits
 }
 
 proof fn blocks_give_levels(

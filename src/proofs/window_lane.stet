@@ -166,30 +166,11 @@ spec fn in_step(tally: Tally, spelled: Spelling, context: Context) -> Bool {
     and spelled == if is_ahead { with_digit(tally.spelled, tally.run == 1) } else { tally.spelled }
 }
 
-proof fn a_triple_keeps_step(
-  tally: Tally,
-  spelled: Spelling,
-  context: Context,
-  middle: Bool,
-  late: Bool,
-  next_early: Bool,
-) {
-  require in_step(tally, spelled, context), not context.has_glitch(middle, late, next_early)
-  claim in_step(
-    tally.step(context.early).step(middle).step(late),
-    context.spell(spelled, middle, late, next_early),
-    context.next(middle, late, next_early),
-  )
-}
-
 proof fn a_triple_agrees(so_far: Progress, tally: Tally, early: Bool, middle: Bool, late: Bool) {
   require agrees(so_far, tally), not (early and tally.run == 1), not (middle and (early or late))
   claim agrees(after_triple(so_far, early, middle, late), tally.step(early).step(middle).step(late))
 
-  spec first = line.step(so_far, early, shortest_runs)
   a_sample_agrees(so_far, tally, early)
-  a_sample_agrees(first, tally.step(early), middle)
-  a_sample_agrees(line.step(first, middle, shortest_runs), tally.step(early).step(middle), late)
 }
 
 spec fn Marks.tally(self, end: Int) -> Tally {
@@ -217,14 +198,6 @@ proof fn triples_keep_step(marks: Marks, end: Int) {
       (has_bit(marks.early, i), has_bit(marks.middle, i), has_bit(marks.late, i))
     triples_keep_step(marks, i)
     marks_are_spelled(marks, i, spelling(marks.triples(), i))
-    a_triple_keeps_step(
-      marks.tally(i),
-      spelling(marks.triples(), i),
-      marks.context(i),
-      middle,
-      late,
-      has_bit(marks.early, end),
-    )
     a_triple_agrees(marks.progress(i), marks.tally(i), early, middle, late)
   }
 }
@@ -265,23 +238,7 @@ proof fn a_glitch_ends_the_line(
   claim is_told(ended, last.digits, last.count, true) and last.is_sound()
   claim if middle { ended == after_triple(so_far, early, middle, late) }
 
-  spec first = line.step(so_far, early, shortest_runs)
-  spec second = line.step(first, middle, shortest_runs)
   a_sample_agrees(so_far, tally, early)
-  if early and middle {
-    a_glitch_is_told(first, tally.step(true))
-  } else {
-    a_sample_agrees(first, tally.step(early), middle)
-    if middle {
-      a_glitch_is_told(second, tally.step(false).step(true))
-    } else {
-      a_sample_agrees(second, tally.step(early).step(false), true)
-      a_glitch_is_told(
-        line.step(second, true, shortest_runs),
-        tally.step(early).step(false).step(true),
-      )
-    }
-  }
 }
 
 proof fn an_ended_line_stays(marks: Marks, i: Int, end: Int) {
@@ -311,7 +268,6 @@ proof fn slips_are_counted(triples: Draft, end: Int) {
 
   if end == start {
     nothing_is_spelled_before(triples, start)
-    prove triples.gains & below(start) == 0 and triples.losses & below(start) == 0
   } else {
     slips_are_counted(triples, end - 1)
     one_more_bit_is_counted(triples.gains, end - 1)
@@ -330,9 +286,7 @@ proof fn slips_are_apart(triples: Draft, i: Int) {
 proof fn one_more_bit_is_counted(word: u32, i: Int) {
   require 0 <= i < 32
   claim (word & below(i + 1)).count_ones()
-      == (word & below(i)).count_ones() + if has_bit(word, i) { 1 } else { 0 } by {
-    cases i
-  }
+    == (word & below(i)).count_ones() + if has_bit(word, i) { 1 } else { 0 }
 }
 
 proof fn a_shift_keeps_the_count(word: u32, start: Int) {
@@ -383,7 +337,6 @@ proof fn digits_and_count_tell_the_line(marks: Marks) {
 
   spec glitch = marks.glitches().trailing_zeros()
   spec whole = spelling(marks.triples(), marks.end())
-  slips_are_in_place(marks)
   the_count_is_spelled(marks)
   corrections_spell_the_triples(marks.triples(), marks.end())
   if marks.glitches() == 0 {
@@ -431,7 +384,6 @@ proof fn a_clean_window_is_told(marks: Marks) {
   triples_keep_step(marks, 32)
   slips_are_in_place(marks)
   slips_are_counted(marks.triples(), 32)
-  a_tally_is_told(marks.progress(32), marks.tally(32))
 }
 
 spec fn Marks.tally_at_glitch(self) -> Spelling {

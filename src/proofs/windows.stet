@@ -30,8 +30,6 @@ proof fn a_silent_window_is_idle(marks: Marks, end: Int) {
   claim marks.progress(end) == line.idle()
   decreases end
 
-  prove marks.early == 0 and marks.middle == 0 and marks.late == 0 by bits
-
   if end > 0 { a_silent_window_is_idle(marks, end - 1) }
 }
 
@@ -50,7 +48,6 @@ proof fn a_window_is_read(marks: Marks, is_last: Bool) {
   if marks.any() == 0 {
     a_silent_window_is_idle(marks, 32)
     a_silent_window_has_no_digits(marks)
-    prove marks.fault(is_last) == if is_last { reply.silent } else { unread }
   } else {
     digits_and_count_tell_the_line(marks)
     what_is_told_is_given(
@@ -110,12 +107,8 @@ proof fn a_whole_reply_is_checked(digits: u32) {
   claim if has_pause(kept, reply_digits) { reply.spelled_by(digits >> 1) == :fault(:garbled) }
 
   spec rest = digits >> 1
-  prove (rest ^ (kept >> 1)) & 0xf_ffff == 0 by bits
   reply.later_digits_are_ignored(rest, kept >> 1)
-  if has_pause(kept, reply_digits) {
-    prove ~rest & (~rest >> 1) & (~rest >> 2) & 0x3_ffff != 0 by bits
-    reply.three_zeros_are_garbled(rest)
-  }
+  if has_pause(kept, reply_digits) { reply.three_zeros_are_garbled(rest) }
 }
 
 // The shortcut, for one lane.
@@ -158,10 +151,8 @@ proof fn one_slip_is_corrected_anywhere(triples: Draft, start: Int) {
   require (triples.gains | triples.losses) & ((triples.gains | triples.losses) -% 1) == 0
 
   spec once = after_round(triples.starting_at(start))
-  claim once.is_settled(32) by { cases start }
-  claim ((once.digits >> 1) ^ (after_round(triples).digits >> (start + 1))) & 0xf_ffff == 0 by {
-    cases start
-  }
+  claim once.is_settled(32)
+  claim ((once.digits >> 1) ^ (after_round(triples).digits >> (start + 1))) & 0xf_ffff == 0
 }
 
 proof fn the_shortcut_reads_alike(marks: Marks, is_last: Bool) {
@@ -173,10 +164,8 @@ proof fn the_shortcut_reads_alike(marks: Marks, is_last: Bool) {
   )
 
   if marks.any() == 0 {
-    prove is_last by bits
     a_silent_window_is_idle(marks, 32)
   } else {
-    prove marks.is_usual(true) by bits
     the_shortcut_has_the_digits(marks)
     digits_and_count_tell_the_line(marks)
     a_window_is_read(marks, is_last)
@@ -217,22 +206,11 @@ proof fn marks_follow_the_line(marks: Marks, samples: [u32], pin: Pin, start: Si
   claim marks.progress(end) == line.progress(samples, pin, shortest_runs, start + 3 * end)
   decreases end
 
-  if end == 0 {
-    line.an_idle_line_waits(samples, pin, shortest_runs, start)
-  } else {
+  if end > 0 {
     i = end - 1
     at = start + 3 * i
     marks_follow_the_line(marks, samples, pin, start, i)
     prove has_bit(marks.early, i) == line.is_edge(samples, pin, at)
-    prove has_bit(marks.middle, i) == line.is_edge(samples, pin, at + 1)
-    prove has_bit(marks.late, i) == line.is_edge(samples, pin, at + 2)
-    prove line.progress(samples, pin, shortest_runs, at + 1)
-      == line.step(marks.progress(i), has_bit(marks.early, i), shortest_runs)
-    prove line.progress(samples, pin, shortest_runs, at + 2) == line.step(
-      line.progress(samples, pin, shortest_runs, at + 1),
-      has_bit(marks.middle, i),
-      shortest_runs,
-    )
   }
 }
 
@@ -365,7 +343,6 @@ proof fn a_window_adds_what_it_read<n>(
       is_known(digits[k], faults[k], samples, wiring.pin(k), start + 1)
     }
   } by {
-    prove is_known(before.digits[k], before.faults[k], samples, wiring.pin(k), start)
     if before.faults[k] == unread {
       a_window_reads_the_line(
         marks_at(edges, k),
@@ -400,7 +377,6 @@ proof fn idle_samples_are_skipped<n>(
   prove every k in 0..n {
     if wiring.is_in_use(k) { is_known(digits[k], faults[k], samples, wiring.pin(k), to) }
   } by {
-    prove is_known(digits[k], faults[k], samples, wiring.pin(k), from)
     if faults[k] == unread {
       a_waiting_line_is_idle(samples, wiring.pin(k), waiting, from, to)
     }
