@@ -4,6 +4,9 @@
 - **Which replies?** SPEC.md names no reply format and no check. The package reads those of
   bidirectional DShot, which is what drones' speed controllers send. Commands can be in any code of
   long and short pulses.
+- **Is the protocol's check enough?** One wrong sample can turn a good reply into another that passes
+  it, and so give a wrong speed. README.md warns of that. Refusing runs that are near a rounding
+  border would catch more, but would also lose good replies from drifting clocks, so it isn't done.
 - **What does "every pulse" cover?** It's taken to be the short pulse, the long pulse and the whole
   bit. The rest after a pulse has no tolerance of its own, so it can be off by the sum of the two,
   but it never vanishes.

@@ -72,30 +72,57 @@ give a wrong speed: if it changes how many bits a run rounds to, all the later b
 don't act on one speed that's far from its neighbors.
 
 ## What's proved
-- `Timing.choose`, and so a `Builder`, only accepts timing in which the short pulse, the long pulse
-  and the bit are each within tolerance, the gap is long enough, and the divider is one of yours. A
-  zero's pulse is shorter than a one's, and each is followed by a rest.
-- `Timing.choose` only refuses a code that it finds unambiguous if no divider and no numbers of
-  ticks would meet its tolerances. Which codes are ambiguous is only tested.
-- No two motors share a pin.
-- A reply's 20 bits become a speed exactly when their symbols and checksum are right and they hold a
-  speed, and its period is the one that they spell. Damage to one symbol of a good reply always
-  gives a fault. Getting those bits from the samples, and rpm from the period, is only tested, as is
-  which sensor's reading or which fault the other replies give.
-- `dshot.frame` never encodes a throttle as a stop or a special command, or one of those as a
-  throttle.
-- A refused `build_into` or `read_into` leaves your buffer as it was, and neither call allocates.
+These hold for every input, and for each way of building and reading. proved.stet states the main ones
+from a caller's side.
+
+**Building**
+- Each motor's pin carries its own frame's waveform in every word, and every other pin keeps the
+  level that you gave it. That's in terms of your pin numbers, frame size and idle level, and the
+  builder's timing.
+- A build is refused only for the wrong number of frames or words, or a frame that's too wide.
+- `Pins` accepts a list exactly when its pins are on the port and no two motors share one.
+- `dshot.frame` holds the command's value and the request for telemetry, with the checksum for its
+  link. It never encodes a throttle as a stop or a special command, or one of those as a throttle.
+
+**Timing**
+- `Timing.choose` and `Builder` only accept timing in which the short pulse, the long pulse and the
+  bit are each within tolerance, the gap is long enough, and the divider is one of yours. A zero's
+  pulse is never within tolerance of a one's, nor the reverse, and each is followed by a rest.
+- They refuse a code only if its tolerances touch, overlap or allow a pulse of no length, or if no
+  divider and no numbers of ticks would meet them.
+- A `Reader` is refused exactly when none of your dividers gives three samples a bit.
+
+**Reading**
+- Whatever the samples are, each motor gets the reply that src/line.stet works out from its pin
+  alone, a sample at a time. So the other pins change nothing.
+- A good reply gives the speed that its motor sent, if the line is idle before it, the samples cover
+  it, and its bits have one steady length within 5% of the rate. src/sender.stet says that exactly.
+- Anything but a fault means that the line had a whole reply, whose symbols and checksum are right.
+  If the 20 bits that were read differ from a good reply's in just one symbol, it's a fault. That's
+  about bits, and not samples: one wrong sample can change several symbols, as above.
+- A speed's period is the one that its reply spells, and is never 0. `rpm` is the nearest whole number
+  to what that period says, or 0 for the longest one. A sensor's kind and value are those sent.
+
+**Every call**
+- A refused `build_into` or `read_into` leaves your buffer as it was. Neither call allocates, and both
+  always end.
 - No call panics, short of running out of memory. A number has to be in its type's range, so check
   one from outside first, as with `dshot.Throttle.of(n)`.
 
 ## What's only tested
-The vector code is compared with the single-motor versions in tests/plain.stet, on generated pins,
-codes, frames and samples. test/vectors.sh repeats that on optimized builds, with and without
-AVX-512. Nothing has been tried on real motors.
-- Each motor's pin carries the plain encoder's waveform, and every other pin keeps its level.
-- A good reply is read whatever is on the other pins, and a damaged one is read as the plain reader
-  reads it.
-- The chosen timing has the fewest ticks per bit, and DShot's frames match worked examples.
+- **The machine code.** The proofs are about the source. The tests compare the package with the
+  single-motor versions in tests/plain.stet, which share no code with it or with its claims.
+  test/vectors.sh repeats that on optimized builds, with and without AVX-512.
+- **Uneven edges.** How such a line is read is proved, but not that this is what the motor meant. At
+  three samples a bit, every payload is tested with its runs a sample long or short.
+- **One wrong sample** gives no wrong speed in the replies that are tried at exactly three samples a
+  bit. A test at a little over three shows one that does.
+- **The choice among good timings:** that a builder's has the fewest ticks per bit and the shortest
+  gap, and that a reader's divider is the largest.
+- **DShot's lengths** in `dshot.pulse_code`, and which error a refusal names.
+
+The claims and the tests both take the protocol as this package understands it. Nothing has been tried
+on real motors, and nothing but the benchmarks checks that the quicker ways are taken.
 
 ## Speed
 These times are for DShot600 on an AMD EPYC with AVX-512, writing 86 words and reading 150 samples.
