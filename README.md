@@ -96,7 +96,7 @@ from a caller's side.
 - Whatever the samples are, each motor gets the reply that src/line.stet works out from its pin
   alone, a sample at a time. So the other pins change nothing.
 - A good reply gives the speed that its motor sent, if the line is idle before it, the samples cover
-  it, and its bits have one steady length within 5% of the rate. src/sender.stet says that exactly.
+  it, and its clock is steady and within 5% of the rate. src/sender.stet says that exactly.
 - Anything but a fault means that the line had a whole reply, whose symbols and checksum are right.
   If the 20 bits that were read differ from a good reply's in just one symbol, it's a fault. That's
   about bits, and not samples: one wrong sample can change several symbols, as above.

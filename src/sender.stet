@@ -34,7 +34,9 @@ spec fn level(sent: u32, place: Int) -> Bool {
 }
 
 // True if the motor's clock is within 5% of one whose `bits` bits take as long as `samples`
-// samples.
+// samples. That's by either measure: its bits may be 5% short, and its rate may be 5% low, which
+// makes them a little over 5% long.
 pub spec fn is_within_5_percent(times: Times, samples: Int, bits: Int) -> Bool {
-  95 * samples * times.tick <= 100 * bits * times.bit <= 105 * samples * times.tick
+  (nominal, actual) = (samples * times.tick, bits * times.bit)
+  95 * nominal <= 100 * actual and 95 * actual <= 100 * nominal
 }

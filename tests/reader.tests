@@ -45,7 +45,7 @@ test "a good reply is read if its clock is within 5%, whatever is on the other p
   var samples = noise(102 + 23 * clock_hz / bit_hz, edit rng), sent = List<Reading>()
   for pin in pins.by_motor {
     payload = rng.below(1 << 12)
-    drift = [0.95, 1.05, 0.95 + 0.1 * rng.float()][rng.below(3)]
+    drift = [0.95, 1.05, 1.0 / 0.95, 0.95 + 0.1 * rng.float()][rng.below(4)]
     levels = plain.reply_levels(plain.reply_word(payload))
     line = plain.sample(levels, 1.0 + 100.0 * rng.float(), bit_length * drift, samples.size)
     plain.put_line(edit samples, pin, line)
