@@ -24,7 +24,7 @@
 7. A call that's refused leaves my buffer as it was, so half a command is never sent.
 
 ## Other rules that a user would notice
-- Each length is rounded to the nearest tick, and a half goes up. The gap is always rounded up.
+- A length that's halfway between two numbers of ticks is rounded up.
 - If two dividers give the same ticks per bit, the one whose bit is nearer to `bit_ns` is chosen, and
   then the larger.
 - A code is refused if its tolerances touch or overlap, or allow a pulse of no length, even on a clock

@@ -60,10 +60,12 @@ code = PulseCode {
 }
 ```
 
-Of the timings that are within tolerance, the builder takes the one with the fewest ticks per bit, so
-a looser tolerance gives a shorter list. DShot publishes no tolerances, and `dshot.pulse_code` allows
-6% of a bit for a pulse and 2% for the bit. To change one, write
-`PulseCode { ..code, pulse_tolerance_ns: 150 }`.
+At each divider, the builder rounds the lengths to their nearest ticks. Of the dividers at which those
+are within tolerance, it takes the one with the fewest ticks per bit. So a looser tolerance shortens
+the list only if it allows a larger divider.
+
+DShot publishes no tolerances, and `dshot.pulse_code` allows 6% of a bit for a pulse and 2% for the
+bit. To change one, write `PulseCode { ..code, pulse_tolerance_ns: 150 }`.
 
 **Replies** are those of bidirectional DShot. The samples have to begin while the lines are idle, and
 go on until the last reply is over. A motor's clock may be off by 5%. The protocol's checksum has
@@ -88,9 +90,12 @@ from a caller's side.
 - `Timing.choose` and `Builder` only accept timing in which the short pulse, the long pulse and the
   bit are each within tolerance, the gap is long enough, and the divider is one of yours. A zero's
   pulse is never within tolerance of a one's, nor the reverse, and each is followed by a rest.
-- They refuse a code only if its tolerances touch, overlap or allow a pulse of no length, or if no
-  divider and no numbers of ticks would meet them.
-- A `Reader` is refused exactly when none of your dividers gives three samples a bit.
+- They refuse a code exactly when its tolerances touch, overlap or allow a pulse of no length, or when
+  no divider and no numbers of ticks would meet them.
+- Each length is its nearest number of ticks, and the gap has no tick to spare. No other divider that
+  would do has fewer ticks per bit, when it's rounded like that.
+- A `Reader` takes the largest of your dividers that gives three samples a bit, and is refused exactly
+  when none does.
 
 **Reading**
 - Whatever the samples are, each motor gets the reply that src/line.stet works out from its pin
@@ -117,9 +122,9 @@ from a caller's side.
   three samples a bit, every payload is tested with its runs a sample long or short.
 - **One wrong sample** gives no wrong speed in the replies that are tried at exactly three samples a
   bit. A test at a little over three shows one that does.
-- **The choice among good timings:** that a builder's has the fewest ticks per bit and the shortest
-  gap, and that a reader's divider is the largest.
-- **DShot's lengths** in `dshot.pulse_code`, and which error a refusal names.
+- **The choice between dividers** that give the same ticks per bit.
+- **DShot's lengths** in `dshot.pulse_code`.
+- **Which error** a refusal names, unless it's from `Timing.choose` or `Reader`.
 
 The claims and the tests both take the protocol as this package understands it. Nothing has been tried
 on real motors, and nothing but the benchmarks checks that the quicker ways are taken.

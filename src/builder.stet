@@ -44,6 +44,12 @@ pub fn Builder.new(take pins: Pins, timer: Timer, code: PulseCode) -> Builder fa
 
   claim if fails and timing.is_clear(code) { timing.is_out_of_reach(timer, code) }
 
+  // It has `Timing.choose`'s answer, and so all of that one's claims hold here too.
+  claim succeeds == (Timing.choose(timer, code) succeeds)
+  claim if succeeds {
+    Timing.choose(timer, code) returns best and result.timing == best
+  }
+
   // It keeps the pins and the code that it's given.
   claim if succeeds { identical(result.pins, old pins) and result.is_for(code) }
 

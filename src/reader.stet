@@ -52,6 +52,13 @@ pub fn Reader.new(take pins: Pins, timer: Timer, bit_hz: BitRate) -> Reader fail
       and timer.clock_hz >= 3 * bit_hz * result.divider
   }
 
+  claim (fails :no_dividers) == (timer.min_divider > timer.max_divider)
+
+  // No larger divider would do.
+  claim if succeeds and result.divider < timer.max_divider {
+    timer.clock_hz < 3 * bit_hz * (result.divider + 1)
+  }
+
   // It keeps the pins, and rounds each run to the nearest number of bits at this rate.
   claim if succeeds {
     identical(result.pins, old pins)

@@ -86,6 +86,18 @@ pub fn Timing.choose(timer: Timer, code: PulseCode) -> Timing fails TimingError 
   // A clear code is only refused if no divider and no numbers of ticks would do.
   claim if fails and is_clear(code) { is_out_of_reach(timer, code) }
 
+  // A refusal names its cause.
+  claim (fails :ambiguous_code) == not is_clear(code)
+  claim (fails :no_dividers) == (is_clear(code) and timer.min_divider > timer.max_divider)
+
+  // The lengths are rounded, and no other divider that would do has fewer ticks in a bit.
+  claim if succeeds { is_rounded(result, timer.clock_hz, code) }
+  claim if succeeds {
+    every divider in timer.min_divider..=timer.max_divider {
+      is_no_shorter(divider, result.bit_ticks, timer.clock_hz, code)
+    }
+  }
+
   if not code.is_unambiguous() { fail :ambiguous_code }
   if timer.min_divider > timer.max_divider { fail :no_dividers }
 
@@ -97,6 +109,14 @@ pub fn Timing.choose(timer: Timer, code: PulseCode) -> Timing fails TimingError 
 
   var best: Timing? = none
   for divider in reverse timer.min_divider..min(timer.max_divider, slowest) + 1 {
+    invariant if best is some(found) {
+      every other in timer.min_divider..=timer.max_divider {
+        is_no_shorter(other, found.bit_ticks, timer.clock_hz, code)
+      }
+    } else {
+      every other in divider..=timer.max_divider { nothing_fits(other, timer.clock_hz, code) }
+    }
+
     timing = try_divider(divider, timer, code) else continue
     if best is some(earlier) {
       // A bit only gains ticks as the divider shrinks.
@@ -128,6 +148,11 @@ fn PulseCode.is_unambiguous(self) -> Bool {
 fn try_divider(divider: Divider, timer: Timer, code: PulseCode) -> Timing? {
   proved require code.is_unambiguous()
   claim if result is none { nothing_fits(divider, timer.clock_hz, code) }
+  claim if result is some(timing) {
+    every smaller in 1..=divider {
+      is_no_shorter(smaller, timing.bit_ticks, timer.clock_hz, code)
+    }
+  }
 
   hz = timer.clock_hz
   Timing {
@@ -182,6 +207,27 @@ pub spec fn is_out_of_reach(timer: Timer, code: PulseCode) -> Bool {
   every divider in timer.min_divider..=timer.max_divider {
     nothing_fits(divider, timer.clock_hz, code)
   }
+}
+
+// True if each length is its nearest number of ticks, and the gap has none to spare.
+spec fn is_rounded(timing: Timing, hz: Int, code: PulseCode) -> Bool {
+  is_nearest(timing.bit_ticks, timing.divider, hz, code.bit_ns)
+    and is_nearest(timing.zero_ticks, timing.divider, hz, code.zero_ns)
+    and is_nearest(timing.one_ticks, timing.divider, hz, code.one_ns)
+    and (timing.gap_ticks - 1) * timing.divider * 1_000_000_000 < code.gap_ns * hz
+}
+
+// True if nothing fits at this divider, or if its bit rounds to at least `bit_ticks`.
+spec fn is_no_shorter(divider: Int, bit_ticks: Int, hz: Int, code: PulseCode) -> Bool {
+  nothing_fits(divider, hz, code)
+    or (2 * bit_ticks - 1) * divider * 1_000_000_000 <= 2 * code.bit_ns * hz
+}
+
+// A half goes up.
+spec fn is_nearest(ticks: Int, divider: Int, hz: Int, ns: Int) -> Bool {
+  (2 * ticks - 1) * divider * 1_000_000_000
+    <= 2 * ns * hz
+    < (2 * ticks + 1) * divider * 1_000_000_000
 }
 
 spec fn fits(divider: Int, bit: Int, zero: Int, one: Int, hz: Int, code: PulseCode) -> Bool {

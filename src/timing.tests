@@ -33,6 +33,13 @@ test "a bit has a tolerance of its own" {
   expect ticks(timer, PulseCode { ..longer, bit_tolerance_ns: 19 }) fails :out_of_tolerance
 }
 
+test "a length is rounded to its nearest tick, even if fewer would be within tolerance" {
+  timer = Timer { clock_hz: 100_000_000 }
+  loose = PulseCode { ..code, bit_tolerance_ns: 50, pulse_tolerance_ns: 50 }
+  expect ticks(timer, loose) == [1, 30, 70, 100, 0]
+  expect ticks(timer, PulseCode { ..loose, zero_ns: 304, one_ns: 705 }) == [1, 30, 71, 100, 0]
+}
+
 test "the gap is rounded up" {
   timer = Timer { clock_hz: 10_000_000 }
   expect ticks(timer, PulseCode { ..code, gap_ns: 200 })[4] == 2
