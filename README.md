@@ -65,7 +65,8 @@ are within tolerance, it takes the one with the fewest ticks per bit. So a loose
 the list only if it allows a larger divider.
 
 DShot publishes no tolerances, and `dshot.pulse_code` allows 6% of a bit for a pulse and 2% for the
-bit. To change one, write `PulseCode { ..code, pulse_tolerance_ns: 150 }`.
+bit. Like its lengths, those are rounded to whole nanoseconds. To change one, write
+`PulseCode { ..code, pulse_tolerance_ns: 150 }`.
 
 **Replies** are those of bidirectional DShot. The samples have to begin while the lines are idle, and
 go on until the last reply is over. A motor's clock may be off by 5%. The protocol's checksum has

@@ -1,4 +1,4 @@
-import ./motor_pulses { Timer, Timing }
+import ./motor_pulses { Level, Timer, Timing }
 
 test frame {
   :stop, :one_way, false                => 0x0000
@@ -27,11 +27,24 @@ test "every frame has its value, its request and the protocol's checksum" {
   }
 }
 
-test "DShot600's lengths" {
-  code = pulse_code(:dshot600, :one_way)
-  expect [code.zero_ns, code.one_ns, code.bit_ns] == [625, 1250, 1667]
-  expect [code.pulse_tolerance_ns, code.bit_tolerance_ns] == [100, 33]
-  expect code.idle == :low and pulse_code(:dshot600, :bidirectional).idle == :high
+test "each rate's lengths and tolerances" {
+  (rate, lengths, tolerances) = each(
+    (Rate.dshot150, [2500, 5000, 6667], [400, 133]),
+    (Rate.dshot300, [1250, 2500, 3333], [200, 67]),
+    (Rate.dshot600, [625, 1250, 1667], [100, 33]),
+    (Rate.dshot1200, [313, 625, 833], [50, 17]),
+  )
+
+  (link, idle) = each((Link.one_way, Level.low), (Link.bidirectional, Level.high))
+  code = pulse_code(rate, link)
+  expect [code.zero_ns, code.one_ns, code.bit_ns] == lengths
+  expect [code.pulse_tolerance_ns, code.bit_tolerance_ns] == tolerances
+  expect code.frame_bits == 16 and code.gap_ns == 2000 and code.idle == idle
+}
+
+test "a rate's name is its thousands of bits a second" {
+  rate = each(Rate.all)
+  expect rate.name + "000" == "dshot{rate.bit_hz}"
 }
 
 test "a reply is a quarter faster than a command" {
