@@ -81,6 +81,13 @@ test "a short list is the plain encoder's, or else the first frame that's too wi
   expect trials.builds_as_plain(edit rng)
 }
 
+test "with any code, the first frame that's too wide is named, or else the list is plain" (
+  seed: u64,
+) {
+  var rng = random.new(seed)
+  expect trials.builds_any_code_as_plain(edit rng)
+}
+
 test "every number of motors, in the shortest and longest lists that are planned and just beyond" {
   var rng = random.new(3)
   (frame_bits, gap_ns) = each((5, 0), (5, 1), (16, 112), (16, 113))

@@ -57,28 +57,7 @@ test "a good reply is read if its clock is within 5%, whatever is on the other p
 
 test "damaged replies are read as the plain reader reads them" (seed: u64) {
   var rng = random.new(seed)
-  pins = random_pins(edit rng)
-  timer = Timer { clock_hz: bit_hz / 2 * (18 + rng.below(40)), max_divider: 1 + rng.below(4) }
-  reader = Reader(pins, timer, bit_hz)
-  bit_length = F64(timer.clock_hz) / F64(reader.divider * bit_hz)
-  size = rng.below(40 + 40 * timer.clock_hz / (reader.divider * bit_hz))
-  var samples = noise(size, edit rng)
-  for pin in pins.by_motor {
-    word = plain.reply_word(rng.below(1 << 12)) ^ (rng.below(2) * rng.below(16))
-    drift = 0.85 + 0.3 * rng.float()
-    start = 50.0 * rng.float() - 5.0
-    var line = plain.sample(plain.reply_levels(word), start, bit_length * drift, size)
-    for _ in 0..rng.below(3) {
-      from = rng.below(size + 1)
-      line[from..min(size, from + rng.below([3, 8, 99][rng.below(3)]))].fill(rng.below(2) == 0)
-    }
-
-    plain.put_line(edit samples, pin, line)
-  }
-
-  expect reader.read(samples).map(plain.reading_of) == pins.by_motor.map(pin => {
-    plain.read_line(plain.line_at(samples, pin), timer.clock_hz, reader.divider, bit_hz)
-  })
+  expect trials.reads_as_plain_at_any_rate(edit rng)
 }
 
 test "at three samples a bit, early, late, ragged and damaged replies are read as plainly" (

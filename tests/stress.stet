@@ -7,7 +7,12 @@ fn main() -> u8 {
   trial_count = Env.args().first()?.to_int() else 20_000
   for seed in 0..trial_count {
     var rng = random.new(u64(seed))
-    if not (trials.reads_as_plain(edit rng) and trials.builds_as_plain(edit rng)) {
+    agrees = trials.reads_as_plain(edit rng)
+      and trials.builds_as_plain(edit rng)
+      and trials.reads_as_plain_at_any_rate(edit rng)
+      and trials.builds_any_code_as_plain(edit rng)
+
+    if not agrees {
       Console.print("the package differs from the plain versions with seed {seed}")
       return 1
     }

@@ -16,10 +16,8 @@ pub fn noise(size: Size, edit rng: random.Rng) -> List<u32> {
   List.filled_by(size, _ => u32(rng.below(1 << 32)))
 }
 
-// Builds a list of up to some 200 words, in a buffer that starts with junk. Now and then a frame is
-// too wide.
+// Builds a list of up to some 200 words.
 pub fn builds_as_plain(edit rng: random.Rng) -> Bool {
-  pins = random_pins(edit rng)
   zero_ns = 1 + rng.below(3)
   one_ns = zero_ns + 1 + rng.below(4)
   code = PulseCode {
@@ -33,9 +31,33 @@ pub fn builds_as_plain(edit rng: random.Rng) -> Bool {
     idle: if rng.below(2) == 0 { :low } else { :high },
   }
 
+  sends_as_plain(code, edit rng)
+}
+
+// Builds frames of any size, with bits of up to 36 ticks.
+pub fn builds_any_code_as_plain(edit rng: random.Rng) -> Bool {
+  zero_ns = 1 + rng.below(12)
+  one_ns = zero_ns + 1 + rng.below(12)
+  code = PulseCode {
+    bit_ns: one_ns + 1 + rng.below(12),
+    zero_ns,
+    one_ns,
+    bit_tolerance_ns: 0,
+    pulse_tolerance_ns: 0,
+    frame_bits: 1 + rng.below(32),
+    gap_ns: rng.below(12),
+    idle: if rng.below(2) == 0 { :low } else { :high },
+  }
+
+  sends_as_plain(code, edit rng)
+}
+
+// A tick is a nanosecond, and the buffer starts with junk. Now and then a frame is too wide.
+fn sends_as_plain(code: PulseCode, edit rng: random.Rng) -> Bool {
+  pins = random_pins(edit rng)
   builder = Builder(pins, Timer { clock_hz: 1_000_000_000 }, code)
   frames = pins.by_motor.map(_ => {
-    wide_bit = if rng.below(100) == 0 {
+    wide_bit = if code.frame_bits < 32 and rng.below(100) == 0 {
       1 << (code.frame_bits + rng.below(32 - code.frame_bits))
     } else {
       0
@@ -57,6 +79,32 @@ pub fn builds_as_plain(edit rng: random.Rng) -> Bool {
   }
 
   too_wide is none and words == expected
+}
+
+// Reads damaged replies at 3 to 28 samples a bit.
+pub fn reads_as_plain_at_any_rate(edit rng: random.Rng) -> Bool {
+  pins = random_pins(edit rng)
+  timer = Timer { clock_hz: bit_hz / 2 * (18 + rng.below(40)), max_divider: 1 + rng.below(4) }
+  reader = Reader(pins, timer, bit_hz)
+  bit_length = F64(timer.clock_hz) / F64(reader.divider * bit_hz)
+  size = rng.below(40 + 40 * timer.clock_hz / (reader.divider * bit_hz))
+  var samples = noise(size, edit rng)
+  for pin in pins.by_motor {
+    word = plain.reply_word(rng.below(1 << 12)) ^ (rng.below(2) * rng.below(16))
+    drift = 0.85 + 0.3 * rng.float()
+    start = 50.0 * rng.float() - 5.0
+    var line = plain.sample(plain.reply_levels(word), start, bit_length * drift, size)
+    for _ in 0..rng.below(3) {
+      from = rng.below(size + 1)
+      line[from..min(size, from + rng.below([3, 8, 99][rng.below(3)]))].fill(rng.below(2) == 0)
+    }
+
+    plain.put_line(edit samples, pin, line)
+  }
+
+  reader.read(samples).map(plain.reading_of) == pins.by_motor.map(pin => {
+    plain.read_line(plain.line_at(samples, pin), timer.clock_hz, reader.divider, bit_hz)
+  })
 }
 
 // Reads replies at about three samples a bit. A trial has few mishaps or many, since one bad line
