@@ -5,8 +5,10 @@
   bidirectional DShot, which is what drones' speed controllers send. Commands can be in any code of
   long and short pulses.
 - **Is the protocol's check enough?** One wrong sample can turn a good reply into another that passes
-  it, and so give a wrong speed. README.md warns of that. Refusing runs that are near a rounding
-  border would catch more, but would also lose good replies from drifting clocks, so it isn't done.
+  it, and so give a wrong speed. At the README's 3.03 samples a bit, about one in 5,700 of the wrong
+  samples inside a reply does, with clocks up to 1% off, and one in 1,500 with 5%. A caller can avoid
+  that with six samples a bit, as README.md says. Should that be the default? It doubles the samples,
+  reads over four times as slowly, and needs twice the clock, so the default is still three.
 - **What does "every pulse" cover?** It's taken to be the short pulse, the long pulse and the whole
   bit. The rest after a pulse has no tolerance of its own, so it can be off by the sum of the two,
   but it never vanishes.
@@ -30,8 +32,8 @@
 - A code is refused if its tolerances touch or overlap, or allow a pulse of no length, even on a clock
   that would hit each length exactly.
 - A frame that's too wide for the code is refused, and isn't cut to fit.
-- Only a line's first reply is read, and whatever follows it is ignored. A spike before or inside it
-  garbles it.
+- Only a line's first reply is read, and whatever follows it is ignored. A spike of under half a bit,
+  before or inside it, garbles it. A longer one is read as a bit.
 - A line that's low at the first sample gives `not_idle`, since its reply may have begun earlier.
 - A reply with an exponent above 0 and a mantissa under 256 is a sensor's reading, even if extended
   telemetry was never turned on. It's given as the raw byte.

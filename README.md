@@ -72,7 +72,11 @@ bit. Like its lengths, those are rounded to whole nanoseconds. To change one, wr
 go on until the last reply is over. A motor's clock may be off by 5%. The protocol's checksum has
 only four bits, so damage to two or more symbols can pass it. **One wrong sample can do that,** and
 give a wrong speed: if it changes how many bits a run rounds to, all the later bits move along. So
-don't act on one speed that's far from its neighbors.
+can a spike of half a bit or more. Don't act on one speed that's far from its neighbors.
+
+On a noisy line, take six samples a bit, by giving the reader a timer whose `max_divider` is at most
+`clock_hz / (6 * bit_hz)`. One wrong sample then gives the right speed or a fault, though two still may
+not. It takes twice the samples, and the slower way of reading.
 
 ## What's proved
 These hold for every input, and for each way of building and reading. proved.stet states the main ones
@@ -121,8 +125,9 @@ from a caller's side.
   test/vectors.sh repeats that on optimized builds, with and without AVX-512.
 - **Uneven edges.** How such a line is read is proved, but not that this is what the motor meant. At
   three samples a bit, every payload is tested with its runs a sample long or short.
-- **One wrong sample** gives no wrong speed in the replies that are tried at exactly three samples a
-  bit. A test at a little over three shows one that does.
+- **One wrong sample** gives no wrong speed in the replies that are tried at 6 to 12 samples a bit,
+  with clocks up to 5% off. At three, that's only so if the motor's clock is exact, and a test shows a
+  wrong speed at a little over three.
 - **The choice between dividers** that give the same ticks per bit.
 - **DShot's lengths** in `dshot.pulse_code`.
 - **Which error** a refusal names, unless it's from `Timing.choose` or `Reader`.

@@ -131,6 +131,34 @@ test "when a bit is a little over three samples, one wrong sample can give anoth
   }
 }
 
+// A wrong sample beside an edge moves it, which can't change how a run rounds. Any other is a
+// spike.
+test "at six or more samples a bit, one wrong sample garbles a reply or changes nothing" (
+  seed: u64,
+) {
+  var rng = random.new(seed)
+  clock_hz = 6 * bit_hz + rng.below([1, bit_hz, 6 * bit_hz][rng.below(3)])
+  reader = Reader(Pins([0]), Timer { clock_hz }, bit_hz)
+  payload = rng.below(1 << 12)
+  levels = plain.reply_levels(plain.reply_word(payload))
+  drift = [0.95, 1.0 / 0.95, 0.95 + 0.1 * rng.float()][rng.below(3)]
+  bit_length = F64(clock_hz) / F64(bit_hz) * drift
+  good = plain.sample(levels, 3.0 + rng.float(), bit_length, 5 + 23 * clock_hz / bit_hz)
+
+  // A reply is whole at the middle of its last bit, which is timed from its last edge.
+  last_edge = 1 + (good.find_last_where(is_high => not is_high) else panic("it has a start bit"))
+  last_run = 20 - (levels.find_last_where(is_high => not is_high) else panic("it has a start bit"))
+  whole_at = last_edge + ((2 * last_run - 1) * clock_hz).ceil_div(2 * bit_hz)
+
+  for at in 1..good.size - 1 {
+    var samples = good.map(is_high => u32(Int(is_high)))
+    samples[at] ^= 1
+    is_harmless = good[at - 1] != good[at + 1] or at >= whole_at
+    expect plain.reading_of(reader.read(samples)[0])
+      == if is_harmless { plain.read_payload(payload) } else { :fault(:garbled) }
+  }
+}
+
 test "a line that never moves has no reply" {
   expect read_one([]) == :fault(:silent)
   expect read_one(List.filled(each(1, 32, 150), true)) == :fault(:silent)
@@ -145,12 +173,19 @@ test "the samples have to begin before the reply, and reach the middle of its la
   }
 }
 
-test "a spike garbles a reply, unless it comes afterward" {
+test "a spike of one sample garbles a reply, unless it comes afterward" {
   for (at, expected) in [(4, Reading.fault(:garbled)), (14, :fault(:garbled)), (90, :rpm(40_000))] {
     var line = plain.sample(good_levels, 10.0, 3.0, 99)
     line[at] = false
     expect read_one(line) == expected
   }
+}
+
+test "a spike of over half a bit is taken for a bit, and so can give another speed" {
+  var line = plain.sample(plain.reply_levels(plain.reply_word(0xd47)), 9.0, 3.0, each(80, 150))
+  expect read_one(line) == :rpm(2867)
+  line[4..6].fill(false)
+  expect read_one(line) == :rpm(117_878)
 }
 
 test "a motor that stops partway has a garbled reply" {
