@@ -9,6 +9,12 @@
   samples inside a reply does, with clocks up to 1% off, and one in 1,500 with 5%. A caller can avoid
   that with six samples a bit, as README.md says. Should that be the default? It doubles the samples,
   reads over four times as slowly, and needs twice the clock, so the default is still three.
+- **Does every motor send a speed with its smallest exponent?** It's taken to, since extended telemetry
+  uses the other 1,792 payloads for sensors. A motor that sent 1,000 µs as `250 << 2` would be read as
+  a voltage, even if extended telemetry was never turned on. The alternative is an option on `Reader`.
+- **Is a gap of 2 µs enough for DShot150?** That's under a third of its bit. If lists are written back
+  to back, the line can idle for no longer between frames than it does after a zero: 3 ticks each at
+  168 MHz. It's left to the caller to pause. The alternative is a gap of some bits, and a longer list.
 - **What does "every pulse" cover?** It's taken to be the short pulse, the long pulse and the whole
   bit. The rest after a pulse has no tolerance of its own, so it can be off by the sum of the two,
   but it never vanishes.
@@ -35,6 +41,5 @@
 - Only a line's first reply is read, and whatever follows it is ignored. A spike of under half a bit,
   before or inside it, garbles it. A longer one is read as a bit.
 - A line that's low at the first sample gives `not_idle`, since its reply may have begun earlier.
-- A reply with an exponent above 0 and a mantissa under 256 is a sensor's reading, even if extended
-  telemetry was never turned on. It's given as the raw byte.
+- A sensor's reading is given as the raw byte.
 - The longest period that a reply can hold means 0 rpm, and a period of 0 is a fault.

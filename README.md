@@ -66,7 +66,8 @@ the list only if it allows a larger divider.
 
 DShot publishes no tolerances, and `dshot.pulse_code` allows 6% of a bit for a pulse and 2% for the
 bit. Like its lengths, those are rounded to whole nanoseconds. To change one, write
-`PulseCode { ..code, pulse_tolerance_ns: 150 }`.
+`PulseCode { ..code, pulse_tolerance_ns: 150 }`. Its gap is only 2 µs at every rate, so pause between
+lists, or raise `gap_ns`. On a bidirectional link, wait for the replies.
 
 **Replies** are those of bidirectional DShot. The samples have to begin while the lines are idle, and
 go on until the last reply is over. A motor's clock may be off by 5%. The protocol's checksum has
@@ -106,7 +107,8 @@ from a caller's side.
 - Whatever the samples are, each motor gets the reply that src/line.stet works out from its pin
   alone, a sample at a time. So the other pins change nothing.
 - A good reply gives the speed that its motor sent, if the line is idle before it, the samples cover
-  it, and its clock is steady and within 5% of the rate. src/sender.stet says that exactly.
+  it, and its clock is steady and within 5% of the rate. src/sender.stet says that exactly. The speed
+  has to have its smallest exponent: a larger one with a mantissa under 256 is a sensor's reading.
 - Anything but a fault means that the line had a whole reply, whose symbols and checksum are right.
   If the 20 bits that were read differ from a good reply's in just one symbol, it's a fault. That's
   about bits, and not samples: one wrong sample can change several symbols, as above.
