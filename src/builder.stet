@@ -171,6 +171,7 @@ inline fn Builder.expand(self, planes: [u32], idle_word: u32, edit words: [u32])
 
   bit_ticks = @timing.bit_ticks
   for row_number in reverse 0..bit_ticks.ceil_div(ticks_per_row) {
+    // Every bit's later rows are right.
     invariant @is_expanded(planes, idle_word, words, planes.size, row_number * ticks_per_row)
 
     first = row_number * ticks_per_row
@@ -193,7 +194,11 @@ inline fn Builder.expand(self, planes: [u32], idle_word: u32, edit words: [u32])
     var at: Size = first
     for b, plane in planes {
       invariant at == first + b * bit_ticks
+
+      // This row is right in the earlier bits.
       invariant @is_expanded(planes, idle_word, words, b, first)
+
+      // No later row has been spoiled.
       invariant @is_expanded(planes, idle_word, words, planes.size, first + ticks_per_row)
 
       spec before = words

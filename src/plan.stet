@@ -41,6 +41,7 @@ pub fn Plan.of(pins: Pins, timing: Timing, frame_bits: FrameBits) -> Plan? {
   half = half_row(motor_count)
   var frame_bytes = [u8(0); 2 * port_width]
   for motor, pin in pins.by_motor {
+    // No motor's bytes are overwritten, since no two share a pin.
     invariant every earlier in 0..motor {
       loads(frame_bytes, pins.by_motor[earlier], lane_of(earlier, motor_count))
     }

@@ -109,6 +109,7 @@ pub fn Timing.choose(timer: Timer, code: PulseCode) -> Timing fails TimingError 
 
   var best: Timing? = none
   for divider in reverse timer.min_divider..min(timer.max_divider, slowest) + 1 {
+    // The first divider that fits already has the fewest ticks in a bit.
     invariant if best is some(found) {
       every other in timer.min_divider..=timer.max_divider {
         is_no_shorter(other, found.bit_ticks, timer.clock_hz, code)

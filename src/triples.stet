@@ -148,8 +148,9 @@ inline fn read_windows<n>(
   }
 
   loop {
-    // Each line has either been read, or has been idle up to this window, whose edges these are.
     invariant are_edges_at(edges, samples, wiring, start)
+
+    // Each line has either been read, or has been idle up to this window.
     invariant are_known(digits, faults, samples, wiring, start)
     decreases samples.size - start
 

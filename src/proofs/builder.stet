@@ -124,15 +124,6 @@ proof fn row_is_expanded(
 
   claim builder.is_expanded(planes, idle_word, words, b + 1, first)
   claim builder.is_expanded(planes, idle_word, words, planes.size, first + ticks_per_row)
-
-  prove every t in 0..words.size { (t / bit_ticks < b) == (t < b * bit_ticks) }
-  prove every t in 0..words.size {
-    if t / bit_ticks == b { t % bit_ticks == first + t - at }
-  }
-
-  prove every t in 0..words.size {
-    if t / bit_ticks > b { t % bit_ticks <= first + t - at - bit_ticks }
-  }
 }
 
 proof fn expanded_words_pulse(

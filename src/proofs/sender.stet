@@ -136,9 +136,6 @@ proof fn edges_are_the_digits(
     }
   } by {
     a_sample_has_its_level(samples, pin, sent, times, place, t)
-    if t == first_sample(times, place) and place > 0 {
-      a_sample_has_its_level(samples, pin, sent, times, place - 1, t - 1)
-    }
   }
 }
 

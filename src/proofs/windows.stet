@@ -208,9 +208,7 @@ proof fn marks_follow_the_line(marks: Marks, samples: [u32], pin: Pin, start: Si
 
   if end > 0 {
     i = end - 1
-    at = start + 3 * i
     marks_follow_the_line(marks, samples, pin, start, i)
-    prove has_bit(marks.early, i) == line.is_edge(samples, pin, at)
   }
 }
 
