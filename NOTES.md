@@ -18,6 +18,8 @@
 - **What does "every pulse" cover?** It's taken to be the short pulse, the long pulse and the whole
   bit. The rest after a pulse has no tolerance of its own, so it can be off by the sum of the two,
   but it never vanishes.
+- **Which processor?** It's taken to be a 64-bit one. Stet can't yet build for a microcontroller or any
+  32-bit processor, which is what most flight controllers have.
 - **How wide is a port?** It's taken to be up to 32 pins. A narrower port uses a word's low bits, and
   motors on a second port need a second builder.
 

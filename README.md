@@ -76,8 +76,8 @@ give a wrong speed: if it changes how many bits a run rounds to, all the later b
 can a spike of half a bit or more. Don't act on one speed that's far from its neighbors.
 
 On a noisy line, take six samples a bit, by giving the reader a timer whose `max_divider` is at most
-`clock_hz / (6 * bit_hz)`. One wrong sample then gives the right speed or a fault, though two still may
-not. It takes twice the samples, and the slower way of reading.
+`clock_hz / (6 * bit_hz)`. One wrong sample then gives the right speed or a fault, but two can still give
+a wrong speed. It takes twice the samples, and the slower way of reading.
 
 ## What's proved
 These hold for every input, and for each way of building and reading. proved.stet states the main ones
