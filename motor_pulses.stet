@@ -34,6 +34,7 @@ pub type Reader = reader.Reader
 pub type SamplingError = reader.SamplingError
 pub type ReadError = reader.ReadError
 
+pub type ExtendedTelemetry = reply.ExtendedTelemetry
 pub type Reply = reply.Reply
 pub type Speed = reply.Speed
 pub type PolePairs = reply.PolePairs

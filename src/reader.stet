@@ -3,7 +3,7 @@
 import ./lanes
 import ./line { RunLength, ShortestRuns }
 import ./pins { Pins }
-import ./reply { Reply }
+import ./reply { ExtendedTelemetry, Reply }
 import ./timing { Divider, Timer }
 import ./triples
 import ./window { Wiring }
@@ -18,6 +18,7 @@ pub type BitRate = Int where 100 <= it < 1 << 32
 pub type Reader {
   pub readonly pins: Pins,
   pub readonly divider: Divider,  // The port has to be sampled with the timer set to this.
+  pub readonly extended_telemetry: ExtendedTelemetry,
   shortest_runs: ShortestRuns,
   wiring: Wiring?,  // This is there if the rate suits `triples`, which is the quicker way to read.
 }
@@ -43,7 +44,12 @@ ReadError is Shown {
 }
 
 // Chooses the largest divider that gives at least three samples for each bit of a reply.
-pub fn Reader.new(take pins: Pins, timer: Timer, bit_hz: BitRate) -> Reader fails SamplingError {
+pub fn Reader.new(
+  take pins: Pins,
+  timer: Timer,
+  bit_hz: BitRate,
+  extended_telemetry: ExtendedTelemetry = :on,
+) -> Reader fails SamplingError {
   claim succeeds
     == (timer.min_divider <= timer.max_divider and timer.clock_hz >= 3 * bit_hz * timer.min_divider)
 
@@ -77,7 +83,7 @@ pub fn Reader.new(take pins: Pins, timer: Timer, bit_hz: BitRate) -> Reader fail
   }
 
   wiring: Wiring? = if shortest_runs == triples.shortest_runs { Wiring(pins) } else { none }
-  Reader { pins, divider, shortest_runs, wiring }
+  Reader { pins, divider, extended_telemetry, shortest_runs, wiring }
 }
 
 // Returns each motor's reply. The samples have to begin while the lines are idle.

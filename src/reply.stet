@@ -49,6 +49,9 @@ pub type Speed { rank: Rank }
 
 Speed is Equal
 
+// Whether a motor has been told to send sensors' readings. A reply doesn't say which it is.
+pub type ExtendedTelemetry = on | off
+
 // A reading other than a speed, which a motor mixes into its replies if extended telemetry is on.
 pub data Sensor { kind: SensorKind, value: u8 }
 
