@@ -1,6 +1,6 @@
 // The rules that have to hold, stated from a caller's side: what goes in, and what comes out.
 
-import ./motor_pulses { BitRate, Builder, Pins, PolePairs, PulseCode, Reader, Timer, Timing }
+import ./motor_pulses { BitRate, Builder, Pins, PolePairs, PulseCode, Reader, Speed, Timer, Timing }
 import ./src/line
 import ./src/pins { Pin }
 import ./src/reader { runs_of }
@@ -83,6 +83,67 @@ pub proof fn a_good_reply_gives_its_speed(sent: Symbols, pole_pairs: PolePairs) 
   claim reply.has_symbols(sent)
   claim reply.decode(sent) is :speed(speed)
     and speed.rpm(pole_pairs) == reply.rpm_at(period_us, pole_pairs)
+}
+
+// With extended telemetry off, every good reply gives the speed that its motor sent, however it
+// split the period. Only a period of 0 is a fault.
+pub proof fn without_telemetry_every_good_reply_is_a_speed(
+  numbers: [Int],
+  timer: Timer,
+  bit_hz: BitRate,
+  reader: Reader,
+  samples: [u32],
+  motor: Size,
+  sent: Symbols,
+  times: Times,
+  pole_pairs: PolePairs,
+) {
+  require Pins(numbers) returns pins
+    and Reader(pins, timer, bit_hz, extended_telemetry: :off) returns made
+    and identical(made, reader)
+  require motor < numbers.size, 0 <= numbers[motor] < 32
+  require reply.passes_check(sent), sender.carries(samples, numbers[motor], sent, times)
+  require sender.is_within_5_percent(times, timer.clock_hz, bit_hz * reader.divider)
+  claim if reply.mantissa_of(sent) == 0 {
+    reader.read(samples)[motor] == :fault(:zero_period)
+  } else {
+    reader.read(samples)[motor] is :speed(speed)
+      and reply.period_of(speed) == reply.period_in(sent)
+      and speed.rpm(pole_pairs) == reply.rpm_at(reply.period_in(sent), pole_pairs)
+  }
+
+  sender.a_carried_reply_is_read(
+    samples,
+    numbers[motor],
+    sent,
+    times,
+    runs_of(reader),
+    timer.clock_hz,
+    bit_hz * reader.divider,
+  )
+}
+
+// Whatever the samples are, a reader with extended telemetry off gives no sensor's reading. Where
+// one with it on doesn't either, the two give the same speed or the same fault.
+pub proof fn the_setting_only_changes_sensors(
+  pins: Pins,
+  timer: Timer,
+  bit_hz: BitRate,
+  samples: [u32],
+  motor: Size,
+) {
+  require motor < pins.by_motor.size
+  claim if Reader(pins, timer, bit_hz, extended_telemetry: :off) returns off {
+    off.read(samples)[motor] is not :sensor(_)
+      and Reader(pins, timer, bit_hz, extended_telemetry: :on) returns on
+      and (on.read(samples)[motor] is :sensor(_)
+        or on.read(samples)[motor] == off.read(samples)[motor])
+  }
+}
+
+// So it doesn't matter how a period was sent.
+pub proof fn speeds_are_equal_when_their_periods_are(a: Speed, b: Speed) {
+  claim (a == b) == (reply.period_of(a) == reply.period_of(b))
 }
 
 // A motor's reply doesn't depend on the other pins.

@@ -221,6 +221,10 @@ pub spec fn mantissa_of(received: u32) -> Int {
   nibble_at(received, 0) % 2 * 256 + nibble_at(received, 1) * 16 + nibble_at(received, 2)
 }
 
+pub spec fn period_in(received: u32) -> Int { mantissa_of(received) << exponent_of(received) }
+
+pub spec fn period_of(speed: Speed) -> Int { period_us(speed.rank) }
+
 pub spec fn holds_speed(received: u32) -> Bool {
   mantissa_of(received) >= if exponent_of(received) == 0 { 1 } else { 256 }
 }

@@ -1,7 +1,7 @@
 // Slow and obvious versions, which handle one motor at a time and share no code with the package.
 // The tests and the benchmark compare the package with them.
 
-import motor_pulses { Fault, PulseCode, Reply, Timing }
+import motor_pulses { ExtendedTelemetry, Fault, PulseCode, Reply, Timing }
 
 // Returns one motor's line at each tick, with true for high.
 pub fn encode(frame: u32, code: PulseCode, timing: Timing) -> List<Bool> {
@@ -82,17 +82,23 @@ pub fn reading_of(reply: Reply) -> Reading {
   }
 }
 
-pub fn read_payload(payload: Int) -> Reading {
+pub fn read_payload(payload: Int, telemetry: ExtendedTelemetry = :on) -> Reading {
   (exponent, mantissa) = (payload / 512, payload % 512)
-  if payload == 0 { return :fault(:zero_period) }
+  if telemetry == :on and exponent > 0 and mantissa < 256 { return :sensor(exponent, mantissa) }
+  if mantissa == 0 { return :fault(:zero_period) }
   if payload == 0xfff { return :rpm(0) }
-  if exponent > 0 and mantissa < 256 { return :sensor(exponent, mantissa) }
   period_us = mantissa * 2.pow(exponent)
   :rpm((60_000_000 + period_us / 2) / period_us)
 }
 
 // Reads one motor's line, which is sampled once in `divider` cycles of the clock.
-pub fn read_line(line: [Bool], clock_hz: Int, divider: Int, bit_hz: Int) -> Reading {
+pub fn read_line(
+  line: [Bool],
+  clock_hz: Int,
+  divider: Int,
+  bit_hz: Int,
+  telemetry: ExtendedTelemetry = :on,
+) -> Reading {
   var at = line.find(false) else return :fault(:silent)
   if at == 0 { return :fault(:not_idle) }
 
@@ -113,5 +119,9 @@ pub fn read_line(line: [Bool], clock_hz: Int, divider: Int, bit_hz: Int) -> Read
     word = word * 16 + (symbols.find(digits[first..first + 5]) else return :fault(:garbled))
   }
 
-  if word == reply_word(word / 16) { read_payload(word / 16) } else { :fault(:bad_checksum) }
+  if word == reply_word(word / 16) {
+    read_payload(word / 16, telemetry)
+  } else {
+    :fault(:bad_checksum)
+  }
 }

@@ -1,4 +1,4 @@
-import motor_pulses { Pins, Reader, Reply, Timer }
+import motor_pulses { ExtendedTelemetry, Pins, Reader, Reply, Timer }
 import random
 import ./plain { Reading }
 import ./trials { noise, random_pins }
@@ -37,7 +37,10 @@ test "every payload is read" {
   }
 }
 
-test "a good reply is read if its clock is within 5%, whatever is on the other pins" (seed: u64) {
+test "a good reply is read if its clock is within 5%, whatever is on the other pins" (
+  seed: u64,
+  telemetry: ExtendedTelemetry,
+) {
   var rng = random.new(seed)
   pins = random_pins(edit rng)
   clock_hz = 3 * bit_hz + rng.below(2) * rng.below(9 * bit_hz)
@@ -49,10 +52,11 @@ test "a good reply is read if its clock is within 5%, whatever is on the other p
     levels = plain.reply_levels(plain.reply_word(payload))
     line = plain.sample(levels, 1.0 + 100.0 * rng.float(), bit_length * drift, samples.size)
     plain.put_line(edit samples, pin, line)
-    sent.push(plain.read_payload(payload))
+    sent.push(plain.read_payload(payload, telemetry))
   }
 
-  expect Reader(pins, Timer { clock_hz }, bit_hz).read(samples).map(plain.reading_of) == sent
+  reader = Reader(pins, Timer { clock_hz }, bit_hz, telemetry)
+  expect reader.read(samples).map(plain.reading_of) == sent
 }
 
 test "damaged replies are read as the plain reader reads them" (seed: u64) {

@@ -57,3 +57,16 @@ test "a wrong checksum is a fault with extended telemetry on or off" {
   reader = Reader(Pins([0]), timer, bit_hz, each(ExtendedTelemetry.all))
   expect replies_to(reader, [word(250, 2) ^ 1]) == [:fault(:bad_checksum)]
 }
+
+test "with extended telemetry off, every payload has its period, and equal periods are equal" {
+  set_time_limit(120s)
+  reader = Reader(Pins([0]), each(timer, six_samples_a_bit), bit_hz, extended_telemetry: :off)
+  var by_period = Map<Int, Reply>()
+  for exponent in 0..8 {
+    for mantissa in 0..512 {
+      reply = replies_to(reader, [word(mantissa, exponent)])[0]
+      expect plain.reading_of(reply) == plain.read_payload(512 * exponent + mantissa, :off)
+      expect by_period.get_or_insert(mantissa << exponent, reply) == reply
+    }
+  }
+}

@@ -1,6 +1,6 @@
 // Random trials that compare the package with the plain versions. The tests run a few of each.
 
-import motor_pulses { Builder, Pins, PulseCode, Reader, Timer }
+import motor_pulses { Builder, ExtendedTelemetry, Pins, PulseCode, Reader, Timer }
 import random
 import ./plain
 
@@ -102,9 +102,7 @@ pub fn reads_as_plain_at_any_rate(edit rng: random.Rng) -> Bool {
     plain.put_line(edit samples, pin, line)
   }
 
-  reader.read(samples).map(plain.reading_of) == pins.by_motor.map(pin => {
-    plain.read_line(plain.line_at(samples, pin), timer.clock_hz, reader.divider, bit_hz)
-  })
+  gives_plain_replies(pins, timer, samples)
 }
 
 // Reads replies at about three samples a bit. A trial has few mishaps or many, since one bad line
@@ -132,8 +130,18 @@ pub fn reads_as_plain(edit rng: random.Rng) -> Bool {
     plain.put_line(edit samples, pin, line)
   }
 
-  Reader(pins, Timer { clock_hz }, bit_hz).read(samples).map(plain.reading_of)
-    == pins.by_motor.map(pin => plain.read_line(plain.line_at(samples, pin), clock_hz, 1, bit_hz))
+  gives_plain_replies(pins, Timer { clock_hz }, samples)
+}
+
+// Reads the samples with extended telemetry on, and then with it off.
+fn gives_plain_replies(pins: Pins, timer: Timer, samples: [u32]) -> Bool {
+  ExtendedTelemetry.all.all(telemetry => {
+    reader = Reader(pins, timer, bit_hz, telemetry)
+    reader.read(samples).map(plain.reading_of) == pins.by_motor.map(pin => {
+      line = plain.line_at(samples, pin)
+      plain.read_line(line, timer.clock_hz, reader.divider, bit_hz, telemetry)
+    })
+  })
 }
 
 // Returns a good reply in which any run may be a sample short or long, and then random runs. Low
