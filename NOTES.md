@@ -9,9 +9,6 @@
   samples inside a reply does, with clocks up to 1% off, and one in 1,500 with 5%. A caller can avoid
   that with six samples a bit, as README.md says. Should that be the default? It doubles the samples,
   reads over four times as slowly, and needs twice the clock, so the default is still three.
-- **Does every motor send a speed with its smallest exponent?** It's taken to, since extended telemetry
-  uses the other 1,792 payloads for sensors. A motor that sent 1,000 µs as `250 << 2` would be read as
-  a voltage, even if extended telemetry was never turned on. The alternative is an option on `Reader`.
 - **Is a gap of 2 µs enough for DShot150?** That's under a third of its bit. If lists are written back
   to back, the line can idle for no longer between frames than it does after a zero: 3 ticks each at
   168 MHz. It's left to the caller to pause. The alternative is a gap of some bits, and a longer list.
@@ -29,8 +26,9 @@
 2. A pin with no motor keeps the level that I gave it, in every word.
 3. Timing is accepted only when every pulse is within tolerance, so a zero can't be taken for a one.
 4. If my clock can meet the tolerances, it isn't refused.
-5. A reply that fails its check never becomes a speed.
-6. A good reply gives the speed that its motor sent, whatever happens on the other pins.
+5. A reply that fails its check never becomes a speed, with extended telemetry on or off.
+6. A good reply gives the speed that its motor sent, whatever happens on the other pins. With extended
+   telemetry off, that's however it split the period.
 7. A call that's refused leaves my buffer as it was, so half a command is never sent.
 
 ## Other rules that a user would notice
@@ -44,4 +42,5 @@
   before or inside it, garbles it. A longer one is read as a bit.
 - A line that's low at the first sample gives `not_idle`, since its reply may have begun earlier.
 - A sensor's reading is given as the raw byte.
-- The longest period that a reply can hold means 0 rpm, and a period of 0 is a fault.
+- The longest period that a reply can hold means 0 rpm, and a period of 0 is a fault. With extended
+  telemetry on, a mantissa of 0 is only that fault if the exponent is 0 too.

@@ -14,6 +14,8 @@ fn main() {
   timer = Timer { clock_hz: 168_000_000, max_divider: 65_536 }
   rate = dshot.Rate.dshot600
   builder = Builder(pins, timer, dshot.pulse_code(rate, :bidirectional))
+
+  // If your motors have extended telemetry off, add `extended_telemetry: :off`.
   reader = Reader(pins, timer, rate.reply_bit_hz)
 
   // Pin 5 has no motor, and stays high.
@@ -42,7 +44,7 @@ with `stet build demo/main.stet -o tmp/demo`, and run `tmp/demo`.
 | `Pins(numbers)` | Assigns motors to pins 0 to 31. Pin n is the bit `1 << n` of a `u32` word. |
 | `Builder(pins, timer, code)` | Chooses the divider and ticks per bit, or fails if no timing is within tolerance. |
 | `builder.build(frames, levels)` | Returns the words for one frame to each motor. Other pins keep their `levels`. |
-| `Reader(pins, timer, bit_hz)` | Chooses the largest divider that gives three or more samples for each bit. |
+| `Reader(pins, timer, bit_hz, extended_telemetry)` | Chooses the largest divider that gives three or more samples for each bit. Extended telemetry is `:on` unless you say `:off`. |
 | `reader.read(samples)` | Returns a speed, a sensor's reading or a fault for each motor. |
 | `build_into`, `read_into` | The same as `build` and `read`, in your own buffer and with no allocation. |
 
@@ -79,6 +81,18 @@ On a noisy line, take six samples a bit, by giving the reader a timer whose `max
 `clock_hz / (6 * bit_hz)`. One wrong sample then gives the right speed or a fault, but two can still give
 a wrong speed. It takes twice the samples, and the slower way of reading.
 
+**Extended telemetry** has a motor mix sensors' readings in with its speeds. A reply doesn't say which
+it is, so tell the reader how its motors are set:
+
+| Your motors | Choose | A mantissa under 256, with an exponent above 0, is |
+|-|-|-|
+| You've turned extended telemetry on. | `:on`, the default | a sensor's reading. |
+| You haven't, or they don't have it. | `extended_telemetry: :off` | a period of `mantissa << exponent` µs, like any other. |
+
+The wrong choice gives wrong answers, and no fault. Mantissa 250 with exponent 2 is a voltage of 250
+with `:on`, and 8,571 rpm at 7 pole pairs with `:off`. The setting is for all of a reader's motors, so
+if they differ, make two readers and give both the same samples.
+
 ## What's proved
 These hold for every input, and for each way of building and reading. proved.stet states the main ones
 from a caller's side.
@@ -107,13 +121,17 @@ from a caller's side.
 - Whatever the samples are, each motor gets the reply that src/line.stet works out from its pin
   alone, a sample at a time. So the other pins change nothing.
 - A good reply gives the speed that its motor sent, if the line is idle before it, the samples cover
-  it, and its clock is steady and within 5% of the rate. src/sender.stet says that exactly. The speed
-  has to have its smallest exponent: a larger one with a mantissa under 256 is a sensor's reading.
+  it, and its clock is steady and within 5% of the rate. src/sender.stet says that exactly. With
+  extended telemetry off, that's however the period was split, and a mantissa of 0 is `zero_period`.
+  With it on, the speed has to have its smallest exponent, or it's a sensor's reading.
+- A reader with extended telemetry off never gives a sensor's reading. Wherever one with it on gives a
+  speed or a fault, it gives the same.
 - Anything but a fault means that the line had a whole reply, whose symbols and checksum are right.
   If the 20 bits that were read differ from a good reply's in just one symbol, it's a fault. That's
   about bits, and not samples: one wrong sample can change several symbols, as above.
 - A speed's period is the one that its reply spells, and is never 0. `rpm` is the nearest whole number
   to what that period says, or 0 for the longest one. A sensor's kind and value are those sent.
+- Two speeds are equal exactly when their periods are.
 
 **Every call**
 - A refused `build_into` or `read_into` leaves your buffer as it was. Neither call allocates, and both
@@ -130,6 +148,7 @@ from a caller's side.
 - **One wrong sample** gives no wrong speed in the replies that are tried at 6 to 12 samples a bit,
   with clocks up to 5% off. At three, that's only so if the motor's clock is exact, and a test shows a
   wrong speed at a little over three.
+- **That extended telemetry is on** unless you say otherwise.
 - **The choice between dividers** that give the same ticks per bit.
 - **DShot's lengths** in `dshot.pulse_code`.
 - **Which error** a refusal names, unless it's from `Timing.choose` or `Reader`.

@@ -4,7 +4,7 @@ import ./motor_pulses { BitRate, Builder, Pins, PolePairs, PulseCode, Reader, Sp
 import ./src/line
 import ./src/pins { Pin }
 import ./src/reader { runs_of }
-import ./src/reply { Symbols }
+import ./src/reply { ExtendedTelemetry, Symbols }
 import ./src/sender { Times }
 
 // Each motor's pin carries a single-motor encoder's waveform, and each other pin keeps its level.
@@ -55,14 +55,15 @@ pub proof fn a_reply_is_read_as_it_was_sent(
   motor: Size,
   sent: Symbols,
   times: Times,
+  telemetry: ExtendedTelemetry,
 ) {
   require Pins(numbers) returns pins
-    and Reader(pins, timer, bit_hz) returns made
+    and Reader(pins, timer, bit_hz, telemetry) returns made
     and identical(made, reader)
   require motor < numbers.size, 0 <= numbers[motor] < 32
   require reply.has_symbols(sent), sender.carries(samples, numbers[motor], sent, times)
   require sender.is_within_5_percent(times, timer.clock_hz, bit_hz * reader.divider)
-  claim reader.read(samples)[motor] == reply.decode(sent)
+  claim reader.read(samples)[motor] == reply.decode(sent, telemetry)
 
   sender.a_carried_reply_is_read(
     samples,
@@ -72,17 +73,21 @@ pub proof fn a_reply_is_read_as_it_was_sent(
     runs_of(reader),
     timer.clock_hz,
     bit_hz * reader.divider,
+    reader.extended_telemetry,
   )
 }
 
 // So a good reply gives the speed that its motor sent, to the nearest rpm.
-pub proof fn a_good_reply_gives_its_speed(sent: Symbols, pole_pairs: PolePairs) {
-  require reply.passes_check(sent), reply.holds_speed(sent)
+pub proof fn a_good_reply_gives_its_speed(
+  sent: Symbols,
+  telemetry: ExtendedTelemetry,
+  pole_pairs: PolePairs,
+) {
+  require reply.passes_check(sent), reply.holds_speed(sent, telemetry)
 
-  spec period_us = reply.mantissa_of(sent) << reply.exponent_of(sent)
   claim reply.has_symbols(sent)
-  claim reply.decode(sent) is :speed(speed)
-    and speed.rpm(pole_pairs) == reply.rpm_at(period_us, pole_pairs)
+  claim reply.decode(sent, telemetry) is :speed(speed)
+    and speed.rpm(pole_pairs) == reply.rpm_at(reply.period_in(sent), pole_pairs)
 }
 
 // With extended telemetry off, every good reply gives the speed that its motor sent, however it
@@ -120,6 +125,7 @@ pub proof fn without_telemetry_every_good_reply_is_a_speed(
     runs_of(reader),
     timer.clock_hz,
     bit_hz * reader.divider,
+    reader.extended_telemetry,
   )
 }
 
@@ -139,9 +145,16 @@ pub proof fn the_setting_only_changes_sensors(
       and (on.read(samples)[motor] is :sensor(_)
         or on.read(samples)[motor] == off.read(samples)[motor])
   }
+
+  if Reader(pins, timer, bit_hz, :off) returns off and Reader(pins, timer, bit_hz, :on) returns on {
+    prove on.divider == off.divider
+    prove runs_of(on) == runs_of(off)
+    spec heard = line.progress(samples, pins.by_motor[motor], runs_of(off), samples.size)
+    reply.only_sensors_depend_on_telemetry(heard.digits >> 1)
+  }
 }
 
-// So it doesn't matter how a period was sent.
+// Two speeds with the same period are equal, however each was sent.
 pub proof fn speeds_are_equal_when_their_periods_are(a: Speed, b: Speed) {
   claim (a == b) == (reply.period_of(a) == reply.period_of(b))
 }
@@ -171,7 +184,7 @@ pub proof fn only_a_checked_reply_counts(reader: Reader, motor: Size, samples: [
       and reply.passes_check(bits_on(reader, pin, samples))
   }
 
-  reply.digits_are_decoded(heard.digits >> 1)
+  reply.digits_are_decoded(heard.digits >> 1, reader.extended_telemetry)
 }
 
 // If the bits on a line are a good reply's but for one symbol, the motor's reply is a fault.

@@ -11,7 +11,7 @@ part proofs/lanes
 import masks
 import ./line { Progress, RunLength, ShortestRuns }
 import ./pins { Pin }
-import ./reply { Reply, symbol_bits }
+import ./reply { ExtendedTelemetry, Reply, symbol_bits }
 
 const block_size = 32
 
@@ -35,11 +35,14 @@ pub simd fn read<n>(
   samples: [u32],
   pins: [Pin],
   shortest_runs: ShortestRuns,
+  telemetry: ExtendedTelemetry,
   edit replies: [Reply],
 ) {
   require samples.size > 0, 1 <= pins.size <= n, replies.size == pins.size
   proved require line.are_rising(shortest_runs)
-  claim every k, pin in pins { replies[k] == line.reply_on(samples, pin, shortest_runs) }
+  claim every k, pin in pins {
+    replies[k] == line.reply_on(samples, pin, shortest_runs, telemetry)
+  }
 
   lanes = follow<n>(samples, pins, shortest_runs)
   var digits = [u32(0); n], faults = [u32(0); n]
@@ -62,7 +65,7 @@ pub simd fn read<n>(
       and faults[k] == fault_of(lanes.cursor[k], lanes.glitches[k])
   }
 
-  reply.decode_all(digits, faults, edit replies)
+  reply.decode_all(digits, faults, telemetry, edit replies)
   for k, pin in pins {
     if (samples[0] >> pin) & 1 == 0 { replies[k] = :fault(:not_idle) }
   }
@@ -73,8 +76,14 @@ inline fn follow<n>(samples: [u32], pins: [Pin], shortest_runs: ShortestRuns) ->
   proved require line.are_rising(shortest_runs)
   claim every k, pin in pins {
     if has_bit(samples[0], pin) {
-      reply_of(result.cursor[k], result.edges_seen[k], result.glitches[k])
-        == line.reply_on(samples, pin, shortest_runs)
+      is_read(
+        result.cursor[k],
+        result.edges_seen[k],
+        result.glitches[k],
+        samples,
+        pin,
+        shortest_runs,
+      )
     }
   }
 
@@ -145,8 +154,7 @@ inline fn follow<n>(samples: [u32], pins: [Pin], shortest_runs: ShortestRuns) ->
 
   prove every k, pin in pins {
     if has_bit(samples[0], pin) {
-      reply_of(lanes.cursor[k], lanes.edges_seen[k], lanes.glitches[k])
-        == line.reply_on(samples, pin, shortest_runs)
+      is_read(lanes.cursor[k], lanes.edges_seen[k], lanes.glitches[k], samples, pin, shortest_runs)
     }
   } by {
     the_last_run_gives_the_reply(unfinished.lane(k), samples, pin, shortest_runs)

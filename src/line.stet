@@ -7,7 +7,7 @@
 part proofs/line
 
 import ./pins { Pin }
-import ./reply { Reply, symbol_bits }
+import ./reply { ExtendedTelemetry, Reply, symbol_bits }
 
 // A reply's digits include its start bit.
 pub const reply_digits = 1 + symbol_bits
@@ -26,18 +26,23 @@ pub spec data Progress {
   is_garbled: Bool,
 }
 
-pub spec fn reply_on(samples: [u32], pin: Pin, runs: ShortestRuns) -> Reply {
+pub spec fn reply_on(
+  samples: [u32],
+  pin: Pin,
+  runs: ShortestRuns,
+  telemetry: ExtendedTelemetry,
+) -> Reply {
   if is_high(samples, pin, 0) {
-    outcome(progress(samples, pin, runs, samples.size))
+    outcome(progress(samples, pin, runs, samples.size), telemetry)
   } else {
     :fault(:not_idle)
   }
 }
 
 // The reply, if there are no more samples.
-pub spec fn outcome(so_far: Progress) -> Reply {
+pub spec fn outcome(so_far: Progress, telemetry: ExtendedTelemetry) -> Reply {
   if so_far.is_garbled { return :fault(:garbled) }
-  if so_far.count == reply_digits { return reply.spelled_by(so_far.digits >> 1) }
+  if so_far.count == reply_digits { return reply.spelled_by(so_far.digits >> 1, telemetry) }
   if so_far.run == 0 { :fault(:silent) } else { :fault(:cut_short) }
 }
 

@@ -43,7 +43,8 @@ ReadError is Shown {
   fn text(self) -> Text { "there has to be room for exactly one reply from each motor" }
 }
 
-// Chooses the largest divider that gives at least three samples for each bit of a reply.
+// Chooses the largest divider that gives at least three samples for each bit of a reply. If the
+// motors have extended telemetry off, say so, or some of their speeds may be read as sensors.
 pub fn Reader.new(
   take pins: Pins,
   timer: Timer,
@@ -65,9 +66,11 @@ pub fn Reader.new(
     timer.clock_hz < 3 * bit_hz * (result.divider + 1)
   }
 
-  // It keeps the pins, and rounds each run to the nearest number of bits at this rate.
+  // It keeps the pins and the setting, and rounds each run to the nearest number of bits at this
+  // rate.
   claim if succeeds {
     identical(result.pins, old pins)
+      and result.extended_telemetry == extended_telemetry
       and line.round_to_nearest(runs_of(result), timer.clock_hz, bit_hz * result.divider)
   }
 
@@ -114,9 +117,9 @@ fn Reader.read_all(self, samples: [u32], edit replies: [Reply]) {
   if @wiring is some(wiring) and samples.size >= window.size {
     proof window.each_motor_has_a_lane(wiring, @pins)
     if replies.size <= 16 {
-      triples.read<16>(samples, wiring, edit replies)
+      triples.read<16>(samples, wiring, @extended_telemetry, edit replies)
     } else {
-      triples.read<32>(samples, wiring, edit replies)
+      triples.read<32>(samples, wiring, @extended_telemetry, edit replies)
     }
   } else {
     @read_by_edges(samples, edit replies)
@@ -137,9 +140,9 @@ fn Reader.read_by_edges(self, samples: [u32], edit replies: [Reply]) {
     end = min(first + 16, replies.size)
     pins = @pins.by_motor[first..end]
     if pins.size <= 8 {
-      lanes.read<8>(samples, pins, @shortest_runs, edit replies[first..end])
+      lanes.read<8>(samples, pins, @shortest_runs, @extended_telemetry, edit replies[first..end])
     } else {
-      lanes.read<16>(samples, pins, @shortest_runs, edit replies[first..end])
+      lanes.read<16>(samples, pins, @shortest_runs, @extended_telemetry, edit replies[first..end])
     }
   }
 }
@@ -149,6 +152,6 @@ pub spec fn runs_of(reader: Reader) -> ShortestRuns { reader.shortest_runs }
 // True if each motor's reply is what its own pin says.
 pub spec fn Reader.reads(self, samples: [u32], replies: [Reply]) -> Bool {
   replies.size == @pins.by_motor.size and every motor, pin in @pins.by_motor {
-    replies[motor] == line.reply_on(samples, pin, @shortest_runs)
+    replies[motor] == line.reply_on(samples, pin, @shortest_runs, @extended_telemetry)
   }
 }

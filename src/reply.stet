@@ -32,8 +32,8 @@ const rpm_tables = RpmTables.new()
 pub type Symbols = u32 where it < 1 << symbol_bits
 pub type PolePairs = Int where it >= 1
 
-// A period's place among all of them, from the shortest. It's 256 * exponent + mantissa. A period
-// of 0 has no rank, since it would read as a motor that has stopped.
+// A period's place among all of them, from the shortest. It's 256 * exponent + mantissa, with the
+// smallest exponent. A period of 0 has no rank, since it would read as a motor that has stopped.
 type Rank = u16 where 1 <= it < period_count
 
 // These save `rpm` its two divisions. The first has twice the electrical rpm of each period, and
@@ -97,6 +97,16 @@ fn period_us(rank: Rank) -> Int {
   if rank < 512 { rank } else { Int(256 + rank % 256) << (rank / 256 - 1) }
 }
 
+// A period has one rank, however it was split into a mantissa and an exponent.
+inline fn rank_of(mantissa: u32, exponent: u32) -> Rank {
+  require 1 <= mantissa < 512, exponent < 8
+  claim period_us(result) == Int(mantissa) << exponent
+
+  period = mantissa << exponent
+  smallest_exponent = (period >> 9).bit_width()
+  u16(256 * smallest_exponent + (period >> smallest_exponent))
+}
+
 fn RpmTables.new() -> RpmTables {
   var half_turns = [u32(0); period_count], reciprocals = [u64(0); 32]
   for rank in 1..stopped { half_turns[rank] = u32(120_000_000 / period_us(rank)) }
@@ -107,15 +117,12 @@ fn RpmTables.new() -> RpmTables {
   RpmTables { half_turns, reciprocals }
 }
 
-pub fn decode(received: Symbols) -> Reply {
+pub fn decode(received: Symbols, telemetry: ExtendedTelemetry) -> Reply {
   // A reply becomes a speed exactly when it passes its check and holds one, and it's that speed.
-  claim (result is :speed(_)) == (passes_check(received) and holds_speed(received))
-  claim if result is :speed(speed) {
+  claim (result is :speed(_)) == (passes_check(received) and holds_speed(received, telemetry))
+  claim if result is :speed(speed) { period_of(speed) == period_in(received) }
+  claim if result is :speed(speed) and holds_speed(received, :on) {
     speed.rank == 256 * exponent_of(received) + mantissa_of(received)
-  }
-
-  claim if result is :speed(speed) {
-    period_us(speed.rank) == mantissa_of(received) << exponent_of(received)
   }
 
   claim if not passes_check(received) {
@@ -123,8 +130,8 @@ pub fn decode(received: Symbols) -> Reply {
   }
 
   // What's left is a sensor's reading, whose kind is in the exponent, or a period of 0.
-  claim if passes_check(received) and not holds_speed(received) {
-    if exponent_of(received) == 0 {
+  claim if passes_check(received) and not holds_speed(received, telemetry) {
+    if telemetry == :off or exponent_of(received) == 0 {
       result == :fault(:zero_period)
     } else {
       result is :sensor(sensor)
@@ -145,13 +152,14 @@ pub fn decode(received: Symbols) -> Reply {
   exponent = word >> 13
   mantissa = (word >> 4) & 0x1ff
 
-  // A speed has the smallest exponent that it can, which leaves these words free for sensors.
-  if exponent > 0 and mantissa < 0x100 {
+  // A motor with extended telemetry on gives a speed its smallest exponent, which leaves these
+  // words free for sensors.
+  if telemetry == :on and exponent > 0 and mantissa < 0x100 {
     return :sensor(Sensor { kind: SensorKind.all[exponent - 1], value: u8(mantissa) })
   }
 
   if mantissa == 0 { return :fault(:zero_period) }
-  :speed(Speed { rank: u16(256 * exponent + mantissa) })
+  :speed(Speed { rank: rank_of(mantissa, exponent) })
 }
 
 fn invert_symbols() -> [u32; 32] {
@@ -225,8 +233,8 @@ pub spec fn period_in(received: u32) -> Int { mantissa_of(received) << exponent_
 
 pub spec fn period_of(speed: Speed) -> Int { period_us(speed.rank) }
 
-pub spec fn holds_speed(received: u32) -> Bool {
-  mantissa_of(received) >= if exponent_of(received) == 0 { 1 } else { 256 }
+pub spec fn holds_speed(received: u32, telemetry: ExtendedTelemetry) -> Bool {
+  mantissa_of(received) >= if telemetry == :off or exponent_of(received) == 0 { 1 } else { 256 }
 }
 
 pub spec fn are_one_symbol_apart(a: u32, b: u32) -> Bool {
@@ -239,8 +247,14 @@ pub spec fn are_one_symbol_apart(a: u32, b: u32) -> Bool {
 }
 
 // One wrong bit never turns a good reply into a speed. Nor does any other damage to one symbol.
-pub proof fn damage_to_one_symbol_is_caught(sent: Symbols, received: Symbols) {
+pub proof fn damage_to_one_symbol_is_caught(
+  sent: Symbols,
+  received: Symbols,
+  telemetry: ExtendedTelemetry,
+) {
   require are_one_symbol_apart(sent, received)
 
-  claim decode(sent) is :fault(_) or decode(received) is :fault(_)
+  claim decode(sent, telemetry) is :fault(_) or decode(received, telemetry) is :fault(_)
+
+  if passes_check(sent) { one_symbol_spoils_the_check(sent, received) }
 }

@@ -18,14 +18,18 @@ fn with_checksum(payload: Int) -> Int {
 }
 
 fn rpm_of(payload: Int, pole_pairs: PolePairs) -> Int? {
-  if decode(spell(with_checksum(payload))) is :speed(speed) { speed.rpm(pole_pairs) } else { none }
+  if decode(spell(with_checksum(payload)), :on) is :speed(speed) {
+    speed.rpm(pole_pairs)
+  } else {
+    none
+  }
 }
 
 test "a reply, worked by hand" {
   // 0x577 has an exponent of 2 and a mantissa of 375, and its checksum is 0xa.
-  expect decode(0b10101_10111_10111_01010) is :speed(speed) and period_us(speed.rank) == 1500
-  expect decode(0b10101_10111_10111_11011) == :fault(:bad_checksum)
-  expect decode(0b10101_10111_00111_01010) == :fault(:garbled)
+  expect decode(0b10101_10111_10111_01010, :on) is :speed(speed) and period_us(speed.rank) == 1500
+  expect decode(0b10101_10111_10111_11011, :on) == :fault(:bad_checksum)
+  expect decode(0b10101_10111_00111_01010, :on) == :fault(:garbled)
 }
 
 test rpm_of {
@@ -42,7 +46,7 @@ test "every speed's rpm is what dividing gives, with few poles or absurdly many"
   for payload in 1..0xfff {
     (exponent, mantissa) = (payload / 512, payload % 512)
     if exponent > 0 and mantissa < 256 { continue }
-    :speed(speed) = decode(spell(with_checksum(payload))) else panic("it holds a speed")
+    :speed(speed) = decode(spell(with_checksum(payload)), :on) else panic("it holds a speed")
     half_turns = 120_000_000 / (mantissa << exponent)
     for pole_pairs in 1..40 {
       expect speed.rpm(pole_pairs) == (half_turns / pole_pairs + 1) / 2
@@ -54,32 +58,37 @@ test "every speed's rpm is what dividing gives, with few poles or absurdly many"
 }
 
 test "a sensor's reading isn't taken for a speed" {
-  expect decode(spell(with_checksum(0x22d))) == :sensor(Sensor { kind: :temperature, value: 45 })
-  expect decode(spell(with_checksum(0x4c8))) == :sensor(Sensor { kind: :voltage, value: 200 })
-  expect decode(spell(with_checksum(0x600))) == :sensor(Sensor { kind: :current, value: 0 })
-  expect decode(spell(with_checksum(0xeff))) == :sensor(Sensor { kind: :status, value: 255 })
+  expect decode(spell(with_checksum(0x22d)), :on)
+    == :sensor(Sensor { kind: :temperature, value: 45 })
+  expect decode(spell(with_checksum(0x4c8)), :on) == :sensor(Sensor { kind: :voltage, value: 200 })
+  expect decode(spell(with_checksum(0x600)), :on) == :sensor(Sensor { kind: :current, value: 0 })
+  expect decode(spell(with_checksum(0xeff)), :on) == :sensor(Sensor { kind: :status, value: 255 })
 }
 
 test "each payload has one checksum that passes" {
+  telemetry = each(ExtendedTelemetry.all)
   for word in 0..1 << 16 {
-    expect (decode(spell(word)) == :fault(:bad_checksum)) == (word != with_checksum(word >> 4))
+    expect (decode(spell(word), telemetry) == :fault(:bad_checksum))
+      == (word != with_checksum(word >> 4))
   }
 }
 
 test "a period of zero is a fault" {
-  expect decode(spell(with_checksum(0))) == :fault(:zero_period)
+  expect decode(spell(with_checksum(0)), :on) == :fault(:zero_period)
+  expect decode(spell(with_checksum(512 * each(0..8))), :off) == :fault(:zero_period)
 }
 
 test "the vector check agrees with the plain one on every 20 bits, whatever follows them" {
   set_time_limit(120s)
+  telemetry = each(ExtendedTelemetry.all)
   var digits = [u32(0); 16], replies = [Reply.fault(:silent); 16]
   for first in 0..1 << symbol_bits by 16 {
     for k in 0..16 {
       digits[k] = (u32(first + k) << 12).reverse_bits() | (u32(k * 273) << 20)
     }
 
-    decode_all(digits, [0; 16], edit replies)
-    for k in 0..16 { expect replies[k] == decode(u32(first + k)) }
+    decode_all(digits, [0; 16], telemetry, edit replies)
+    for k in 0..16 { expect replies[k] == decode(u32(first + k), telemetry) }
   }
 }
 
@@ -89,6 +98,7 @@ test "a reader's fault takes the place of any reply" {
   decode_all(
     [received.reverse_bits() >> 12; 4],
     [garbled, silent, cut_short, not_idle],
+    each(ExtendedTelemetry.all),
     edit replies,
   )
   expect replies == [:fault(:garbled), :fault(:silent), :fault(:cut_short), :fault(:not_idle)]

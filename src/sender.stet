@@ -4,7 +4,7 @@ part proofs/sender
 
 import ./line { Progress, ShortestRuns, reply_digits }
 import ./pins { Pin }
-import ./reply { Symbols, symbol_bits }
+import ./reply { ExtendedTelemetry, Symbols, symbol_bits }
 
 // Times are in any unit, however small. The reply begins at `start`, the motor's bits last `bit`,
 // and the sample numbered t is taken at `t * tick`.

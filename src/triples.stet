@@ -15,7 +15,7 @@ part proofs/slips, proofs/tally, proofs/window_lane, proofs/windows
 
 import ./line { Progress, ShortestRuns, reply_digits }
 import ./pins { Pin }
-import ./reply { Reply }
+import ./reply { ExtendedTelemetry, Reply }
 import ./window { Edges, Wiring }
 
 // This module is for any rate at which runs round like this, which is 3 to 3.14 samples a bit.
@@ -38,11 +38,16 @@ type Drafts<n> {
   early: [u32; n],
 }
 
-pub simd fn read<n>(samples: [u32], wiring: Wiring, edit replies: [Reply]) {
+pub simd fn read<n>(
+  samples: [u32],
+  wiring: Wiring,
+  telemetry: ExtendedTelemetry,
+  edit replies: [Reply],
+) {
   require samples.size >= window.size, replies.size <= n <= 32
   claim every k, given in replies {
     if wiring.is_in_use(k) {
-      given == line.reply_on(samples, wiring.pin(k), shortest_runs)
+      given == line.reply_on(samples, wiring.pin(k), shortest_runs, telemetry)
     }
   }
 
@@ -71,7 +76,7 @@ pub simd fn read<n>(samples: [u32], wiring: Wiring, edit replies: [Reply]) {
     read_windows(samples, start, edges, wiring)
   }
 
-  reply.decode_all(lines.digits, lines.faults, edit replies)
+  reply.decode_all(lines.digits, lines.faults, telemetry, edit replies)
 }
 
 // A shortcut for a window in which each line is silent, or has a reply that starts early enough to

@@ -8,6 +8,7 @@
 //   bits 20 to 22  what the reader found wrong with the line
 //
 // So one comparison tells whether a reply is a good speed, and otherwise the highest bit says why.
+// With extended telemetry off, a sensor's kind and value stand for an exponent and a mantissa.
 
 part of reply
 
@@ -25,7 +26,12 @@ const faults_by_width: [Fault; 33] = list_faults()
 
 // Each lane of `digits` starts with a reply's 20 bits, the first one lowest, and the rest of it is
 // ignored. A lane of `faults` is 0, unless there's a fault to give in that reply's place.
-pub inline fn decode_all<n>(digits: [u32; n], faults: [u32; n], edit replies: [Reply]) {
+pub inline fn decode_all<n>(
+  digits: [u32; n],
+  faults: [u32; n],
+  telemetry: ExtendedTelemetry,
+  edit replies: [Reply],
+) {
   require replies.size <= n <= 32
 
   // These are `decode`'s claims. A reply becomes a speed exactly when it passes its check and holds
@@ -33,14 +39,13 @@ pub inline fn decode_all<n>(digits: [u32; n], faults: [u32; n], edit replies: [R
   claim every k, reply in replies {
     if faults[k] == 0 {
       (reply is :speed(_))
-        == (passes_check(received_in(digits[k])) and holds_speed(received_in(digits[k])))
+        == (passes_check(received_in(digits[k])) and holds_speed(received_in(digits[k]), telemetry))
     }
   }
 
   claim every k, reply in replies {
     if faults[k] == 0 and reply is :speed(speed) {
-      period_us(speed.rank)
-        == mantissa_of(received_in(digits[k])) << exponent_of(received_in(digits[k]))
+      period_of(speed) == period_in(received_in(digits[k]))
     }
   }
 
@@ -50,17 +55,17 @@ pub inline fn decode_all<n>(digits: [u32; n], faults: [u32; n], edit replies: [R
 
   // It's also the same sensor's reading or fault, unless the reader gave one.
   claim every k, reply in replies {
-    if is_code(faults[k]) { reply == reply_for(digits[k], faults[k]) }
+    if is_code(faults[k]) { reply == reply_for(digits[k], faults[k], telemetry) }
   }
 
   var verdicts = [u32(0); n]
   for k in 0..n { verdicts[k] = verdict_on(digits[k]) | faults[k] }
   for k, _ in replies {
-    proof verdict_gives_reply(digits[k], faults[k])
+    proof verdict_gives_reply(digits[k], faults[k], telemetry)
     if is_speed(verdicts[k]) {
       replies[k] = :speed(Speed { rank: u16(verdicts[k]) })
     } else {
-      replies[k] = other_reply(verdicts[k])
+      replies[k] = other_reply(verdicts[k], telemetry)
     }
   }
 }
@@ -70,14 +75,14 @@ inline fn is_speed(verdict: u32) -> Bool { 1 <= verdict < period_count }
 inline fn verdict_on(digits: u32) -> u32 {
   spec received = received_in(digits)
   claim (result < 1 << 12) == passes_check(received) by bits
-  claim is_speed(result) == (passes_check(received) and holds_speed(received)) by bits
+  claim is_speed(result) == (passes_check(received) and holds_speed(received, :on)) by bits
   claim if is_speed(result) {
     result == 256 * exponent_of(received) + mantissa_of(received)
   } by bits
 
   claim result < silent by bits
   claim (result < garbled) == has_symbols(received) by bits
-  claim if passes_check(received) and not holds_speed(received) {
+  claim if passes_check(received) and not holds_speed(received, :on) {
     result
       == if exponent_of(received) == 0 {
         0
@@ -92,7 +97,7 @@ inline fn verdict_on(digits: u32) -> u32 {
     ^ last_entries[(digits >> 15) & 31]
 }
 
-inline fn other_reply(verdict: u32) -> Reply {
+inline fn other_reply(verdict: u32, telemetry: ExtendedTelemetry) -> Reply {
   claim if verdict == 0 { result == :fault(:zero_period) }
   claim if 1 << 12 <= verdict < garbled { result == :fault(:bad_checksum) }
   claim if garbled <= verdict < silent { result == :fault(:garbled) }
@@ -100,10 +105,13 @@ inline fn other_reply(verdict: u32) -> Reply {
   claim if cut_short <= verdict < not_idle { result == :fault(:cut_short) }
   claim if not_idle <= verdict { result == :fault(:not_idle) }
 
-  if period_count <= verdict < 1 << 12 {
-    :sensor(Sensor { kind: SensorKind.all[(verdict - period_count) >> 8], value: u8.wrap(verdict) })
-  } else {
-    :fault(faults_by_width[verdict.bit_width()])
+  if not (period_count <= verdict < 1 << 12) { return :fault(faults_by_width[verdict.bit_width()]) }
+
+  (exponent, mantissa) = (1 + ((verdict - period_count) >> 8), u8.wrap(verdict))
+  match telemetry {
+    :on => :sensor(Sensor { kind: SensorKind.all[exponent - 1], value: mantissa })
+    :off if mantissa == 0 => :fault(:zero_period)
+    :off => :speed(Speed { rank: rank_of(mantissa, exponent) })
   }
 }
 
@@ -156,14 +164,14 @@ pub spec fn is_code(fault: u32) -> Bool {
 }
 
 // The reply that 20 digits stand for, with the first one lowest.
-pub spec fn spelled_by(digits: u32) -> Reply {
+pub spec fn spelled_by(digits: u32, telemetry: ExtendedTelemetry) -> Reply {
   opaque
 
-  decode(received_in(digits))
+  decode(received_in(digits), telemetry)
 }
 
-pub spec fn reply_for(digits: u32, fault: u32) -> Reply {
-  if fault == 0 { return spelled_by(digits) }
+pub spec fn reply_for(digits: u32, fault: u32, telemetry: ExtendedTelemetry) -> Reply {
+  if fault == 0 { return spelled_by(digits, telemetry) }
   if fault == garbled { return :fault(:garbled) }
   if fault == silent { return :fault(:silent) }
   if fault == cut_short { :fault(:cut_short) } else { :fault(:not_idle) }

@@ -136,7 +136,7 @@ pub fn reads_as_plain(edit rng: random.Rng) -> Bool {
 // Reads the samples with extended telemetry on, and then with it off.
 fn gives_plain_replies(pins: Pins, timer: Timer, samples: [u32]) -> Bool {
   ExtendedTelemetry.all.all(telemetry => {
-    reader = Reader(pins, timer, bit_hz, telemetry)
+    reader = Reader(copy pins, timer, bit_hz, telemetry)
     reader.read(samples).map(plain.reading_of) == pins.by_motor.map(pin => {
       line = plain.line_at(samples, pin)
       plain.read_line(line, timer.clock_hz, reader.divider, bit_hz, telemetry)

@@ -65,8 +65,19 @@ spec fn fault_of(cursor: u32, glitches: u32) -> u32 {
   if cursor == 0 { 0 } else if cursor == not_started { reply.silent } else { reply.cut_short }
 }
 
-spec fn reply_of(cursor: u32, edges_seen: u32, glitches: u32) -> Reply {
-  reply.reply_for(digits_of(edges_seen), fault_of(cursor, glitches))
+// True if a lane that ends like this gives its line's reply.
+spec fn is_read(
+  cursor: u32,
+  edges_seen: u32,
+  glitches: u32,
+  samples: [u32],
+  pin: Pin,
+  runs: ShortestRuns,
+) -> Bool {
+  every telemetry: ExtendedTelemetry {
+    reply.reply_for(digits_of(edges_seen), fault_of(cursor, glitches), telemetry)
+      == line.reply_on(samples, pin, runs, telemetry)
+  }
 }
 
 // How a lane is related to its line.
@@ -92,7 +103,7 @@ spec fn tracks(
   }
 
   if line.is_over(so_far) {
-    return line.outcome(so_far) == reply.spelled_by(digits_of(edges_seen))
+    return line.ends_as(so_far, digits_of(edges_seen), 0)
       and (run >= runs[3] or cursor < 1 << bits_in(run, runs))
       and digits_of(edges_seen | cursor) == digits_of(edges_seen)
       and (cursor == 0 or run >= runs[0])
@@ -467,8 +478,7 @@ proof fn the_last_run_gives_the_reply(lane: Lane, samples: [u32], pin: Pin, runs
     samples.size > 0,
     follows(lane, samples, pin, runs, samples.size, samples.size)
   claim if has_bit(samples[0], pin) {
-    reply_of(after_last_run(lane, runs), lane.edges_seen, lane.glitches)
-      == line.reply_on(samples, pin, runs)
+    is_read(after_last_run(lane, runs), lane.edges_seen, lane.glitches, samples, pin, runs)
   }
 
   if has_bit(samples[0], pin) {
@@ -479,5 +489,9 @@ proof fn the_last_run_gives_the_reply(lane: Lane, samples: [u32], pin: Pin, runs
 proof fn tracking_gives_the_outcome(lane: Lane, so_far: Progress, runs: ShortestRuns) {
   require line.are_rising(runs), -runs[3] <= lane.last_edge < 0
   require tracks(lane.cursor, lane.edges_seen, lane.glitches, -lane.last_edge, so_far, runs)
-  claim reply_of(after_last_run(lane, runs), lane.edges_seen, lane.glitches) == line.outcome(so_far)
+  claim line.ends_as(
+    so_far,
+    digits_of(lane.edges_seen),
+    fault_of(after_last_run(lane, runs), lane.glitches),
+  )
 }

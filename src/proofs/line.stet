@@ -2,6 +2,13 @@
 
 part of line
 
+// True if a reader's digits and fault give the line's outcome, with extended telemetry on or off.
+pub spec fn ends_as(so_far: Progress, digits: u32, fault: u32) -> Bool {
+  every telemetry: ExtendedTelemetry {
+    reply.reply_for(digits, fault, telemetry) == outcome(so_far, telemetry)
+  }
+}
+
 pub proof fn an_idle_line_waits(samples: [u32], pin: Pin, runs: ShortestRuns, end: Int) {
   require every t in 0..end { is_high(samples, pin, t) }
   claim progress(samples, pin, runs, end) == idle()

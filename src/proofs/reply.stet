@@ -17,24 +17,45 @@ proof fn reciprocal_divides(half_turns: u32, pole_pairs: Int) {
   }
 }
 
-proof fn verdict_gives_reply(digits: u32, fault: u32) {
+proof fn verdict_gives_reply(digits: u32, fault: u32, telemetry: ExtendedTelemetry) {
   spec verdict = verdict_on(digits) | fault
   claim if is_code(fault) {
     if is_speed(verdict) {
-      reply_for(digits, fault) == :speed(Speed { rank: u16(verdict) })
+      reply_for(digits, fault, telemetry) == :speed(Speed { rank: u16(verdict) })
     } else {
-      reply_for(digits, fault) == other_reply(verdict)
+      reply_for(digits, fault, telemetry) == other_reply(verdict, telemetry)
     }
+  }
+
+  digits_are_decoded(digits, telemetry)
+  if spelled_by(digits, telemetry) is :speed(plain)
+      and other_reply(verdict, telemetry) is :speed(quick) {
+    a_period_has_one_rank(plain.rank, quick.rank)
   }
 }
 
-pub proof fn digits_are_decoded(digits: u32) {
-  claim received_in(digits) < 1 << symbol_bits and spelled_by(digits) == decode(received_in(digits))
+proof fn a_period_has_one_rank(a: Rank, b: Rank) {
+  claim if period_us(a) == period_us(b) { a == b }
+}
+
+pub proof fn digits_are_decoded(digits: u32, telemetry: ExtendedTelemetry) {
+  claim received_in(digits) < 1 << symbol_bits
+    and spelled_by(digits, telemetry) == decode(received_in(digits), telemetry)
+}
+
+pub proof fn only_sensors_depend_on_telemetry(digits: u32) {
+  claim spelled_by(digits, :on) is :sensor(_) or spelled_by(digits, :on) == spelled_by(digits, :off)
+
+  digits_are_decoded(digits, :on)
+  digits_are_decoded(digits, :off)
+  if spelled_by(digits, :on) is :speed(on) and spelled_by(digits, :off) is :speed(off) {
+    a_period_has_one_rank(on.rank, off.rank)
+  }
 }
 
 pub proof fn later_digits_are_ignored(a: u32, b: u32) {
   require (a ^ b) & 0xf_ffff == 0
-  claim spelled_by(a) == spelled_by(b)
+  claim every telemetry: ExtendedTelemetry { spelled_by(a, telemetry) == spelled_by(b, telemetry) }
 
   prove received_in(a) == received_in(b) by bits
 }
@@ -42,7 +63,7 @@ pub proof fn later_digits_are_ignored(a: u32, b: u32) {
 // No symbols have three zeros in a row, even between two of them.
 pub proof fn three_zeros_are_garbled(digits: u32) {
   require ~digits & (~digits >> 1) & (~digits >> 2) & 0x3_ffff != 0
-  claim spelled_by(digits) == :fault(:garbled)
+  claim every telemetry: ExtendedTelemetry { spelled_by(digits, telemetry) == :fault(:garbled) }
 
   prove not has_symbols(received_in(digits)) by bits
 }

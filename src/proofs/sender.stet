@@ -10,13 +10,14 @@ pub proof fn a_carried_reply_is_read(
   runs: ShortestRuns,
   sample_count: Int,
   bit_count: Int,
+  telemetry: ExtendedTelemetry,
 ) {
   require carries(samples, pin, sent, times), reply.has_symbols(sent)
   require bit_count > 0,
     sample_count >= 3 * bit_count,
     line.round_to_nearest(runs, sample_count, bit_count)
   require is_within_5_percent(times, sample_count, bit_count)
-  claim line.reply_on(samples, pin, runs) == reply.decode(sent)
+  claim line.reply_on(samples, pin, runs, telemetry) == reply.decode(sent, telemetry)
 
   spec digits = digits_of(sent)
   spec first = first_sample(times, 0)
@@ -28,7 +29,7 @@ pub proof fn a_carried_reply_is_read(
   line.an_idle_line_waits(samples, pin, runs, first)
   runs_are_read(samples, pin, digits, times, runs, 0)
   line.an_ended_line_stays(samples, pin, runs, last, samples.size)
-  reply.digits_are_decoded(digits >> 1)
+  reply.digits_are_decoded(digits >> 1, telemetry)
 }
 
 spec fn digits_of(sent: u32) -> u32 { (sent.reverse_bits() >> 11) | 1 }

@@ -20,9 +20,7 @@ spec fn Marks.is_read_as(self, digits: u32, fault: u32, is_last: Bool) -> Bool {
 
   is_over = line.is_over(@progress(32))
   if fault == unread { return not is_last and not is_over }
-  reply.is_code(fault)
-    and (is_last or is_over)
-    and reply.reply_for(digits, fault) == line.outcome(@progress(32))
+  reply.is_code(fault) and (is_last or is_over) and line.ends_as(@progress(32), digits, fault)
 }
 
 proof fn a_silent_window_is_idle(marks: Marks, end: Int) {
@@ -77,7 +75,7 @@ proof fn what_is_told_is_given(
   } else {
     reply.is_code(fault)
       and (is_last or line.is_over(so_far))
-      and reply.reply_for(digits >> 1, fault) == line.outcome(so_far)
+      and line.ends_as(so_far, digits >> 1, fault)
   }
 
   if count >= reply_digits {
@@ -103,8 +101,15 @@ proof fn a_whole_reply_is_checked(digits: u32) {
   require has_bit(digits, 0)
 
   spec kept = digits & below(reply_digits)
-  claim reply.spelled_by(digits >> 1) == reply.spelled_by(kept >> 1)
-  claim if has_pause(kept, reply_digits) { reply.spelled_by(digits >> 1) == :fault(:garbled) }
+  claim every telemetry: ExtendedTelemetry {
+    reply.spelled_by(digits >> 1, telemetry) == reply.spelled_by(kept >> 1, telemetry)
+  }
+
+  claim if has_pause(kept, reply_digits) {
+    every telemetry: ExtendedTelemetry {
+      reply.spelled_by(digits >> 1, telemetry) == :fault(:garbled)
+    }
+  }
 
   spec rest = digits >> 1
   reply.later_digits_are_ignored(rest, kept >> 1)
@@ -245,8 +250,10 @@ spec fn is_known(digits: u32, fault: u32, samples: [u32], pin: Pin, end: Int) ->
 }
 
 spec fn is_read(digits: u32, fault: u32, samples: [u32], pin: Pin) -> Bool {
-  reply.is_code(fault)
-    and reply.reply_for(digits, fault) == line.reply_on(samples, pin, shortest_runs)
+  reply.is_code(fault) and every telemetry: ExtendedTelemetry {
+    reply.reply_for(digits, fault, telemetry)
+      == line.reply_on(samples, pin, shortest_runs, telemetry)
+  }
 }
 
 proof fn a_window_reads_the_line(
