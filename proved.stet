@@ -1,5 +1,6 @@
 // The rules that have to hold, stated from a caller's side: what goes in, and what comes out.
 
+import ./dshot
 import ./motor_pulses { BitRate, Builder, Pins, PolePairs, PulseCode, Reader, Speed, Timer, Timing }
 import ./src/line
 import ./src/pins { Pin }
@@ -41,6 +42,29 @@ spec fn is_high(code: PulseCode, timing: Timing, frame: u32, tick: Int) -> Bool 
     code.idle == :low
   } else {
     code.idle == :high
+  }
+}
+
+// Between two DShot frames that are written back to back, the line idles for longer than a whole
+// bit: any pulse has that much of its list after it, both in ticks and in time.
+pub proof fn dshot_frames_never_run_together(
+  pins: Pins,
+  timer: Timer,
+  rate: dshot.Rate,
+  link: dshot.Link,
+  frames: [u32],
+  levels: u32,
+  motor: Size,
+  tick: Size,
+) {
+  require motor < pins.by_motor.size
+  claim if Builder(pins, timer, dshot.pulse_code(rate, link)) returns builder
+      and builder.build(frames, levels) returns words
+      and tick < words.size
+      and has_bit(words[tick], pins.by_motor[motor]) == (link == :one_way) {
+    later_ticks = words.size - 1 - tick
+    later_ticks > builder.timing.bit_ticks
+      and later_ticks * builder.timing.divider * rate.bit_hz > timer.clock_hz
   }
 }
 

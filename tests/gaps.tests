@@ -1,7 +1,8 @@
 // DShot lists that are written back to back.
 
 import motor_pulses { Builder, Pins, PulseCode, Timer }
-import ../dshot { Rate }
+import random
+import ../dshot { Link, Rate }
 import ./plain
 
 const timer = Timer { clock_hz: 168_000_000, max_divider: 65_536 }
@@ -40,6 +41,21 @@ test "the faster rates have a gap of 2 us" {
   (rate, word_count) = each((Rate.dshot600, 86), (Rate.dshot1200, 92))
   builder = Builder(Pins([0]), timer, dshot.pulse_code(rate, :bidirectional))
   expect builder.build([0x4487], levels: 0).size == word_count
+}
+
+// From 60 MHz up, every clock can send every rate.
+test "at any rate, a line idles for over a bit between frames, and never inside one" (
+  seed: u64,
+  rate: Rate,
+  link: Link,
+) {
+  var rng = random.new(seed)
+  clock_hz = 60_000_000 + rng.below([100, 500, 4200][rng.below(3)] * 1_000_000)
+  code = dshot.pulse_code(rate, link)
+  builder = Builder(Pins([0]), Timer { clock_hz, max_divider: [1, 16, 65_536][rng.below(3)] }, code)
+  (between, inside) = idle_ticks(builder, code, u32(rng.below(1 << 16)))
+  expect inside < builder.timing.bit_ticks < between
+  expect between * builder.timing.divider * rate.bit_hz > clock_hz
 }
 
 test "a code of the caller's own keeps its gap, even if that's under a bit" {
