@@ -9,9 +9,6 @@
   samples inside a reply does, with clocks up to 1% off, and one in 1,500 with 5%. A caller can avoid
   that with six samples a bit, as README.md says. Should that be the default? It doubles the samples,
   reads over four times as slowly, and needs twice the clock, so the default is still three.
-- **Is a gap of 2 µs enough for DShot150?** That's under a third of its bit. If lists are written back
-  to back, the line can idle for no longer between frames than it does after a zero: 3 ticks each at
-  168 MHz. It's left to the caller to pause. The alternative is a gap of some bits, and a longer list.
 - **What does "every pulse" cover?** It's taken to be the short pulse, the long pulse and the whole
   bit. The rest after a pulse has no tolerance of its own, so it can be off by the sum of the two,
   but it never vanishes.
@@ -30,6 +27,7 @@
 6. A good reply gives the speed that its motor sent, whatever happens on the other pins. With extended
    telemetry off, that's however it split the period.
 7. A call that's refused leaves my buffer as it was, so half a command is never sent.
+8. Between two DShot frames that are written back to back, the line idles for longer than a whole bit.
 
 ## Other rules that a user would notice
 - A length that's halfway between two numbers of ticks is rounded up.

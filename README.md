@@ -68,8 +68,9 @@ the list only if it allows a larger divider.
 
 DShot publishes no tolerances, and `dshot.pulse_code` allows 6% of a bit for a pulse and 2% for the
 bit. Like its lengths, those are rounded to whole nanoseconds. To change one, write
-`PulseCode { ..code, pulse_tolerance_ns: 150 }`. Its gap is only 2 µs at every rate, so pause between
-lists, or raise `gap_ns`. On a bidirectional link, wait for the replies.
+`PulseCode { ..code, pulse_tolerance_ns: 150 }`. Its gap is 2 µs or a bit, whichever is longer, so
+frames stay apart when lists are written back to back. On a bidirectional link, wait for the replies,
+since the gap leaves no time for them. A code of your own keeps the gap that you give it.
 
 **Replies** are those of bidirectional DShot. The samples have to begin while the lines are idle, and
 go on until the last reply is over. A motor's clock may be off by 5%. The protocol's checksum has
@@ -105,6 +106,8 @@ from a caller's side.
 - `Pins` accepts a list exactly when its pins are on the port and no two motors share one.
 - `dshot.frame` holds the command's value and the request for telemetry, with the checksum for its
   link. It never encodes a throttle as a stop or a special command, or one of those as a throttle.
+- With `dshot.pulse_code`, a line idles for longer than a whole bit between two lists that are written
+  back to back, at any rate and on any timer that's accepted.
 
 **Timing**
 - `Timing.choose` and `Builder` only accept timing in which the short pulse, the long pulse and the
@@ -150,7 +153,7 @@ from a caller's side.
   wrong speed at a little over three.
 - **That extended telemetry is on** unless you say otherwise.
 - **The choice between dividers** that give the same ticks per bit.
-- **DShot's lengths** in `dshot.pulse_code`.
+- **DShot's lengths** in `dshot.pulse_code`, including the exact length of its gap.
 - **Which error** a refusal names, unless it's from `Timing.choose` or `Reader`.
 
 The claims and the tests both take the protocol as this package understands it. Nothing has been tried

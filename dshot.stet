@@ -27,14 +27,15 @@ pub type Command = stop | throttle(Throttle) | special(SpecialCode)
 
 // DShot publishes no tolerances. These are 6% of a bit for a pulse, and 2% for the bit itself.
 pub fn pulse_code(rate: Rate, link: Link) -> PulseCode {
+  bit_ns = share_of_bit(rate, 1000)
   PulseCode {
-    bit_ns: share_of_bit(rate, 1000),
+    bit_ns,
     zero_ns: share_of_bit(rate, 375),
     one_ns: share_of_bit(rate, 750),
     bit_tolerance_ns: share_of_bit(rate, 20),
     pulse_tolerance_ns: share_of_bit(rate, 60),
     frame_bits: 16,
-    gap_ns: 2000,
+    gap_ns: max(2000, bit_ns),  // Only a rest of over a bit shows where a frame ends.
     idle: match link {
       :one_way => :low
       :bidirectional => :high

@@ -27,19 +27,19 @@ test "every frame has its value, its request and the protocol's checksum" {
   }
 }
 
-test "each rate's lengths and tolerances" {
-  (rate, lengths, tolerances) = each(
-    (Rate.dshot150, [2500, 5000, 6667], [400, 133]),
-    (Rate.dshot300, [1250, 2500, 3333], [200, 67]),
-    (Rate.dshot600, [625, 1250, 1667], [100, 33]),
-    (Rate.dshot1200, [313, 625, 833], [50, 17]),
+test "each rate's lengths, tolerances and gap" {
+  (rate, lengths, tolerances, gap_ns) = each(
+    (Rate.dshot150, [2500, 5000, 6667], [400, 133], 6667),
+    (Rate.dshot300, [1250, 2500, 3333], [200, 67], 3333),
+    (Rate.dshot600, [625, 1250, 1667], [100, 33], 2000),
+    (Rate.dshot1200, [313, 625, 833], [50, 17], 2000),
   )
 
   (link, idle) = each((Link.one_way, Level.low), (Link.bidirectional, Level.high))
   code = pulse_code(rate, link)
   expect [code.zero_ns, code.one_ns, code.bit_ns] == lengths
   expect [code.pulse_tolerance_ns, code.bit_tolerance_ns] == tolerances
-  expect code.frame_bits == 16 and code.gap_ns == 2000 and code.idle == idle
+  expect code.frame_bits == 16 and code.gap_ns == gap_ns and code.idle == idle
 }
 
 test "a rate's name is its thousands of bits a second" {

@@ -66,6 +66,45 @@ pub proof fn dshot_frames_never_run_together(
     later_ticks > builder.timing.bit_ticks
       and later_ticks * builder.timing.divider * rate.bit_hz > timer.clock_hz
   }
+
+  spec code = dshot.pulse_code(rate, link)
+  if Builder(pins, timer, code) returns builder
+      and builder.build(frames, levels) returns words
+      and tick < words.size
+      and has_bit(words[tick], pins.by_motor[motor]) == (link == :one_way) {
+    spec chosen = builder.timing
+    prove words.size == 16 * chosen.bit_ticks + chosen.gap_ticks
+    prove tick / chosen.bit_ticks < 16 and tick % chosen.bit_ticks < chosen.one_ticks
+    prove tick < 15 * chosen.bit_ticks + chosen.one_ticks
+    a_rest_and_a_gap_outlast_a_bit(timer, rate, link, chosen, words.size - 1 - tick)
+  }
+}
+
+// The least that follows a frame's last pulse is the rest after a one, and then the gap.
+proof fn a_rest_and_a_gap_outlast_a_bit(
+  timer: Timer,
+  rate: dshot.Rate,
+  link: dshot.Link,
+  chosen: Timing,
+  ticks: Int,
+) {
+  require Timing.choose(timer, dshot.pulse_code(rate, link)) returns best and best == chosen
+  require ticks >= chosen.bit_ticks - chosen.one_ticks + chosen.gap_ticks
+  claim ticks > chosen.bit_ticks by { cases rate }
+  claim ticks * chosen.divider * rate.bit_hz > timer.clock_hz by { cases rate }
+
+  // It's at least a nanosecond over the gap, which makes up for the rounding of `bit_ns`.
+  spec code = dshot.pulse_code(rate, link)
+  prove code.gap_ns >= code.bit_ns and (code.bit_ns + 1) * rate.bit_hz > 1_000_000_000 by {
+    cases rate
+  }
+
+  prove (chosen.bit_ticks - chosen.one_ticks) * chosen.divider * 1_000_000_000
+      >= timer.clock_hz by {
+    cases rate
+  }
+
+  prove ticks * chosen.divider * 1_000_000_000 >= (code.bit_ns + 1) * timer.clock_hz
 }
 
 // If a motor sends valid symbols, on a clock that's within 5% of `bit_hz`, its reply is what they
