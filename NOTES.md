@@ -1,27 +1,14 @@
 # Notes
 
 ## Open questions about the spec
-- **Which replies?** SPEC.md names no reply format and no check. The package reads those of
-  bidirectional DShot, which is what drones' speed controllers send. Commands can be in any code of
-  long and short pulses.
-- **Is the protocol's check enough?** One wrong sample can turn a good reply into another that passes
-  it, and so give a wrong speed. At the README's 3.03 samples a bit, about one in 5,700 of the wrong
-  samples inside a reply does, with clocks up to 1% off, and one in 1,500 with 5%. A caller can avoid
-  that with six samples a bit, as README.md says. Should that be the default? It doubles the samples,
-  reads over four times as slowly, and needs twice the clock, so the default is still three.
-- **What does "every pulse" cover?** It's taken to be the short pulse, the long pulse and the whole
-  bit. The rest after a pulse has no tolerance of its own, so it can be off by the sum of the two,
-  but it never vanishes.
-- **Which processor?** It's taken to be a 64-bit one. Stet can't yet build for a microcontroller or any
-  32-bit processor, which is what most flight controllers have.
-- **How wide is a port?** It's taken to be up to 32 pins. A narrower port uses a word's low bits, and
-  motors on a second port need a second builder.
+None.
 
 ## Rules that must always hold
 1. Each motor's pin carries exactly the waveform that a plain single-motor encoder would produce for
    that motor's command, whatever the other motors are sent.
 2. A pin with no motor keeps the level that I gave it, in every word.
 3. Timing is accepted only when every pulse is within tolerance, so a zero can't be taken for a one.
+   "Every pulse" is the short pulse, the long pulse and the whole bit.
 4. If my clock can meet the tolerances, it isn't refused.
 5. A reply that fails its check never becomes a speed, with extended telemetry on or off.
 6. A good reply gives the speed that its motor sent, whatever happens on the other pins. With extended
@@ -30,12 +17,18 @@
 8. Between two DShot frames that are written back to back, the line idles for longer than a whole bit.
 
 ## Other rules that a user would notice
+- A port has up to 32 pins. A narrower one uses a word's low bits, and motors on a second port need a
+  second builder.
+- The rest after a pulse has no tolerance of its own, so it can be off by the sum of the pulse's and the
+  bit's, but it never vanishes.
 - A length that's halfway between two numbers of ticks is rounded up.
 - If two dividers give the same ticks per bit, the one whose bit is nearer to `bit_ns` is chosen, and
   then the larger.
 - A code is refused if its tolerances touch or overlap, or allow a pulse of no length, even on a clock
   that would hit each length exactly.
 - A frame that's too wide for the code is refused, and isn't cut to fit.
+- The protocol's check is enough for one read. A reply that passes it counts, and isn't compared with
+  earlier ones.
 - Only a line's first reply is read, and whatever follows it is ignored. A spike of under half a bit,
   before or inside it, garbles it. A longer one is read as a bit.
 - A line that's low at the first sample gives `not_idle`, since its reply may have begun earlier.

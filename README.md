@@ -3,6 +3,8 @@ Drives up to 32 motors from one output port. It turns the motors' commands into 
 words, to be written one for each tick of a timer, and turns sampled port words back into checked
 speeds. It touches no hardware: your timer and DMA move the words.
 
+It needs a 64-bit processor, and hasn't been run or timed on ARM.
+
 Add it to a Stet program with `stet add PATH/TO/THIS/FOLDER farm/motor_pulses`.
 
 ```stet
@@ -72,15 +74,18 @@ bit. Like its lengths, those are rounded to whole nanoseconds. To change one, wr
 frames stay apart when lists are written back to back. On a bidirectional link, wait for the replies,
 since the gap leaves no time for them. A code of your own keeps the gap that you give it.
 
+**A frame** asks for telemetry only when you say so, with `asks_for_telemetry: true` in `dshot.frame`.
+**Some motors may ignore a special command that doesn't ask.** That's untried, so check it on yours.
+
 **Replies** are those of bidirectional DShot. The samples have to begin while the lines are idle, and
 go on until the last reply is over. A motor's clock may be off by 5%. The protocol's checksum has
 only four bits, so damage to two or more symbols can pass it. **One wrong sample can do that,** and
 give a wrong speed: if it changes how many bits a run rounds to, all the later bits move along. So
 can a spike of half a bit or more. Don't act on one speed that's far from its neighbors.
 
-On a noisy line, take six samples a bit, by giving the reader a timer whose `max_divider` is at most
-`clock_hz / (6 * bit_hz)`. One wrong sample then gives the right speed or a fault, but two can still give
-a wrong speed. It takes twice the samples, and the slower way of reading.
+The default is three samples a bit. On a noisy line, take six, by giving the reader a timer whose
+`max_divider` is at most `clock_hz / (6 * bit_hz)`. One wrong sample then gives the right speed or a
+fault, but two can still give a wrong speed. It takes twice the samples, and the slower way of reading.
 
 **Extended telemetry** has a motor mix sensors' readings in with its speeds. A reply doesn't say which
 it is, so tell the reader how its motors are set:
