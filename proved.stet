@@ -75,7 +75,6 @@ pub proof fn dshot_frames_never_run_together(
     spec chosen = builder.timing
     prove words.size == 16 * chosen.bit_ticks + chosen.gap_ticks
     prove tick / chosen.bit_ticks < 16 and tick % chosen.bit_ticks < chosen.one_ticks
-    prove tick < 15 * chosen.bit_ticks + chosen.one_ticks
     a_rest_and_a_gap_outlast_a_bit(timer, rate, link, chosen, words.size - 1 - tick)
   }
 }
@@ -90,19 +89,14 @@ proof fn a_rest_and_a_gap_outlast_a_bit(
 ) {
   require Timing.choose(timer, dshot.pulse_code(rate, link)) returns best and best == chosen
   require ticks >= chosen.bit_ticks - chosen.one_ticks + chosen.gap_ticks
-  claim ticks > chosen.bit_ticks by { cases rate }
-  claim ticks * chosen.divider * rate.bit_hz > timer.clock_hz by { cases rate }
+  claim ticks > chosen.bit_ticks
+  claim ticks * chosen.divider * rate.bit_hz > timer.clock_hz
 
-  // It's at least a nanosecond over the gap, which makes up for the rounding of `bit_ns`.
+  // The rest lasts at least a nanosecond, which makes up for the rounding of `bit_ns`.
   spec code = dshot.pulse_code(rate, link)
-  prove code.gap_ns >= code.bit_ns and (code.bit_ns + 1) * rate.bit_hz > 1_000_000_000 by {
-    cases rate
-  }
+  prove code.gap_ns >= code.bit_ns and (code.bit_ns + 1) * rate.bit_hz > 1_000_000_000
 
-  prove (chosen.bit_ticks - chosen.one_ticks) * chosen.divider * 1_000_000_000
-      >= timer.clock_hz by {
-    cases rate
-  }
+  prove (chosen.bit_ticks - chosen.one_ticks) * chosen.divider * 1_000_000_000 >= timer.clock_hz
 
   prove ticks * chosen.divider * 1_000_000_000 >= (code.bit_ns + 1) * timer.clock_hz
 }

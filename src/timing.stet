@@ -103,6 +103,8 @@ pub fn Timing.choose(timer: Timer, code: PulseCode) -> Timing fails TimingError 
 
   // With a larger divider, a single tick would be too long for a zero's pulse.
   slowest = (code.zero_ns + code.pulse_tolerance_ns) * timer.clock_hz / nanocycles_per_cycle
+
+  // So the search loses nothing by skipping those.
   prove every divider in slowest + 1..=timer.max_divider {
     nothing_fits(divider, timer.clock_hz, code)
   }

@@ -153,6 +153,7 @@ inline fn read_windows<n>(
   }
 
   loop {
+    // The edges are those of the window that begins at `start`.
     invariant are_edges_at(edges, samples, wiring, start)
 
     // Each line has either been read, or has been idle up to this window.

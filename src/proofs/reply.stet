@@ -45,12 +45,6 @@ pub proof fn digits_are_decoded(digits: u32, telemetry: ExtendedTelemetry) {
 
 pub proof fn only_sensors_depend_on_telemetry(digits: u32) {
   claim spelled_by(digits, :on) is :sensor(_) or spelled_by(digits, :on) == spelled_by(digits, :off)
-
-  digits_are_decoded(digits, :on)
-  digits_are_decoded(digits, :off)
-  if spelled_by(digits, :on) is :speed(on) and spelled_by(digits, :off) is :speed(off) {
-    a_period_has_one_rank(on.rank, off.rank)
-  }
 }
 
 pub proof fn later_digits_are_ignored(a: u32, b: u32) {

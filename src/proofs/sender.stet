@@ -24,6 +24,8 @@ pub proof fn a_carried_reply_is_read(
   spec last = first_sample(times, reply_digits)
   drift_is_rounded_away(times, runs, sample_count, bit_count)
   digits_are_the_bits(sent)
+
+  // The line waits, has an edge for each one, and then stays as the reply left it.
   the_line_starts_idle(samples, pin, sent, times)
   edges_are_the_digits(samples, pin, sent, times, runs)
   line.an_idle_line_waits(samples, pin, runs, first)
