@@ -10,6 +10,8 @@ import ./src/pins
 import ./src/reader
 import ./src/reply
 import ./src/timing
+import ./src/tracker
+import ./src/trust
 
 pub type Pin = pins.Pin
 pub type Pins = pins.Pins
@@ -41,3 +43,17 @@ pub type PolePairs = reply.PolePairs
 pub type Sensor = reply.Sensor
 pub type SensorKind = reply.SensorKind
 pub type Fault = reply.Fault
+
+pub type Microseconds = trust.Microseconds
+pub type Rpm = trust.Rpm
+pub type Jitter = trust.Jitter
+pub type RateOfChange = trust.RateOfChange
+pub type Hold = trust.Hold
+pub type ConfirmingCount = trust.ConfirmingCount
+pub type MotorSettings = trust.MotorSettings
+
+pub type Tracker = tracker.Tracker
+pub type UpdateError = tracker.UpdateError
+pub type TrackedMotor = tracker.TrackedMotor
+pub type TrackedSpeed = tracker.TrackedSpeed
+pub type TrustedSpeed = tracker.TrustedSpeed

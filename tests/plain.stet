@@ -24,6 +24,13 @@ const symbols = [
   "11010", "01001", "01010", "01011", "11110", "01101", "01110", "01111",
 ]
 
+// Returns a reply's 12 bits for a period, with the smallest exponent. The low bits may be lost.
+pub fn payload_for(period_us: Int) -> Int {
+  var exponent = 0
+  while period_us >> exponent >= 512 { exponent += 1 }
+  512 * exponent + (period_us >> exponent)
+}
+
 // Adds a checksum to a reply's 12 bits.
 pub fn reply_word(payload: Int) -> Int {
   payload * 16 + (15 - ((payload / 256) ^ (payload / 16 % 16) ^ (payload % 16)))

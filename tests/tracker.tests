@@ -1,0 +1,145 @@
+// A tracker, from a caller's side. Times are in microseconds.
+
+import motor_pulses {
+  MotorSettings, Pins, Reader, Reply, Timer, TrackedSpeed, Tracker, TrustedSpeed,
+}
+import ./plain
+
+const usual = MotorSettings {
+  pole_pairs: 7,
+  jitter_rpm: 100,
+  rate_rpm_per_ms: 200,
+  hold_us: 5000,
+  confirming_count: 3,
+}
+
+const rpm_4286 = reply_with_period(2000)
+const rpm_4329 = reply_with_period(1980)
+const rpm_4437 = reply_with_period(1932)
+const rpm_8571 = reply_with_period(1000)
+const rpm_0 = reply_with_period(511 << 7)
+const silence = Reply.fault(:silent)
+
+// Only a reader can make a speed.
+fn reply_with_period(period_us: Int) -> Reply {
+  var samples = List.filled(80, u32(0))
+  levels = plain.reply_levels(plain.reply_word(plain.payload_for(period_us)))
+  plain.put_line(edit samples, 0, plain.sample(levels, 5.0, 3.0, samples.size))
+  Reader(Pins([0]), Timer { clock_hz: 3000 }, bit_hz: 1000).read(samples)[0]
+}
+
+fn trusted(rpm: Int, age_us: Int) -> TrackedSpeed { :trusted(TrustedSpeed { rpm, age_us }) }
+
+// Updates a tracker of one motor, and returns that motor's speed.
+fn send(edit tracker: Tracker, reply: Reply, now_us: Int) -> TrackedSpeed {
+  tracker.update([reply], now_us)
+  tracker.motors[0].speed()
+}
+
+// Its one motor is trusted to be at 4,286 rpm, as of 500.
+fn steady_tracker() -> Tracker {
+  var tracker = Tracker([usual])
+  for now_us in [0, 250, 500] { tracker.update([rpm_4286], now_us) }
+  tracker
+}
+
+test "a motor is unknown until its first speed is confirmed" {
+  var tracker = Tracker([usual])
+  expect tracker.motors[0].speed() == :unknown
+  expect send(edit tracker, rpm_4286, 0) == :unknown
+  expect send(edit tracker, rpm_4286, 250) == :unknown
+  expect send(edit tracker, rpm_4286, 500) == trusted(4286, 0)
+}
+
+test "a stray speed is doubted, and trusting another empties its run" {
+  var tracker = steady_tracker()
+  expect send(edit tracker, rpm_8571, 750) == trusted(4286, 250)
+  expect send(edit tracker, rpm_4329, 1000) == trusted(4329, 0)
+  expect send(edit tracker, rpm_8571, 1250) == trusted(4329, 250)
+  expect send(edit tracker, rpm_8571, 1500) == trusted(4329, 500)
+}
+
+test "the allowance isn't rounded" {
+  var early = steady_tracker(), late = steady_tracker()
+  expect send(edit early, rpm_4437, 754) == trusted(4286, 254)
+  expect send(edit late, rpm_4437, 755) == trusted(4437, 0)
+}
+
+test "a stall is confirmed, even with a fault among its speeds" {
+  var tracker = steady_tracker()
+  tracker.update([rpm_0], 750)
+  tracker.update([:fault(:bad_checksum)], 1000)
+  expect send(edit tracker, rpm_0, 1250) == trusted(4286, 750)
+  expect send(edit tracker, rpm_0, 1500) == trusted(0, 0)
+}
+
+test "a motor is lost after its hold, until a speed is confirmed again" {
+  var tracker = steady_tracker()
+  expect send(edit tracker, silence, 5500) == trusted(4286, 5000)
+  expect send(edit tracker, silence, 5501) == :lost
+  expect send(edit tracker, rpm_4286, 5750) == :lost
+  expect send(edit tracker, rpm_4286, 6000) == :lost
+  expect send(edit tracker, rpm_4286, 6250) == trusted(4286, 0)
+}
+
+test "a run goes by its last speed, and starts afresh after a jump or more than the hold" {
+  var drifting = Tracker([usual])
+  drifting.update([rpm_4286], 0)
+  drifting.update([rpm_4329], 1)
+  expect send(edit drifting, rpm_4437, 41) == trusted(4437, 0)  // It's too far from the first.
+
+  var jumping = Tracker([usual])
+  for turn, reply in [rpm_4286, rpm_4286, rpm_8571, rpm_4286, rpm_4286] {
+    expect send(edit jumping, reply, 250 * turn) == :unknown
+  }
+
+  var slow = Tracker([usual])
+  for now_us in [0, 5000, 10_001, 15_001] { expect send(edit slow, rpm_4286, now_us) == :unknown }
+  expect send(edit slow, rpm_4286, 20_001) == trusted(4286, 0)
+}
+
+test "each motor has its own settings, and a refused update changes nothing" {
+  var tracker = Tracker([usual, MotorSettings { ..usual, pole_pairs: 14, confirming_count: 2 }])
+  both = [rpm_4286, rpm_4286]
+  tracker.update(both, 0)
+  tracker.update(both, 250)
+  expect tracker.motors.map(motor => motor.speed()) == [:unknown, trusted(2143, 0)]
+
+  before = copy tracker
+  for now_us in [250, 100] { expect tracker.update(both, now_us) fails :time_not_later }
+  for now_us in [100, 9000] {
+    expect tracker.update([rpm_4286], now_us) fails :wrong_reply_count
+  }
+
+  expect tracker.update([rpm_0; 3], 9000) fails :wrong_reply_count
+  expect tracker == before
+
+  tracker.update(both, 500)
+  expect tracker.motors.map(motor => motor.speed()) == [trusted(4286, 0), trusted(2143, 0)]
+}
+
+test "a tracker of no motors still checks the count and the time" {
+  var tracker = Tracker([])
+  expect tracker.update([silence], 0) fails :wrong_reply_count
+  tracker.update([], 0)
+  expect tracker.update([], 0) fails :time_not_later
+}
+
+test "the largest settings, speeds and times don't overflow" {
+  var tracker = Tracker([
+    MotorSettings {
+      pole_pairs: 1,
+      jitter_rpm: 1_000_000,
+      rate_rpm_per_ms: 1_000_000,
+      hold_us: 10_000_000,
+      confirming_count: 10,
+    },
+  ])
+
+  fastest = reply_with_period(1)
+  for now_us in 0..9 { expect send(edit tracker, fastest, now_us) == :unknown }
+  expect send(edit tracker, fastest, 9) == trusted(60_000_000, 0)
+  expect send(edit tracker, rpm_0, 10_000_009) == trusted(0, 0)
+  expect send(edit tracker, rpm_0, Int.max_value()) == :lost
+  expect tracker.update([rpm_0], Int.max_value()) fails :time_not_later
+}
