@@ -6,6 +6,7 @@ pub module
 must not panic
 
 import ./src/builder
+import ./src/health
 import ./src/pins
 import ./src/reader
 import ./src/reply
@@ -57,3 +58,4 @@ pub type UpdateError = tracker.UpdateError
 pub type TrackedMotor = tracker.TrackedMotor
 pub type TrackedSpeed = tracker.TrackedSpeed
 pub type TrustedSpeed = tracker.TrustedSpeed
+pub type Health = health.Health

@@ -1,5 +1,6 @@
 // Follows each motor from turn to turn, so that a controller needn't steer by single replies.
 
+import ./health { Health, Outcome, RecentOutcomes }
 import ./reply { Reply }
 import ./trust { Microseconds, MotorSettings, Rpm, TimedSpeed, Trust }
 
@@ -9,7 +10,11 @@ pub type Tracker {
 }
 
 // What's known of one motor, as of the tracker's latest update.
-pub type TrackedMotor { now_us: Microseconds = 0, trust: Trust }
+pub type TrackedMotor {
+  now_us: Microseconds = 0,
+  trust: Trust,
+  outcomes: RecentOutcomes = RecentOutcomes(),
+}
 
 // A motor is unknown until a speed is trusted, and lost while that one is older than the hold.
 pub type TrackedSpeed = unknown | trusted(TrustedSpeed) | lost
@@ -43,9 +48,16 @@ pub fn Tracker.update(edit self, replies: [Reply], now_us: Microseconds) fails U
 
 fn TrackedMotor.update(edit self, reply: Reply, now_us: Microseconds) {
   @now_us = now_us
-  if reply is :speed(speed) {
-    _ = @trust.judge(TimedSpeed { rpm: speed.rpm(@trust.settings.pole_pairs), at_us: now_us })
+  outcome: Outcome = match reply {
+    :speed(speed) => {
+      timed = TimedSpeed { rpm: speed.rpm(@trust.settings.pole_pairs), at_us: now_us }
+      if @trust.judge(timed) { :fine } else { :doubted }
+    }
+    :sensor(_) => :fine
+    :fault(_) => :fault
   }
+
+  @outcomes.record(outcome)
 }
 
 pub fn TrackedMotor.speed(self) -> TrackedSpeed {
@@ -54,3 +66,5 @@ pub fn TrackedMotor.speed(self) -> TrackedSpeed {
   if age_us > @trust.settings.hold_us { return :lost }
   :trusted(TrustedSpeed { rpm: trusted.rpm, age_us })
 }
+
+pub fn TrackedMotor.health(self) -> Health { @outcomes.health }

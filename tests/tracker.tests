@@ -1,7 +1,7 @@
 // A tracker, from a caller's side. Times are in microseconds.
 
 import motor_pulses {
-  MotorSettings, Pins, Reader, Reply, Timer, TrackedSpeed, Tracker, TrustedSpeed,
+  Health, MotorSettings, Pins, Reader, Reply, Timer, TrackedSpeed, Tracker, TrustedSpeed,
 }
 import ./plain
 
@@ -30,6 +30,8 @@ fn reply_with_period(period_us: Int) -> Reply {
 
 fn trusted(rpm: Int, age_us: Int) -> TrackedSpeed { :trusted(TrustedSpeed { rpm, age_us }) }
 
+fn health_of(tracker: Tracker) -> Health { tracker.motors[0].health() }
+
 // Updates a tracker of one motor, and returns that motor's speed.
 fn send(edit tracker: Tracker, reply: Reply, now_us: Int) -> TrackedSpeed {
   tracker.update([reply], now_us)
@@ -46,9 +48,11 @@ fn steady_tracker() -> Tracker {
 test "a motor is unknown until its first speed is confirmed" {
   var tracker = Tracker([usual])
   expect tracker.motors[0].speed() == :unknown
+  expect health_of(tracker) == Health { faults: 0, doubted: 0, updates: 0 }
   expect send(edit tracker, rpm_4286, 0) == :unknown
   expect send(edit tracker, rpm_4286, 250) == :unknown
   expect send(edit tracker, rpm_4286, 500) == trusted(4286, 0)
+  expect health_of(tracker) == Health { faults: 0, doubted: 2, updates: 3 }
 }
 
 test "a stray speed is doubted, and trusting another empties its run" {
@@ -57,12 +61,14 @@ test "a stray speed is doubted, and trusting another empties its run" {
   expect send(edit tracker, rpm_4329, 1000) == trusted(4329, 0)
   expect send(edit tracker, rpm_8571, 1250) == trusted(4329, 250)
   expect send(edit tracker, rpm_8571, 1500) == trusted(4329, 500)
+  expect health_of(tracker) == Health { faults: 0, doubted: 5, updates: 7 }
 }
 
 test "the allowance isn't rounded" {
   var early = steady_tracker(), late = steady_tracker()
   expect send(edit early, rpm_4437, 754) == trusted(4286, 254)
   expect send(edit late, rpm_4437, 755) == trusted(4437, 0)
+  expect health_of(early).doubted == 3 and health_of(late).doubted == 2
 }
 
 test "a stall is confirmed, even with a fault among its speeds" {
@@ -71,6 +77,7 @@ test "a stall is confirmed, even with a fault among its speeds" {
   tracker.update([:fault(:bad_checksum)], 1000)
   expect send(edit tracker, rpm_0, 1250) == trusted(4286, 750)
   expect send(edit tracker, rpm_0, 1500) == trusted(0, 0)
+  expect health_of(tracker) == Health { faults: 1, doubted: 4, updates: 7 }
 }
 
 test "a motor is lost after its hold, until a speed is confirmed again" {
@@ -98,6 +105,25 @@ test "a run goes by its last speed, and starts afresh after a jump or more than 
   expect send(edit slow, rpm_4286, 20_001) == trusted(4286, 0)
 }
 
+test "health covers the last 100 updates" {
+  var tracker = steady_tracker()
+  tracker.update([:fault(:garbled)], 750)
+  for now_us in 1000..=24_750 by 250 { tracker.update([rpm_4286], now_us) }
+  expect health_of(tracker) == Health { faults: 1, doubted: 2, updates: 100 }
+  for now_us in [25_000, 25_250] { tracker.update([rpm_4286], now_us) }
+  expect health_of(tracker) == Health { faults: 1, doubted: 0, updates: 100 }
+  for now_us in [25_500, 25_750] { tracker.update([rpm_4286], now_us) }
+  expect health_of(tracker) == Health { faults: 0, doubted: 0, updates: 100 }
+}
+
+test "every recent update can be a fault, or a doubted speed" {
+  var tracker = Tracker([usual])
+  for now_us in 0..250 { tracker.update([silence], now_us) }
+  expect health_of(tracker) == Health { faults: 100, doubted: 0, updates: 100 }
+  for now_us in 250..350 { tracker.update([[rpm_0, rpm_8571][now_us % 2]], now_us) }
+  expect health_of(tracker) == Health { faults: 0, doubted: 100, updates: 100 }
+}
+
 test "each motor has its own settings, and a refused update changes nothing" {
   var tracker = Tracker([usual, MotorSettings { ..usual, pole_pairs: 14, confirming_count: 2 }])
   both = [rpm_4286, rpm_4286]
@@ -116,6 +142,7 @@ test "each motor has its own settings, and a refused update changes nothing" {
 
   tracker.update(both, 500)
   expect tracker.motors.map(motor => motor.speed()) == [trusted(4286, 0), trusted(2143, 0)]
+  expect tracker.motors.map(motor => motor.health().updates) == [3, 3]
 }
 
 test "a tracker of no motors still checks the count and the time" {
