@@ -9,6 +9,7 @@ import ./src/builder
 import ./src/health
 import ./src/pins
 import ./src/reader
+import ./src/readings
 import ./src/reply
 import ./src/timing
 import ./src/tracker
@@ -59,3 +60,4 @@ pub type TrackedMotor = tracker.TrackedMotor
 pub type TrackedSpeed = tracker.TrackedSpeed
 pub type TrustedSpeed = tracker.TrustedSpeed
 pub type Health = health.Health
+pub type Measurement = readings.Measurement

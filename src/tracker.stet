@@ -1,6 +1,7 @@
 // Follows each motor from turn to turn, so that a controller needn't steer by single replies.
 
 import ./health { Health, Outcome, RecentOutcomes }
+import ./readings { Measurement, Reading, RecentReadings }
 import ./reply { Reply }
 import ./trust { Microseconds, MotorSettings, Rpm, TimedSpeed, Trust }
 
@@ -14,6 +15,9 @@ pub type TrackedMotor {
   now_us: Microseconds = 0,
   trust: Trust,
   outcomes: RecentOutcomes = RecentOutcomes(),
+  temperatures: RecentReadings = RecentReadings(),
+  voltages: RecentReadings = RecentReadings(),
+  currents: RecentReadings = RecentReadings(),
 }
 
 // A motor is unknown until a speed is trusted, and lost while that one is older than the hold.
@@ -53,7 +57,17 @@ fn TrackedMotor.update(edit self, reply: Reply, now_us: Microseconds) {
       timed = TimedSpeed { rpm: speed.rpm(@trust.settings.pole_pairs), at_us: now_us }
       if @trust.judge(timed) { :fine } else { :doubted }
     }
-    :sensor(_) => :fine
+    :sensor(sensor) => {
+      reading = Reading { raw: sensor.value, at_us: now_us }
+      match sensor.kind {
+        :temperature => @temperatures.record(reading)
+        :voltage => @voltages.record(reading)
+        :current => @currents.record(reading)
+        :debug1 | :debug2 | :stress | :status => {}
+      }
+
+      :fine
+    }
     :fault(_) => :fault
   }
 
@@ -68,3 +82,12 @@ pub fn TrackedMotor.speed(self) -> TrackedSpeed {
 }
 
 pub fn TrackedMotor.health(self) -> Health { @outcomes.health }
+
+// In degrees Celsius. Like the next two, it's none until there have been three readings.
+pub fn TrackedMotor.temperature_c(self) -> Measurement? { @temperatures.measure(@now_us, unit: 1) }
+
+// In millivolts.
+pub fn TrackedMotor.voltage_mv(self) -> Measurement? { @voltages.measure(@now_us, unit: 250) }
+
+// In amperes.
+pub fn TrackedMotor.current_a(self) -> Measurement? { @currents.measure(@now_us, unit: 1) }

@@ -1,7 +1,8 @@
 // A tracker, from a caller's side. Times are in microseconds.
 
 import motor_pulses {
-  Health, MotorSettings, Pins, Reader, Reply, Timer, TrackedSpeed, Tracker, TrustedSpeed,
+  Health, Measurement, MotorSettings, Pins, Reader, Reply, Sensor, SensorKind, Timer, TrackedSpeed,
+  Tracker, TrustedSpeed,
 }
 import ./plain
 
@@ -27,6 +28,8 @@ fn reply_with_period(period_us: Int) -> Reply {
   plain.put_line(edit samples, 0, plain.sample(levels, 5.0, 3.0, samples.size))
   Reader(Pins([0]), Timer { clock_hz: 3000 }, bit_hz: 1000).read(samples)[0]
 }
+
+fn reading(kind: SensorKind, value: u8) -> Reply { :sensor(Sensor { kind, value }) }
 
 fn trusted(rpm: Int, age_us: Int) -> TrackedSpeed { :trusted(TrustedSpeed { rpm, age_us }) }
 
@@ -122,6 +125,42 @@ test "every recent update can be a fault, or a doubted speed" {
   expect health_of(tracker) == Health { faults: 100, doubted: 0, updates: 100 }
   for now_us in 250..350 { tracker.update([[rpm_0, rpm_8571][now_us % 2]], now_us) }
   expect health_of(tracker) == Health { faults: 0, doubted: 100, updates: 100 }
+}
+
+test "a voltage is the median of three readings, which are neither faults nor doubted" {
+  var tracker = steady_tracker()
+  tracker.update([reading(:voltage, 200)], 750)
+  tracker.update([reading(:voltage, 12)], 1000)
+  expect tracker.motors[0].voltage_mv() is none
+  expect send(edit tracker, reading(:voltage, 198), 1250) == trusted(4286, 750)
+  expect tracker.motors[0].voltage_mv() == Measurement { value: 49_500, age_us: 500 }
+  expect tracker.motors[0].temperature_c() is none
+  expect health_of(tracker) == Health { faults: 0, doubted: 2, updates: 6 }
+}
+
+test "each kind keeps its own last three readings, which outlast a lost speed" {
+  var tracker = steady_tracker(), now_us = 1000
+  for raw in [u8(0), 50, 30, 40] {
+    for kind in SensorKind.all {
+      tracker.update([reading(kind, raw + u8(Int(kind)))], now_us)
+      now_us += 1
+    }
+  }
+
+  expect send(edit tracker, silence, 1_000_001_007) == :lost
+  motor = tracker.motors[0]
+  expect motor.temperature_c() == Measurement { value: 40, age_us: 1_000_000_000 }
+  expect motor.voltage_mv() == Measurement { value: 10_250, age_us: 999_999_999 }
+  expect motor.current_a() == Measurement { value: 42, age_us: 999_999_998 }
+}
+
+test "a sensor's reading leaves a run alone" {
+  var tracker = steady_tracker()
+  for turn, reply in [rpm_0, rpm_0, reading(each(SensorKind.all), 255)] {
+    tracker.update([reply], 750 + 250 * turn)
+  }
+
+  expect send(edit tracker, rpm_0, 1500) == trusted(0, 0)
 }
 
 test "each motor has its own settings, and a refused update changes nothing" {
