@@ -1,10 +1,12 @@
 // A tracker, from a caller's side. Times are in microseconds.
 
 import motor_pulses {
-  Health, Measurement, MotorSettings, Pins, Reader, Reply, Sensor, SensorKind, Timer, TrackedSpeed,
-  Tracker, TrustedSpeed,
+  Fault, Health, Measurement, MotorSettings, Pins, Reader, Reply, Sensor, SensorKind, Timer,
+  TrackedSpeed, Tracker, TrustedSpeed,
 }
+import random
 import ./plain
+import ./plain_tracker { PlainMotor }
 
 const usual = MotorSettings {
   pole_pairs: 7,
@@ -208,4 +210,54 @@ test "the largest settings, speeds and times don't overflow" {
   expect send(edit tracker, rpm_0, 10_000_009) == trusted(0, 0)
   expect send(edit tracker, rpm_0, Int.max_value()) == :lost
   expect tracker.update([rpm_0], Int.max_value()) fails :time_not_later
+}
+
+// Flies a few motors for up to 400 turns, some of which are refused. The periods are close together
+// and the settings are small, so that speeds often fall just inside an allowance or just outside
+// it.
+test "a tracker answers as plain ones do, one for each motor" (seed: u64) {
+  var rng = random.new(seed)
+  settings = List.filled_by(1 + rng.below(3), _ => random_settings(edit rng))
+  var tracker = Tracker(settings), plain_motors = settings.map(one => PlainMotor(one))
+  var latest_us = -1
+  for _ in 0..rng.below(400) {
+    now_us = max(0, latest_us + [1, 250, 500, 1000, rng.below(1200) - 200][rng.below(5)])
+    count = if rng.below(20) == 0 { rng.below(5) } else { settings.size }
+    replies = List.filled_by(count, _ => random_reply(edit rng))
+    before = copy tracker
+    if count != settings.size {
+      expect tracker.update(replies, now_us) fails :wrong_reply_count
+      expect tracker == before
+    } else if now_us <= latest_us {
+      expect tracker.update(replies, now_us) fails :time_not_later
+      expect tracker == before
+    } else {
+      tracker.update(replies, now_us)
+      for motor, reply in replies { plain_motors[motor].update(reply, now_us) }
+      latest_us = now_us
+    }
+
+    for motor, tracked in tracker.motors { expect plain_motors[motor].answers_as(tracked) }
+  }
+}
+
+fn random_settings(edit rng: random.Rng) -> MotorSettings {
+  MotorSettings {
+    pole_pairs: [7, 14, 1 + rng.below(40)][rng.below(3)],
+    jitter_rpm: rng.below(12),
+    rate_rpm_per_ms: rng.below(12),
+    hold_us: [500, 1000, 1 + rng.below(9000)][rng.below(3)],
+    confirming_count: 2 + rng.below([2, 9][rng.below(2)]),
+  }
+}
+
+const nearby_speeds = List.filled_by(4, step => reply_with_period(4000 + 8 * step))
+
+fn random_reply(edit rng: random.Rng) -> Reply {
+  match rng.below(12) {
+    0 => :fault(Fault.all[rng.below(Fault.all.size)])
+    1 | 2 => reading(SensorKind.all[rng.below(SensorKind.all.size)], u8(rng.below(256)))
+    3 => rpm_0
+    else => nearby_speeds[rng.below(nearby_speeds.size)]
+  }
 }
