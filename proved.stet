@@ -1,12 +1,17 @@
 // The rules that have to hold, stated from a caller's side: what goes in, and what comes out.
 
 import ./dshot
-import ./motor_pulses { BitRate, Builder, Pins, PolePairs, PulseCode, Reader, Speed, Timer, Timing }
+import ./motor_pulses {
+  BitRate, Builder, Microseconds, Pins, PolePairs, PulseCode, Reader, Reply, Speed, Timer, Timing,
+  TrackedMotor, Tracker,
+}
 import ./src/line
 import ./src/pins { Pin }
 import ./src/reader { runs_of }
 import ./src/reply { ExtendedTelemetry, Symbols }
 import ./src/sender { Times }
+import ./src/tracker { settings_of, speeds_in, time_of, updates_of }
+import ./src/trust { TimedSpeed, are_in_agreement, ends_full_run }
 
 // Each motor's pin carries a single-motor encoder's waveform, and each other pin keeps its level.
 pub proof fn each_pin_has_its_waveform(
@@ -266,4 +271,65 @@ pub proof fn one_damaged_symbol_gives_a_fault(
 // The 20 bits that follow a line's start bit, when each run is rounded to whole bits.
 spec fn bits_on(reader: Reader, pin: Pin, samples: [u32]) -> u32 {
   reply.received_in(line.progress(samples, pin, runs_of(reader), samples.size).digits >> 1)
+}
+
+// Any rpm that a tracker gives came from that motor's own reply, exactly as long ago as it says,
+// and never longer ago than the hold. `Tracker.update` claims that each motor's updates are its
+// own.
+pub proof fn a_tracked_speed_was_sent(motor: TrackedMotor) {
+  spec settings = settings_of(motor)
+  claim if motor.speed() is :trusted(given) {
+    given.age_us <= settings.hold_us and any update in updates_of(motor) {
+      update.at_us == time_of(motor) - given.age_us
+        and update.reply is :speed(speed)
+        and given.rpm == reply.rpm_at(reply.period_of(speed), settings.pole_pairs)
+    }
+  }
+}
+
+// After an update, a motor's rpm is the one that it had before, or agrees with that one, or ends a
+// full run. So a stray speed is never trusted, even if the motor was unknown or lost.
+pub proof fn one_stray_speed_is_never_trusted(
+  before: Tracker,
+  replies: [Reply],
+  now_us: Microseconds,
+  number: Size,
+) {
+  require number < before.motors.size
+
+  spec settings = settings_of(before.motors[number])
+  claim if updated(before, replies, now_us) returns after
+      and after.motors[number].speed() is :trusted(given) {
+    (given.age_us == 0
+        and ends_full_run(speeds_in(updates_of(after.motors[number]), settings), settings))
+      or (before.motors[number].speed() is :trusted(earlier) and {
+        was = TimedSpeed {
+          rpm: earlier.rpm,
+          at_us: time_of(before.motors[number]) - earlier.age_us,
+        }
+
+        now = TimedSpeed { rpm: given.rpm, at_us: now_us - given.age_us }
+        now == was or (given.age_us == 0 and are_in_agreement(was, now, settings))
+      })
+  }
+}
+
+// A stall is never missed. If a motor's last few speeds were all 0 rpm, as many as confirm a jump
+// and all within the hold, then it's at 0 rpm, whatever came before them or between them.
+pub proof fn a_stall_is_noticed(motor: TrackedMotor) {
+  spec settings = settings_of(motor)
+  spec speeds = speeds_in(updates_of(motor), settings)
+
+  require speeds.size >= settings.confirming_count
+  require every i in speeds.size - settings.confirming_count..speeds.size {
+    speeds[i].rpm == 0 and time_of(motor) - speeds[i].at_us <= settings.hold_us
+  }
+
+  claim motor.speed() is :trusted(given) and given.rpm == 0
+}
+
+fn updated(before: Tracker, replies: [Reply], now_us: Microseconds) -> Tracker {
+  var after = copy before
+  after.update(replies, now_us)
+  after
 }

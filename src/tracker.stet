@@ -1,5 +1,6 @@
 // Follows each motor from turn to turn, so that a controller needn't steer by single replies.
 
+import cost
 import ./health { Health, Outcome, RecentOutcomes }
 import ./readings { Measurement, Reading, RecentReadings }
 import ./reply { Reply }
@@ -9,6 +10,12 @@ pub type Tracker {
   pub readonly motors: List<TrackedMotor>,  // These are in the reader's order.
   latest_us: Microseconds? = none,
 }
+  claim every motor in @motors {
+    if @latest_us is some(latest_us) { motor.now_us == latest_us } else { motor.updates.is_empty() }
+  }
+
+// What an accepted update brought for one motor. Only claims use these.
+pub data Update { reply: Reply, at_us: Microseconds }
 
 // What's known of one motor, as of the tracker's latest update.
 pub type TrackedMotor {
@@ -18,7 +25,11 @@ pub type TrackedMotor {
   temperatures: RecentReadings = RecentReadings(),
   voltages: RecentReadings = RecentReadings(),
   currents: RecentReadings = RecentReadings(),
+  updates: ProofOnly<List<Update>> = proof_only([]),
 }
+  claim if @updates.last() is some(latest) { @now_us == latest.at_us }
+  claim every update in @updates { update.at_us <= @now_us }
+  claim @trust.speeds == speeds_in(@updates, @trust.settings)
 
 // A motor is unknown until a speed is trusted, and lost while that one is older than the hold.
 pub type TrackedSpeed = unknown | trusted(TrustedSpeed) | lost
@@ -38,11 +49,29 @@ UpdateError is Shown {
 
 // Takes each motor's settings, in the reader's order.
 pub fn Tracker.new(settings: [MotorSettings]) -> Tracker {
+  claim result.motors.size == settings.size and latest_of(result) is none
+  claim every number, motor in result.motors {
+    settings_of(motor) == settings[number] and updates_of(motor).is_empty()
+  }
+
   Tracker { motors: settings.map(each => TrackedMotor { trust: Trust(each) }) }
 }
 
 // Takes one turn's replies, and the time on a clock that starts at 0 and never wraps.
 pub fn Tracker.update(edit self, replies: [Reply], now_us: Microseconds) fails UpdateError {
+  claim never allocates
+  claim cost.steps() <= replies.size
+  claim (fails :wrong_reply_count) == (replies.size != old @motors.size)
+  claim succeeds == (replies.size == old @motors.size and now_us > (latest_of(old self) else -1))
+  claim if fails { identical(self, old self) }
+
+  // Each motor is given its own reply, and nothing else.
+  claim if succeeds {
+    latest_of(self) == now_us and @motors.size == replies.size and every number, motor in @motors {
+      is_updated((old @motors)[number], motor, Update { reply: replies[number], at_us: now_us })
+    }
+  }
+
   if replies.size != @motors.size { fail :wrong_reply_count }
   if @latest_us is some(latest_us) and now_us <= latest_us { fail :time_not_later }
 
@@ -51,6 +80,10 @@ pub fn Tracker.update(edit self, replies: [Reply], now_us: Microseconds) fails U
 }
 
 fn TrackedMotor.update(edit self, reply: Reply, now_us: Microseconds) {
+  proved require @updates.is_empty() or now_us > @now_us
+  claim is_updated(old self, self, Update { reply, at_us: now_us })
+
+  @updates = proof_only(@updates + [Update { reply, at_us: now_us }])
   @now_us = now_us
   outcome: Outcome = match reply {
     :speed(speed) => {
@@ -75,6 +108,21 @@ fn TrackedMotor.update(edit self, reply: Reply, now_us: Microseconds) {
 }
 
 pub fn TrackedMotor.speed(self) -> TrackedSpeed {
+  claim never allocates
+  claim cost.steps() == 0
+
+  spec settings = settings_of(self)
+  claim if trust.last_trusted(speeds_in(updates_of(self), settings), settings) is some(last) {
+    age_us = time_of(self) - last.at_us
+    if age_us <= settings.hold_us {
+      result is :trusted(given) and given.rpm == last.rpm and given.age_us == age_us
+    } else {
+      result == :lost
+    }
+  } else {
+    result == :unknown
+  }
+
   trusted = @trust.trusted else return :unknown
   age_us = @now_us - trusted.at_us
   if age_us > @trust.settings.hold_us { return :lost }
@@ -91,3 +139,30 @@ pub fn TrackedMotor.voltage_mv(self) -> Measurement? { @voltages.measure(@now_us
 
 // In amperes.
 pub fn TrackedMotor.current_a(self) -> Measurement? { @currents.measure(@now_us, unit: 1) }
+
+pub spec fn latest_of(tracker: Tracker) -> Microseconds? { tracker.latest_us }
+pub spec fn settings_of(motor: TrackedMotor) -> MotorSettings { motor.trust.settings }
+pub spec fn updates_of(motor: TrackedMotor) -> [Update] { motor.updates }
+
+// The time of the latest update.
+pub spec fn time_of(motor: TrackedMotor) -> Int { motor.updates.last()?.at_us else 0 }
+
+pub spec fn is_updated(before: TrackedMotor, after: TrackedMotor, update: Update) -> Bool {
+  updates_of(after) == updates_of(before) + [update] and settings_of(after) == settings_of(before)
+}
+
+// The speeds that a motor has sent, from the first.
+pub spec fn speeds_in(updates: [Update], settings: MotorSettings) -> [TimedSpeed] {
+  claim every timed in result {
+    any update in updates {
+      update.at_us == timed.at_us
+        and update.reply is :speed(speed)
+        and speed.rpm(settings.pole_pairs) == timed.rpm
+    }
+  }
+
+  update = updates.last() else return []
+  earlier = speeds_in(updates[..updates.size - 1], settings)
+  :speed(speed) = update.reply else return earlier
+  earlier + [TimedSpeed { rpm: speed.rpm(settings.pole_pairs), at_us: update.at_us }]
+}
