@@ -1,9 +1,9 @@
 // Follows each motor from turn to turn, so that a controller needn't steer by single replies.
 
 import cost
-import ./health { Health, Outcome, RecentOutcomes }
-import ./readings { Measurement, Reading, RecentReadings }
-import ./reply { Reply }
+import ./health { Health, Outcome, RecentOutcomes, sums_up }
+import ./readings { Measurement, Reading, RecentReadings, is_median }
+import ./reply { Reply, SensorKind }
 import ./trust { Microseconds, MotorSettings, Rpm, TimedSpeed, Trust }
 
 pub type Tracker {
@@ -30,6 +30,10 @@ pub type TrackedMotor {
   claim if @updates.last() is some(latest) { @now_us == latest.at_us }
   claim every update in @updates { update.at_us <= @now_us }
   claim @trust.speeds == speeds_in(@updates, @trust.settings)
+  claim @outcomes.all == outcomes_in(@updates, @trust.settings)
+  claim @temperatures.all == readings_in(@updates, :temperature)
+  claim @voltages.all == readings_in(@updates, :voltage)
+  claim @currents.all == readings_in(@updates, :current)
 
 // A motor is unknown until a speed is trusted, and lost while that one is older than the hold.
 pub type TrackedSpeed = unknown | trusted(TrustedSpeed) | lost
@@ -129,16 +133,40 @@ pub fn TrackedMotor.speed(self) -> TrackedSpeed {
   :trusted(TrustedSpeed { rpm: trusted.rpm, age_us })
 }
 
-pub fn TrackedMotor.health(self) -> Health { @outcomes.health }
+pub fn TrackedMotor.health(self) -> Health {
+  claim never allocates
+  claim cost.steps() == 0
+  claim sums_up(result, outcomes_in(updates_of(self), settings_of(self)))
+
+  @outcomes.health
+}
 
 // In degrees Celsius. Like the next two, it's none until there have been three readings.
-pub fn TrackedMotor.temperature_c(self) -> Measurement? { @temperatures.measure(@now_us, unit: 1) }
+pub fn TrackedMotor.temperature_c(self) -> Measurement? {
+  claim never allocates
+  claim cost.steps() == 0
+  claim is_median(result, readings_in(updates_of(self), :temperature), time_of(self), unit: 1)
+
+  @temperatures.measure(@now_us, unit: 1)
+}
 
 // In millivolts.
-pub fn TrackedMotor.voltage_mv(self) -> Measurement? { @voltages.measure(@now_us, unit: 250) }
+pub fn TrackedMotor.voltage_mv(self) -> Measurement? {
+  claim never allocates
+  claim cost.steps() == 0
+  claim is_median(result, readings_in(updates_of(self), :voltage), time_of(self), unit: 250)
+
+  @voltages.measure(@now_us, unit: 250)
+}
 
 // In amperes.
-pub fn TrackedMotor.current_a(self) -> Measurement? { @currents.measure(@now_us, unit: 1) }
+pub fn TrackedMotor.current_a(self) -> Measurement? {
+  claim never allocates
+  claim cost.steps() == 0
+  claim is_median(result, readings_in(updates_of(self), :current), time_of(self), unit: 1)
+
+  @currents.measure(@now_us, unit: 1)
+}
 
 pub spec fn latest_of(tracker: Tracker) -> Microseconds? { tracker.latest_us }
 pub spec fn settings_of(motor: TrackedMotor) -> MotorSettings { motor.trust.settings }
@@ -165,4 +193,34 @@ pub spec fn speeds_in(updates: [Update], settings: MotorSettings) -> [TimedSpeed
   earlier = speeds_in(updates[..updates.size - 1], settings)
   :speed(speed) = update.reply else return earlier
   earlier + [TimedSpeed { rpm: speed.rpm(settings.pole_pairs), at_us: update.at_us }]
+}
+
+// What each update counts as. A speed is doubted unless that same update trusted it.
+pub spec fn outcomes_in(updates: [Update], settings: MotorSettings) -> [Outcome] {
+  claim result.size == updates.size
+
+  update = updates.last() else return []
+  trusted = trust.last_trusted(speeds_in(updates, settings), settings)
+  outcome: Outcome = match update.reply {
+    :speed(_) => if trusted?.at_us == update.at_us { :fine } else { :doubted }
+    :sensor(_) => :fine
+    :fault(_) => :fault
+  }
+
+  outcomes_in(updates[..updates.size - 1], settings) + [outcome]
+}
+
+// The readings of one kind that a motor has sent, from the first.
+pub spec fn readings_in(updates: [Update], kind: SensorKind) -> [Reading] {
+  claim every reading in result {
+    any update in updates { update.at_us == reading.at_us }
+  }
+
+  update = updates.last() else return []
+  earlier = readings_in(updates[..updates.size - 1], kind)
+  if update.reply is :sensor(sensor) and sensor.kind == kind {
+    earlier + [Reading { raw: sensor.value, at_us: update.at_us }]
+  } else {
+    earlier
+  }
 }
