@@ -40,19 +40,6 @@ None.
 - A sensor's reading is given as the raw byte.
 - The longest period that a reply can hold means 0 rpm, and a period of 0 is a fault. With extended
   telemetry on, a mantissa of 0 is only that fault if the exponent is 0 too.
-- A tracker's answers are as of its latest update. Times are whole microseconds from 0, and never wrap.
-- Each motor has its own pole pairs, a jitter in rpm and a rate in rpm per millisecond (each 0 to
-  1,000,000), a hold (1 to 10,000,000 µs) and a confirming count (2 to 10).
-- Two speeds agree if they came at most the hold apart, and their whole rpm differ by at most the jitter
-  plus the rate times the time between them. That isn't rounded, and 0 rpm is a speed like any other.
-- A speed that agrees with the trusted one is trusted. Any other joins the run of doubted speeds if it
-  agrees with the last of them, and otherwise starts the run afresh. The one that brings the run to the
-  confirming count is trusted. Trusting empties the run, and faults and sensors' readings leave it alone.
-- A motor is unknown until a speed is trusted, and lost while its trusted speed is older than the hold.
-- Health counts the faults and the doubted speeds in the last 100 updates, or in as many as there were.
-  A doubted speed stays counted if its jump is confirmed, and the one that confirms it isn't counted.
-- Temperature, voltage and current are each the median of the last three readings, with the oldest one's
-  age. A raw unit is 1 °C, 250 mV or 1 A. Readings don't expire, and other kinds aren't kept.
-- An update is refused if it hasn't one reply for each motor, or else if its time isn't later than the
-  last accepted update's.
-- Updating a tracker and asking it allocate nothing, and take no longer as a flight goes on.
+- A tracker has no limit on its number of motors, and doesn't know its reader. It takes replies by their
+  place in the list, so two readers' replies can be joined for one tracker.
+- A tracker's first update may be at any time, including 0.

@@ -1,7 +1,8 @@
 # motor_pulses
 Drives up to 32 motors from one output port. It turns the motors' commands into one list of port
 words, to be written one for each tick of a timer, and turns sampled port words back into checked
-speeds. It touches no hardware: your timer and DMA move the words.
+speeds. A tracker follows those from turn to turn, and says which to trust. The package touches no
+hardware: your timer and DMA move the words.
 
 It needs a 64-bit processor, and hasn't been run or timed on ARM.
 
@@ -81,7 +82,7 @@ since the gap leaves no time for them. A code of your own keeps the gap that you
 go on until the last reply is over. A motor's clock may be off by 5%. The protocol's checksum has
 only four bits, so damage to two or more symbols can pass it. **One wrong sample can do that,** and
 give a wrong speed: if it changes how many bits a run rounds to, all the later bits move along. So
-can a spike of half a bit or more. Don't act on one speed that's far from its neighbors.
+can a spike of half a bit or more. So don't steer by single replies, but by a tracker.
 
 The default is three samples a bit. On a noisy line, take six, by giving the reader a timer whose
 `max_divider` is at most `clock_hz / (6 * bit_hz)`. One wrong sample then gives the right speed or a
@@ -98,6 +99,79 @@ it is, so tell the reader how its motors are set:
 The wrong choice gives wrong answers, and no fault. Mantissa 250 with exponent 2 is a voltage of 250
 with `:on`, and 8,571 rpm at 7 pole pairs with `:off`. The setting is for all of a reader's motors, so
 if they differ, make two readers and give both the same samples.
+
+## Following each motor
+Update a tracker each turn, with the reader's replies and the time in whole microseconds from 0, on a
+clock that never wraps. `wait_for_samples`, `steer` and `fail_safe` stand for your own code.
+
+```stet
+import farm/motor_pulses { MotorSettings, Reader, Reply, Tracker }
+
+fn fly(reader: Reader) {
+  settings = MotorSettings {
+    pole_pairs: 7, jitter_rpm: 100, rate_rpm_per_ms: 200, hold_us: 5000, confirming_count: 3,
+  }
+
+  // Each motor has its own settings, in the reader's order.
+  motor_count = reader.pins.motor_count()
+  var tracker = Tracker(List.filled(motor_count, settings))
+  var replies = List.filled(motor_count, Reply.fault(:silent))
+  var samples = List.filled(150, u32(0))
+  loop {
+    now_us = wait_for_samples(edit samples)
+    reader.read_into(samples, edit replies)
+    tracker.update(replies, now_us)  // If your clock hasn't moved on, this fails, and so does fly.
+    for number, motor in tracker.motors {
+      match motor.speed() {
+        :trusted(speed) => steer(number, speed.rpm, speed.age_us)  // A stalled motor is at 0 rpm.
+        :unknown => {}  // Don't take off yet.
+        :lost => fail_safe(number)
+      }
+
+      if motor.health().faults > 20 { fail_safe(number) }
+      if motor.temperature_c() is some(heat) and heat.value > 100 { fail_safe(number) }
+    }
+  }
+}
+```
+
+| Call | What it does |
+|-|-|
+| `tracker.update(replies, now_us)` | Takes one turn. It fails with `wrong_reply_count` unless there's one reply for each motor, or else with `time_not_later` unless the time is later than the last accepted update's. |
+| `motor.speed()` | Returns `:unknown` until a speed is trusted. Then it's `:trusted`, with the `rpm` and its `age_us`, while that age is at most the hold, and `:lost` once it's older. |
+| `motor.health()` | Returns how many of the last 100 `updates` brought `faults`, and how many `doubted` speeds. There are fewer at first. A doubted speed stays counted even if its jump is confirmed, and a sensor's reading is neither. |
+| `motor.temperature_c()`, `voltage_mv()`, `current_a()` | Returns the median `value` of the last three readings of that kind, with the oldest one's `age_us`, or none until there are three. A raw unit is 1 °C, 250 mV or 1 A. Other kinds aren't kept. |
+
+Answers are as of the latest accepted update, so keep updating when no motor replies, or nothing ages.
+
+**Two speeds agree** if they came at most the hold apart, and their whole rpm differ by at most the
+jitter plus the rate times the time between them. That allowance isn't rounded, and 0 rpm is a speed
+like any other.
+- A speed that agrees with the motor's trusted speed becomes its trusted speed.
+- Any other is doubted. It joins the motor's run of doubted speeds if it agrees with the last of them,
+  and otherwise starts the run afresh. But the one that brings the run to the confirming count is
+  trusted, and isn't counted as doubted.
+- Trusting a speed empties the run. Faults and sensors' readings leave it alone.
+
+**Settings.** These suit 4,000 turns a second in a simulated flight. Check them against your motors.
+
+| Setting | Range | Start with | How to choose it |
+|-|-|-|-|
+| `pole_pairs` | 1 or more | | It's half the number of magnets. |
+| `jitter_rpm` | 0 to 1,000,000 | 100 | Cover the wobble of a steady motor, and the step between two periods at your top speed. That's 34 rpm at 17,000, with 7 pole pairs. |
+| `rate_rpm_per_ms` | 0 to 1,000,000 | 200 | Cover the fastest real change. A motor that keeps changing faster is doubted, and then lost. |
+| `hold_us` | 1 to 10,000,000 | 5,000 | Take the oldest speed that you'd steer by, and allow several turns. If it's under one, no speeds ever agree. |
+| `confirming_count` | 2 to 10 | 3 | Each one more makes a wrong jump rarer, and a real one a turn later. With 3, a sudden stall shows two turns after its first 0 rpm, if those bring speeds too. |
+
+**A tracker can still be misled.**
+- A wrong speed that agrees is trusted. With these settings it can be 150 rpm from the trusted one after
+  a turn, and 1,100 after a whole hold.
+- So are enough wrong speeds in a row that agree with each other.
+- Two forged readings of three can give a wrong median. Readings don't expire, and they outlast a lost
+  speed, so look at the age. If a motor never sends some kind of reading, forged ones can add up to
+  three in time, so only ask for the kinds that yours send.
+
+A tracker works with extended telemetry on or off. With it off, there are no sensors' readings.
 
 ## What's proved
 These hold for every input, and for each way of building and reading. proved.stet states the main ones
@@ -141,6 +215,19 @@ from a caller's side.
   to what that period says, or 0 for the longest one. A sensor's kind and value are those sent.
 - Two speeds are equal exactly when their periods are.
 
+**Tracking**
+- Any rpm that a tracker gives is that of a speed in that motor's place in an accepted update, exactly
+  as long ago as it says, and never longer ago than the hold. Only a checked reply can hold a speed.
+- A speed is trusted exactly when it agrees with the one trusted before it, or ends a full run. So one
+  stray speed never is. A motor is unknown, trusted or lost exactly as the table above says.
+- If a motor's last speeds were all 0 rpm, as many as confirm a jump and all within the hold, it's at
+  0 rpm, whatever came before them, and whatever faults and readings came between them.
+- The health counts, and each sensor's median, unit and age, are those of that motor's own updates.
+- An update is refused exactly for its count or its time, with the count first, and then leaves the
+  tracker as it was.
+- Updating and asking allocate nothing. In Stet's model of steps, an update takes at most one for each
+  motor and a question takes none, however long the flight has been.
+
 **Every call**
 - A refused `build_into` or `read_into` leaves your buffer as it was. Neither call allocates, and both
   always end.
@@ -156,10 +243,14 @@ from a caller's side.
 - **One wrong sample** gives no wrong speed in the replies that are tried at 6 to 12 samples a bit,
   with clocks up to 5% off. At three, that's only so if the motor's clock is exact, and a test shows a
   wrong speed at a little over three.
+- **That the suggested settings keep wrong speeds out.** test/noisy_flight.sh flies eight motors for a
+  minute, with a spike in one reply of fifty. Over 100 speeds that are more than 300 rpm off pass their
+  check. The tracker always gives one that's within 300, except in the first 2 ms of the flight and of
+  each stall. That flight and the tests also compare it with tests/plain_tracker.stet.
 - **That extended telemetry is on** unless you say otherwise.
 - **The choice between dividers** that give the same ticks per bit.
 - **DShot's lengths** in `dshot.pulse_code`, including the exact length of its gap.
-- **Which error** a refusal names, unless it's from `Timing.choose` or `Reader`.
+- **Which error** a refusal names, unless it's from `Timing.choose`, `Reader` or a tracker.
 
 The claims and the tests both take the protocol as this package understands it. Nothing has been tried
 on real motors, and nothing but the benchmarks checks that the quicker ways are taken.
@@ -184,6 +275,9 @@ Other sizes give the same answers more slowly:
 - Reading is quickest for 96 or more samples, at 3 to 3.14 for each bit. That's the rate whenever
   `reader.divider` is at least 21 and below your `max_divider`. Otherwise it takes about four times
   as long.
+
+A tracker adds about 5 ns a turn for each motor, to update it and ask for its speed. bench/tracking.stet
+times that at the start and the end of twenty million turns.
 
 A `Builder` and a `Reader` each hold under 1 KB of tables, and the package has 10 KB of constant ones.
 
