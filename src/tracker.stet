@@ -14,9 +14,6 @@ pub type Tracker {
     if @latest_us is some(latest_us) { motor.now_us == latest_us } else { motor.updates.is_empty() }
   }
 
-// What an accepted update brought for one motor. Only claims use these.
-pub data Update { reply: Reply, at_us: Microseconds }
-
 // What's known of one motor, as of the tracker's latest update.
 pub type TrackedMotor {
   now_us: Microseconds = 0,
@@ -167,6 +164,9 @@ pub fn TrackedMotor.current_a(self) -> Measurement? {
 
   @currents.measure(@now_us, unit: 1)
 }
+
+// What an accepted update brought for one motor. Proofs keep all of these, and a build keeps none.
+pub data Update { reply: Reply, at_us: Microseconds }
 
 pub spec fn latest_of(tracker: Tracker) -> Microseconds? { tracker.latest_us }
 pub spec fn settings_of(motor: TrackedMotor) -> MotorSettings { motor.trust.settings }
