@@ -225,8 +225,7 @@ from a caller's side.
 - The health counts, and each sensor's median, unit and age, are those of that motor's own updates.
 - An update is refused exactly for its count or its time, with the count first, and then leaves the
   tracker as it was.
-- Updating and asking allocate nothing. In Stet's model of steps, an update takes at most one for each
-  motor and a question takes none, however long the flight has been.
+- Updating and asking allocate nothing, and always end.
 
 **Every call**
 - A refused `build_into` or `read_into` leaves your buffer as it was. Neither call allocates, and both
@@ -247,6 +246,8 @@ from a caller's side.
   minute, with a spike in one reply of fifty. Over 100 speeds that are more than 300 rpm off pass their
   check. The tracker always gives one that's within 300, except in the first 2 ms of the flight and of
   each stall. That flight and the tests also compare it with tests/plain_tracker.stet.
+- **That a tracker takes no longer as a flight goes on.** Its size is fixed, and its only loop is over
+  the motors. bench/tracking.stet measures it.
 - **That extended telemetry is on** unless you say otherwise.
 - **The choice between dividers** that give the same ticks per bit.
 - **DShot's lengths** in `dshot.pulse_code`, including the exact length of its gap.

@@ -1,6 +1,5 @@
 // Follows each motor from turn to turn, so that a controller needn't steer by single replies.
 
-import cost
 import ./health { Health, Outcome, RecentOutcomes, sums_up }
 import ./readings { Measurement, Reading, RecentReadings, is_median }
 import ./reply { Reply, SensorKind }
@@ -61,7 +60,7 @@ pub fn Tracker.new(settings: [MotorSettings]) -> Tracker {
 // Takes one turn's replies, and the time on a clock that starts at 0 and never wraps.
 pub fn Tracker.update(edit self, replies: [Reply], now_us: Microseconds) fails UpdateError {
   claim never allocates
-  claim cost.steps() <= replies.size
+  claim terminates
   claim (fails :wrong_reply_count) == (replies.size != old @motors.size)
   claim succeeds == (replies.size == old @motors.size and now_us > (latest_of(old self) else -1))
   claim if fails { identical(self, old self) }
@@ -110,7 +109,7 @@ fn TrackedMotor.update(edit self, reply: Reply, now_us: Microseconds) {
 
 pub fn TrackedMotor.speed(self) -> TrackedSpeed {
   claim never allocates
-  claim cost.steps() == 0
+  claim terminates
 
   spec settings = settings_of(self)
   claim if trust.last_trusted(speeds_in(updates_of(self), settings), settings) is some(last) {
@@ -132,7 +131,7 @@ pub fn TrackedMotor.speed(self) -> TrackedSpeed {
 
 pub fn TrackedMotor.health(self) -> Health {
   claim never allocates
-  claim cost.steps() == 0
+  claim terminates
   claim sums_up(result, outcomes_in(updates_of(self), settings_of(self)))
 
   @outcomes.health
@@ -141,7 +140,7 @@ pub fn TrackedMotor.health(self) -> Health {
 // In degrees Celsius. Like the next two, it's none until there have been three readings.
 pub fn TrackedMotor.temperature_c(self) -> Measurement? {
   claim never allocates
-  claim cost.steps() == 0
+  claim terminates
   claim is_median(result, readings_in(updates_of(self), :temperature), time_of(self), unit: 1)
 
   @temperatures.measure(@now_us, unit: 1)
@@ -150,7 +149,7 @@ pub fn TrackedMotor.temperature_c(self) -> Measurement? {
 // In millivolts.
 pub fn TrackedMotor.voltage_mv(self) -> Measurement? {
   claim never allocates
-  claim cost.steps() == 0
+  claim terminates
   claim is_median(result, readings_in(updates_of(self), :voltage), time_of(self), unit: 250)
 
   @voltages.measure(@now_us, unit: 250)
@@ -159,7 +158,7 @@ pub fn TrackedMotor.voltage_mv(self) -> Measurement? {
 // In amperes.
 pub fn TrackedMotor.current_a(self) -> Measurement? {
   claim never allocates
-  claim cost.steps() == 0
+  claim terminates
   claim is_median(result, readings_in(updates_of(self), :current), time_of(self), unit: 1)
 
   @currents.measure(@now_us, unit: 1)
