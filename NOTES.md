@@ -1,12 +1,16 @@
 # Notes
 
 ## Open questions about the spec
-None.
+- **What about a motor on pins 16 to 31, in the set-and-clear form?** That word only has bits for pins 0
+  to 15, so such a motor's bit would clear another pin. The call is refused, and names the first such
+  motor, unless one of the port form's refusals applies too. The same builder still gives port words.
+  If your controller has a second register for those pins, make a second builder that numbers them from 0.
 
 ## Rules that must always hold
 1. Each motor's pin carries exactly the waveform that a plain single-motor encoder would produce for
    that motor's command, whatever the other motors are sent.
-2. A pin with no motor keeps the level that I gave it, in every word.
+2. A pin with no motor keeps the level that I gave it, in every port word. No set-and-clear word sets
+   or clears it.
 3. Timing is accepted only when every pulse is within tolerance, so a zero can't be taken for a one.
    "Every pulse" is the short pulse, the long pulse and the whole bit.
 4. If my clock can meet the tolerances, it isn't refused.
@@ -20,6 +24,10 @@ None.
 10. One stray speed is never trusted: a trusted speed agrees with the one trusted before it, or ends a
     full run.
 11. A refused update leaves the tracker as it was.
+12. No set-and-clear word both sets and clears the same pin.
+13. A set-and-clear list has the timing and the size of the port words' list. Each word sets every
+    motor's pin that's high at that tick and clears every one that's low, changed or not, even in the gap.
+14. A builder's port words don't depend on whether it has also given set-and-clear words.
 
 ## Other rules that a user would notice
 - A port has up to 32 pins. A narrower one uses a word's low bits, and motors on a second port need a
