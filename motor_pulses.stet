@@ -32,6 +32,7 @@ pub type TimingError = timing.TimingError
 
 pub type Builder = builder.Builder
 pub type BuildError = builder.BuildError
+pub type PinTooHigh = builder.PinTooHigh
 
 pub type BitRate = reader.BitRate
 pub type Reader = reader.Reader

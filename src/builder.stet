@@ -4,15 +4,20 @@
 // each pin whose motor's bit b is a one. Then each plane is expanded into the ticks of that bit.
 // All of the motors' pins pulse until a zero's pulse ends, and those in the plane until a one's
 // does. A `Plan` does both from tables, for the sizes that most codes have.
+//
+// The words for a set-and-clear register are made from those port words.
 
 part proofs/builder
 
-import ./pins { Pins }
+import ./pins { Pin, Pins }
 import ./plan { Plan }
 import ./timing { FrameBits, Level, PulseCode, Timer, Timing, TimingError }
 
 const planes_per_row = 16
 const ticks_per_row = 8
+
+// Bit n of a set-and-clear word sets pin n, and bit n + 16 clears it.
+const set_clear_width = 16
 
 pub type Builder {
   pub readonly pins: Pins,
@@ -33,6 +38,15 @@ BuildError is Shown {
       :wrong_word_count => "the buffer's size has to be the builder's word_count()"
       :frame_too_wide(motor) => "motor {motor}'s frame doesn't fit in the pulse code's frame_bits"
     }
+  }
+}
+
+// A set-and-clear word has no bits for this motor's pin.
+pub data PinTooHigh { motor: Size, pin: Pin }
+
+PinTooHigh is Shown {
+  fn text(self) -> Text {
+    "motor {@motor} is on pin {@pin}, but a set-and-clear word only has pins 0 to {set_clear_width - 1}"
   }
 }
 
@@ -96,8 +110,7 @@ pub fn Builder.build_into(self, frames: [u32], levels: u32, edit words: [u32]) f
   claim if succeeds { words.all(word => (word ^ levels) & ~@pins.mask == 0) }
   claim if succeeds { words.last() == @idle_word(levels) }
 
-  if frames.size != @pins.motor_count() { fail :wrong_frame_count }
-  if words.size != @word_count() { fail :wrong_word_count }
+  @check_counts(frames.size, words.size)
 
   if @plan is some(tables)
       and frames.size >= plan.min_motors
@@ -112,6 +125,46 @@ pub fn Builder.build_into(self, frames: [u32], levels: u32, edit words: [u32]) f
   @build_by_bits(frames, levels, edit words)
 }
 
+// Like `build`, but for a set-and-clear register. Each word sets or clears every motor's pin, and
+// leaves the other pins alone. The motors have to be on pins 0 to 15.
+pub fn Builder.build_set_clear(self, frames: [u32]) -> List<u32> fails BuildError | PinTooHigh {
+  var words = List.filled(@word_count(), u32(0))
+  @build_set_clear_into(frames, edit words)
+  words
+}
+
+// Like `build_set_clear`, but fills a buffer of the caller's.
+pub fn Builder.build_set_clear_into(self, frames: [u32], edit words: [u32])
+    fails BuildError | PinTooHigh {
+  if @pins.by_motor.find_where(pin => pin >= set_clear_width) is some(motor) {
+    // Whatever `build_into` refuses is refused here for the same reason.
+    @check_counts(frames.size, words.size)
+    @check_widths(frames)
+    fail PinTooHigh { motor, pin: @pins.by_motor[motor] }
+  }
+
+  // With no other pin high, a port word is already the half that sets.
+  @build_into(frames, 0, edit words)
+  add_clear_bits(@pins.mask, edit words)
+}
+
+// Has each word clear those of the mask's pins that it doesn't set.
+simd fn add_clear_bits(pin_mask: u32, edit words: [u32]) {
+  require pin_mask < 1 << set_clear_width
+
+  for edit word in words { word |= (pin_mask & ~word) << set_clear_width }
+}
+
+inline fn Builder.check_counts(self, frame_count: Size, word_count: Size) fails BuildError {
+  if frame_count != @pins.motor_count() { fail :wrong_frame_count }
+  if word_count != @word_count() { fail :wrong_word_count }
+}
+
+inline fn Builder.check_widths(self, frames: [u32]) fails BuildError {
+  largest = u32.max_value() >> (32 - @frame_bits)
+  if frames.find_where(frame => frame > largest) is some(motor) { fail :frame_too_wide(motor) }
+}
+
 // This is for any code, and also finds which frame is too wide.
 simd fn Builder.build_by_bits(self, frames: [u32], levels: u32, edit words: [u32])
     fails BuildError {
@@ -120,8 +173,7 @@ simd fn Builder.build_by_bits(self, frames: [u32], levels: u32, edit words: [u32
   claim if fails { words == old words }
   claim if succeeds { @has_pulses(frames, @idle_word(levels), words) }
 
-  largest = u32.max_value() >> (32 - @frame_bits)
-  if frames.find_where(frame => frame > largest) is some(motor) { fail :frame_too_wide(motor) }
+  @check_widths(frames)
 
   planes = @transpose(frames)
   @expand(planes[..@frame_bits], @idle_word(levels), edit words)
