@@ -78,6 +78,15 @@ pub fn put_line(edit words: [u32], pin: Int, line: [Bool]) {
   }
 }
 
+// Has each word set the pin if its line is high, and clear it if it's low.
+pub fn put_set_clear_line(edit words: [u32], pin: Int, line: [Bool]) {
+  require line.size == words.size, 0 <= pin < 16
+
+  for t, is_high in line {
+    words[t] |= u32(1) << if is_high { pin } else { pin + 16 }
+  }
+}
+
 // What a reply holds, in a form that a test can write. A speed is in electrical rpm.
 pub type Reading = rpm(Int) | sensor(Int, Int) | fault(Fault)
 

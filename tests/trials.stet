@@ -1,15 +1,17 @@
 // Random trials that compare the package with the plain versions. The tests run a few of each.
 
-import motor_pulses { Builder, ExtendedTelemetry, Pins, PulseCode, Reader, Timer }
+import motor_pulses {
+  BuildError, Builder, ExtendedTelemetry, PinTooHigh, Pins, PulseCode, Reader, Timer,
+}
 import random
 import ./plain
 
 const bit_hz = 750_000
 
-pub fn random_pins(edit rng: random.Rng) -> Pins {
-  var shuffled = List.filled_by(32, pin => pin)
+pub fn random_pins(edit rng: random.Rng, port_width: Size = 32) -> Pins {
+  var shuffled = List.filled_by(port_width, pin => pin)
   rng.shuffle(edit shuffled)
-  Pins(shuffled[..rng.below(33)])
+  Pins(shuffled[..rng.below(port_width + 1)])
 }
 
 pub fn noise(size: Size, edit rng: random.Rng) -> List<u32> {
@@ -31,7 +33,7 @@ pub fn builds_as_plain(edit rng: random.Rng) -> Bool {
     idle: if rng.below(2) == 0 { :low } else { :high },
   }
 
-  sends_as_plain(code, edit rng)
+  sends_as_plain(code, edit rng) and sets_and_clears_as_plain(code, edit rng)
 }
 
 // Builds frames of any size, with bits of up to 36 ticks.
@@ -49,14 +51,12 @@ pub fn builds_any_code_as_plain(edit rng: random.Rng) -> Bool {
     idle: if rng.below(2) == 0 { :low } else { :high },
   }
 
-  sends_as_plain(code, edit rng)
+  sends_as_plain(code, edit rng) and sets_and_clears_as_plain(code, edit rng)
 }
 
-// A tick is a nanosecond, and the buffer starts with junk. Now and then a frame is too wide.
-fn sends_as_plain(code: PulseCode, edit rng: random.Rng) -> Bool {
-  pins = random_pins(edit rng)
-  builder = Builder(pins, Timer { clock_hz: 1_000_000_000 }, code)
-  frames = pins.by_motor.map(_ => {
+// Now and then a frame is too wide.
+fn random_frames(pins: Pins, code: PulseCode, edit rng: random.Rng) -> List<u32> {
+  pins.by_motor.map(_ => {
     wide_bit = if code.frame_bits < 32 and rng.below(100) == 0 {
       1 << (code.frame_bits + rng.below(32 - code.frame_bits))
     } else {
@@ -65,7 +65,13 @@ fn sends_as_plain(code: PulseCode, edit rng: random.Rng) -> Bool {
 
     u32(wide_bit + rng.below(1 << code.frame_bits))
   })
+}
 
+// A tick is a nanosecond, and the buffer starts with junk.
+fn sends_as_plain(code: PulseCode, edit rng: random.Rng) -> Bool {
+  pins = random_pins(edit rng)
+  builder = Builder(pins, Timer { clock_hz: 1_000_000_000 }, code)
+  frames = random_frames(pins, code, edit rng)
   levels = u32(rng.below(1 << 32))
   junk = noise(builder.word_count(), edit rng)
   var words = copy junk, expected = List.filled(junk.size, levels)
@@ -79,6 +85,31 @@ fn sends_as_plain(code: PulseCode, edit rng: random.Rng) -> Bool {
   }
 
   too_wide is none and words == expected
+}
+
+// The same for set-and-clear words. Now and then a motor's pin is too high for them.
+fn sets_and_clears_as_plain(code: PulseCode, edit rng: random.Rng) -> Bool {
+  port_width = [16, 16, 17, 32][rng.below(4)]
+  pins = random_pins(edit rng, port_width)
+  builder = Builder(pins, Timer { clock_hz: 1_000_000_000 }, code)
+  frames = random_frames(pins, code, edit rng)
+  junk = noise(builder.word_count(), edit rng)
+  var words = copy junk, expected = List.filled(junk.size, u32(0))
+  too_wide = frames.find_where(frame => frame >= 1 << code.frame_bits)
+  too_high = pins.by_motor.find_where(pin => pin > 15)
+  builder.build_set_clear_into(frames, edit words) catch e {
+    return words == junk and match e {
+      BuildError(reason) => reason is :frame_too_wide(motor) and too_wide == motor
+      PinTooHigh(high) => too_wide is none and too_high == high.motor
+    }
+  }
+
+  if too_wide is not none or too_high is not none { return false }
+  for motor, pin in pins.by_motor {
+    plain.put_set_clear_line(edit expected, pin, plain.encode(frames[motor], code, builder.timing))
+  }
+
+  words == expected
 }
 
 // Reads damaged replies at 3 to 28 samples a bit.
