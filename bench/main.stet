@@ -15,13 +15,16 @@ const input_count = 2048
 // This is about 62 us: a motor waits 30 us, and its reply takes 28 us.
 const sample_count = 150
 
+fn random_frames(pins: Pins, edit rng: random.Rng) -> List<List<u32>> {
+  List.filled_by(input_count, _ => {
+    pins.by_motor.map(_ => dshot.frame(:throttle(rng.below(2000)), :bidirectional))
+  })
+}
+
 fn time_building(pins: Pins, edit rng: random.Rng) -> timing.Report {
   code = dshot.pulse_code(rate, :bidirectional)
   builder = Builder(pins, timer, code)
-  inputs = timing.inputs(List.filled_by(input_count, _ => {
-    pins.by_motor.map(_ => dshot.frame(:throttle(rng.below(2000)), :bidirectional))
-  }))
-
+  inputs = timing.inputs(random_frames(pins, edit rng))
   var words = List.filled(builder.word_count(), u32(0))
   timing.run((edit bench) => {
     bench.time("plain build", inputs, frames => {
@@ -34,6 +37,24 @@ fn time_building(pins: Pins, edit rng: random.Rng) -> timing.Report {
 
     bench.time("build_into", inputs, frames => {
       builder.build_into(frames, 0, edit words)
+      words[12]
+    })
+  })
+}
+
+// Both forms are timed on one builder, whose motors have to be on pins 0 to 15.
+fn time_both_forms(pins: Pins, edit rng: random.Rng) -> timing.Report {
+  builder = Builder(pins, timer, dshot.pulse_code(rate, :bidirectional))
+  inputs = timing.inputs(random_frames(pins, edit rng))
+  var words = List.filled(builder.word_count(), u32(0))
+  timing.run((edit bench) => {
+    bench.time("build_into", inputs, frames => {
+      builder.build_into(frames, 0, edit words)
+      words[12]
+    })
+
+    bench.time("build_set_clear_into", inputs, frames => {
+      builder.build_set_clear_into(frames, edit words)
       words[12]
     })
   })
@@ -76,5 +97,11 @@ fn main() {
     Console.print("{motor_count} motors")
     Console.print(time_building(pins, edit rng).comparison_text("plain build"))
     Console.print(time_reading(pins, edit rng).comparison_text("plain read"))
+  }
+
+  for motor_count in [8, 16] {
+    pins = Pins(List.filled_by(motor_count, motor => motor * 5 % 16))
+    Console.print("{motor_count} motors on pins 0 to 15")
+    Console.print(time_both_forms(pins, edit rng).comparison_text("build_into"))
   }
 }
