@@ -136,7 +136,9 @@ pub fn Builder.build_set_clear(self, frames: [u32]) -> List<u32> fails BuildErro
 // Like `build_set_clear`, but fills a buffer of the caller's.
 pub fn Builder.build_set_clear_into(self, frames: [u32], edit words: [u32])
     fails BuildError | PinTooHigh {
-  if @pins.by_motor.find_where(pin => pin >= set_clear_width) is some(motor) {
+  // Testing the mask saves a search on each turn.
+  if @pins.mask >= 1 << set_clear_width
+      and @pins.by_motor.find_where(pin => pin >= set_clear_width) is some(motor) {
     // Whatever `build_into` refuses is refused here for the same reason.
     @check_counts(frames.size, words.size)
     @check_widths(frames)
