@@ -1,5 +1,6 @@
 // The rules that have to hold, stated from a caller's side: what goes in, and what comes out.
 
+import lemmas
 import ./dshot
 import ./motor_pulses {
   BitRate, Builder, Microseconds, Pins, PolePairs, PulseCode, Reader, Reply, Speed, Timer, Timing,
@@ -37,6 +38,78 @@ pub proof fn each_pin_has_its_waveform(
         }
       }
   }
+}
+
+// Each set-and-clear word sets a motor's pin if a single-motor encoder's line is high, and clears
+// it if that's low. It does neither to any other pin.
+pub proof fn each_pin_is_set_or_cleared(
+  numbers: [Int],
+  timer: Timer,
+  code: PulseCode,
+  frames: [u32],
+) {
+  claim if Pins(numbers) returns pins
+      and Builder(pins, timer, code) returns builder
+      and builder.build_set_clear(frames) returns words {
+    words.size == code.frame_bits * builder.timing.bit_ticks + builder.timing.gap_ticks
+      and frames.size == numbers.size
+      and (every motor, pin in numbers {
+        pin < 16 and every tick, word in words {
+          has_bit(word, pin) == is_high(code, builder.timing, frames[motor], tick)
+            and has_bit(word, pin + 16) != is_high(code, builder.timing, frames[motor], tick)
+        }
+      })
+      and every pin in 0..16 {
+        if not numbers.has(pin) {
+          every word in words { not has_bit(word, pin) and not has_bit(word, pin + 16) }
+        }
+      }
+  }
+}
+
+// Whatever the port holds just before a set-and-clear word is written, it then holds the port word
+// for that tick and those levels. So a valve is never switched back, and a motor's pin is right
+// even if something else had changed it. No word leaves it to the register to choose between two
+// bits.
+pub proof fn a_register_gives_the_port_word(
+  builder: Builder,
+  frames: [u32],
+  port: u32,
+  tick: Size,
+) {
+  claim if builder.build_set_clear(frames) returns words and tick < words.size {
+    (to_set, to_clear) = (words[tick] & 0xffff, words[tick] >> 16)
+    to_set & to_clear == 0
+      and builder.build(frames, levels: port) returns port_words
+      and port_words.size == words.size
+      and port_words[tick] == (port | to_set) & ~to_clear
+  }
+
+  if builder.build_set_clear(frames) returns words
+      and tick < words.size
+      and builder.build(frames, levels: port) returns port_words {
+    prove every pin in builder.pins.by_motor {
+      pin < 16
+        and has_bit(words[tick], pin) == has_bit(port_words[tick], pin)
+        and has_bit(words[tick], pin + 16) != has_bit(port_words[tick], pin)
+    }
+
+    one_write_gives_one_word(builder.pins.mask, words[tick], port, port_words[tick])
+  }
+}
+
+proof fn one_write_gives_one_word(mask: u32, word: u32, port: u32, port_word: u32) {
+  require (word | (word >> 16)) & 0xffff == mask, (port_word ^ port) & ~mask == 0
+  require every pin in 0..16 {
+    if has_bit(mask, pin) {
+      has_bit(word, pin) == has_bit(port_word, pin)
+        and has_bit(word, pin + 16) != has_bit(port_word, pin)
+    }
+  }
+
+  claim port_word == (port | (word & 0xffff)) & ~(word >> 16)
+
+  lemmas.same_bits_are_equal(port_word, (port | (word & 0xffff)) & ~(word >> 16))
 }
 
 // A frame is sent highest bit first. Each bit starts with a pulse, and then the line is idle.

@@ -128,6 +128,16 @@ pub fn Builder.build_into(self, frames: [u32], levels: u32, edit words: [u32]) f
 // Like `build`, but for a set-and-clear register. Each word sets or clears every motor's pin, and
 // leaves the other pins alone. The motors have to be on pins 0 to 15.
 pub fn Builder.build_set_clear(self, frames: [u32]) -> List<u32> fails BuildError | PinTooHigh {
+  claim fails
+    == (frames.size != @pins.motor_count()
+      or frames.any(frame => frame >= 1 << @frame_bits)
+      or @pins.by_motor.any(pin => pin > 15))
+  claim if succeeds {
+    result.size == @word_count() and @sets_and_clears(frames, result)
+  }
+
+  claim if succeeds { result.all(word => word & (word >> 16) == 0) }
+
   var words = List.filled(@word_count(), u32(0))
   @build_set_clear_into(frames, edit words)
   words
@@ -136,6 +146,20 @@ pub fn Builder.build_set_clear(self, frames: [u32]) -> List<u32> fails BuildErro
 // Like `build_set_clear`, but fills a buffer of the caller's.
 pub fn Builder.build_set_clear_into(self, frames: [u32], edit words: [u32])
     fails BuildError | PinTooHigh {
+  claim never allocates
+  claim terminates
+  claim if fails { words == old words }
+  claim fails
+    == (frames.size != @pins.motor_count()
+      or words.size != @word_count()
+      or frames.any(frame => frame >= 1 << @frame_bits)
+      or @pins.by_motor.any(pin => pin > 15))
+
+  claim if succeeds { @sets_and_clears(frames, words) }
+
+  // No word both sets and clears the same pin.
+  claim if succeeds { words.all(word => word & (word >> 16) == 0) }
+
   // Testing the mask saves a search on each turn.
   if @pins.mask >= 1 << set_clear_width
       and @pins.by_motor.find_where(pin => pin >= set_clear_width) is some(motor) {
@@ -147,12 +171,17 @@ pub fn Builder.build_set_clear_into(self, frames: [u32], edit words: [u32])
 
   // With no other pin high, a port word is already the half that sets.
   @build_into(frames, 0, edit words)
+  spec port_words = words
   add_clear_bits(@pins.mask, edit words)
+  proof clear_bits_complete_the_words(self, frames, port_words, words)
 }
 
 // Has each word clear those of the mask's pins that it doesn't set.
 simd fn add_clear_bits(pin_mask: u32, edit words: [u32]) {
   require pin_mask < 1 << set_clear_width
+  claim every t, word in words {
+    word == (old words)[t] | ((pin_mask & ~(old words)[t]) <<% set_clear_width)
+  }
 
   for edit word in words { word |= (pin_mask & ~word) << set_clear_width }
 }
@@ -281,6 +310,19 @@ pub spec fn Builder.sends(self, frames: [u32], levels: u32, words: [u32]) -> Boo
     and (every word in words { (word ^ levels) & ~@pins.mask == 0 })
     and every motor, pin in @pins.by_motor {
       every tick, word in words { has_bit(word, pin) == @is_high(frames[motor], tick) }
+    }
+}
+
+// True if each word sets the motors' pins that are high, clears those that are low, and has neither
+// bit for any other pin.
+pub spec fn Builder.sets_and_clears(self, frames: [u32], words: [u32]) -> Bool {
+  frames.size == @pins.by_motor.size
+    and (every word in words { (word | (word >> 16)) & 0xffff == @pins.mask })
+    and every motor, pin in @pins.by_motor {
+      every tick, word in words {
+        has_bit(word, pin) == @is_high(frames[motor], tick)
+          and has_bit(word, pin + 16) != @is_high(frames[motor], tick)
+      }
     }
 }
 

@@ -149,3 +149,38 @@ proof fn expanded_words_pulse(
     plane_has_bits(builder, frames, frames.size, builder.bit_sent(b))
   }
 }
+
+proof fn clear_bits_complete_the_words(
+  builder: Builder,
+  frames: [u32],
+  port_words: [u32],
+  words: [u32],
+) {
+  spec mask = builder.pins.mask
+
+  require mask < 1 << 16, words.size == port_words.size, builder.sends(frames, 0, port_words)
+  require every t, word in words { word == port_words[t] | ((mask & ~port_words[t]) <<% 16) }
+
+  claim builder.sets_and_clears(frames, words)
+
+  prove every t, word in words {
+    (word | (word >> 16)) & 0xffff == mask and every pin in builder.pins.by_motor {
+      has_bit(word, pin) == has_bit(port_words[t], pin)
+        and has_bit(word, pin + 16) != has_bit(port_words[t], pin)
+    }
+  } by {
+    halves_are_opposite(mask, port_words[t], word)
+  }
+}
+
+proof fn halves_are_opposite(mask: u32, port_word: u32, word: u32) {
+  require mask < 1 << 16, port_word & ~mask == 0, word == port_word | ((mask & ~port_word) <<% 16)
+  claim (word | (word >> 16)) & 0xffff == mask
+  claim word & (word >> 16) == 0
+  claim every pin in 0..32 {
+    if has_bit(mask, pin) {
+      has_bit(word, pin) == has_bit(port_word, pin)
+        and has_bit(word, pin + 16) != has_bit(port_word, pin)
+    }
+  }
+}
