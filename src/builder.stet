@@ -99,6 +99,8 @@ pub fn Builder.build_into(self, frames: [u32], levels: u32, edit words: [u32]) f
       or words.size != @word_count()
       or frames.any(frame => frame >= 1 << @frame_bits))
 
+  claim if fails BuildError(reason) { @refusal(frames, words.size) == reason }
+
   // Each motor's pin carries its own frame's waveform.
   claim if succeeds {
     every motor, pin in @pins.by_motor {
@@ -154,6 +156,14 @@ pub fn Builder.build_set_clear_into(self, frames: [u32], edit words: [u32])
       or words.size != @word_count()
       or frames.any(frame => frame >= 1 << @frame_bits)
       or @pins.by_motor.any(pin => pin > 15))
+
+  // The reasons that both forms have come first.
+  claim if fails BuildError(reason) { @refusal(frames, words.size) == reason }
+  claim if fails PinTooHigh(high) {
+    @refusal(frames, words.size) is none
+      and @pins.by_motor.find_where(pin => pin > 15) == high.motor
+      and high.pin == @pins.by_motor[high.motor]
+  }
 
   claim if succeeds { @sets_and_clears(frames, words) }
 
@@ -302,6 +312,13 @@ inline fn Builder.expand(self, planes: [u32], idle_word: u32, edit words: [u32])
 
 pub spec fn Builder.is_for(self, code: PulseCode) -> Bool {
   @frame_bits == code.frame_bits and @idle == code.idle
+}
+
+// Why a call is refused in either form, if it is.
+spec fn Builder.refusal(self, frames: [u32], word_count: Int) -> BuildError? {
+  if frames.size != @pins.by_motor.size { return :wrong_frame_count }
+  if word_count != @word_count() { return :wrong_word_count }
+  :frame_too_wide(try frames.find_where(frame => frame >= 1 << @frame_bits))
 }
 
 // True if each motor's pin has its frame's waveform, and each other pin has its level.
