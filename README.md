@@ -1,8 +1,8 @@
 # motor_pulses
 Drives up to 32 motors from one output port. It turns the motors' commands into one list of port
 words, to be written one for each tick of a timer, and turns sampled port words back into checked
-speeds. A tracker follows those from turn to turn, and says which to trust. The package touches no
-hardware: your timer and DMA move the words.
+speeds. A tracker follows those from turn to turn, and says which to trust. The list can also be for a
+set-and-clear register. The package touches no hardware: your timer and DMA move the words.
 
 It needs a 64-bit processor, and hasn't been run or timed on ARM.
 
@@ -47,9 +47,10 @@ with `stet build demo/main.stet -o tmp/demo`, and run `tmp/demo`.
 | `Pins(numbers)` | Assigns motors to pins 0 to 31. Pin n is the bit `1 << n` of a `u32` word. |
 | `Builder(pins, timer, code)` | Chooses the divider and ticks per bit, or fails if no timing is within tolerance. |
 | `builder.build(frames, levels)` | Returns the words for one frame to each motor. Other pins keep their `levels`. |
+| `builder.build_set_clear(frames)` | Returns the same list as words for a set-and-clear register, which leave other pins alone. |
 | `Reader(pins, timer, bit_hz, extended_telemetry)` | Chooses the largest divider that gives three or more samples for each bit. Extended telemetry is `:on` unless you say `:off`. |
 | `reader.read(samples)` | Returns a speed, a sensor's reading or a fault for each motor. |
-| `build_into`, `read_into` | The same as `build` and `read`, in your own buffer and with no allocation. |
+| `build_into`, `build_set_clear_into`, `read_into` | The same, in your own buffer and with no allocation. |
 
 **The timer** ticks at `clock_hz / divider`, for a divider from `min_divider` to `max_divider`. Both
 are 1 unless you set them. If your timer's register counts from 0, write `divider - 1` to it.
@@ -99,6 +100,44 @@ it is, so tell the reader how its motors are set:
 The wrong choice gives wrong answers, and no fault. Mantissa 250 with exponent 2 is a voltage of 250
 with `:on`, and 8,571 rpm at 7 pole pairs with `:off`. The setting is for all of a reader's motors, so
 if they differ, make two readers and give both the same samples.
+
+## Words for a set-and-clear register
+`build`'s words write the whole port. So if you switch a valve on that port while a list is being sent,
+the next word switches it back. In a word for a set-and-clear register, bit n sets pin n high, bit
+n + 16 clears it to low, and a pin with neither bit stays as it is.
+
+| Choose | When | Have your DMA write to |
+|-|-|-|
+| `build_set_clear` | Another pin on the port may change between building a list and sending its last word. Your motors have to be on pins 0 to 15. | the set-and-clear register |
+| `build` | The other pins hold still, your controller has no such register, or a motor is on pins 16 to 31. | the port's output register |
+
+```stet
+import farm/motor_pulses { Builder, Pins, Timer }
+import farm/motor_pulses/dshot
+
+fn main() {
+  timer = Timer { clock_hz: 168_000_000, max_divider: 65_536 }
+  builder = Builder(Pins([0, 1, 2, 3, 8, 9, 12, 13]), timer, dshot.pulse_code(:dshot600, :one_way))
+  frames = List.filled(8, dshot.frame(:throttle(500), :one_way))
+
+  // There are no levels to give. No word touches the valve on pin 5.
+  var words = builder.build_set_clear(frames)
+  Console.print("{words[0].hex(8)} {words[2].hex(8)}")  // 0000330f 330f0000
+
+  // On later turns, fill the same buffer again, once its list has been sent.
+  builder.build_set_clear_into(frames, edit words)
+}
+```
+
+The list has the same timing and `word_count()` as `build`'s, and one builder can give either, turn by
+turn. Each word sets every motor's pin that's high at that tick and clears every one that's low, even if
+it hasn't changed, and in the gap too.
+
+Switch the valve through that register as well. Reading the port and writing it back could undo an edge
+that a motor's pin made in between.
+
+What `build` or `build_into` refuses is refused here with the same `BuildError`. Otherwise, if a motor is
+above pin 15, the call fails with `PinTooHigh`, which has the first such `motor` and its `pin`.
 
 ## Following each motor
 Update a tracker each turn, with the reader's replies and the time in whole microseconds from 0, on a
@@ -178,10 +217,15 @@ These hold for every input, and for each way of building and reading. proved.ste
 from a caller's side.
 
 **Building**
-- Each motor's pin carries its own frame's waveform in every word, and every other pin keeps the
+- Each motor's pin carries its own frame's waveform in every port word, and every other pin keeps the
   level that you gave it. That's in terms of your pin numbers, frame size and idle level, and the
   builder's timing.
-- A build is refused only for the wrong number of frames or words, or a frame that's too wide.
+- Each set-and-clear word sets a motor's pin where that waveform is high, and clears it where it's low.
+  It never does both to a pin, and does neither to a pin with no motor. Whatever the port holds when
+  one is written, it then holds `build`'s word for that tick and those levels. The lists are the same size.
+- A build is refused exactly for the wrong number of frames or words, a frame that's too wide or, in the
+  set-and-clear form, a motor above pin 15. `build_into` and `build_set_clear_into` name the first of
+  those reasons that applies, and the first motor that it applies to.
 - `Pins` accepts a list exactly when its pins are on the port and no two motors share one.
 - `dshot.frame` holds the command's value and the request for telemetry, with the checksum for its
   link. It never encodes a throttle as a stop or a special command, or one of those as a throttle.
@@ -228,8 +272,8 @@ from a caller's side.
 - Updating and asking allocate nothing, and always end.
 
 **Every call**
-- A refused `build_into` or `read_into` leaves your buffer as it was. Neither call allocates, and both
-  always end.
+- A refused `build_into`, `build_set_clear_into` or `read_into` leaves your buffer as it was. None of
+  them allocates, and they always end.
 - No call panics, short of running out of memory. A number has to be in its type's range, so check
   one from outside first, as with `dshot.Throttle.of(n)`.
 
@@ -251,7 +295,8 @@ from a caller's side.
 - **That extended telemetry is on** unless you say otherwise.
 - **The choice between dividers** that give the same ticks per bit.
 - **DShot's lengths** in `dshot.pulse_code`, including the exact length of its gap.
-- **Which error** a refusal names, unless it's from `Timing.choose`, `Reader` or a tracker.
+- **Which error** a refusal names, unless it's from `Timing.choose`, `Reader`, `build_into`,
+  `build_set_clear_into` or a tracker.
 
 The claims and the tests both take the protocol as this package understands it. Nothing has been tried
 on real motors, and nothing but the benchmarks checks that the quicker ways are taken.
@@ -269,6 +314,9 @@ A turn makes the frames, builds the words, reads the samples and turns each spee
 To measure yours, run `stet build bench/flight.stet -o tmp/flight`, and then `tmp/flight`, which times
 twenty million turns. bench/main.stet times the two calls beside the plain versions, and
 bench/unusual.stet times tiny and unusual inputs.
+
+`build_set_clear_into` takes about 14 ns for 8 or 16 motors, since it makes the port words and then a
+second pass over them. bench/main.stet times that too.
 
 Other sizes give the same answers more slowly:
 - Building is quickest for 4 or more motors, frames of up to 16 bits and lists of 16 to 160 words.
