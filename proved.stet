@@ -1,6 +1,5 @@
 // The rules that have to hold, stated from a caller's side: what goes in, and what comes out.
 
-import lemmas
 import ./dshot
 import ./motor_pulses {
   BitRate, Builder, Microseconds, Pins, PolePairs, PulseCode, Reader, Reply, Speed, Timer, Timing,
@@ -108,8 +107,6 @@ proof fn one_write_gives_one_word(mask: u32, word: u32, port: u32, port_word: u3
   }
 
   claim port_word == (port | (word & 0xffff)) & ~(word >> 16)
-
-  lemmas.same_bits_are_equal(port_word, (port | (word & 0xffff)) & ~(word >> 16))
 }
 
 // A frame is sent highest bit first. Each bit starts with a pulse, and then the line is idle.
