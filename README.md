@@ -197,7 +197,7 @@ like any other.
 | Setting | Range | Start with | How to choose it |
 |-|-|-|-|
 | `pole_pairs` | 1 or more | | It's half the number of magnets. |
-| `jitter_rpm` | 0 to 1,000,000 | 100 | Cover the wobble of a steady motor, and the step between two periods at your top speed. That's 34 rpm at 17,000, with 7 pole pairs. |
+| `jitter_rpm` | 0 to 1,000,000 | 100 | Cover the wobble of a steady motor, and the largest step between two periods at any speed that you use. With 7 pole pairs and up to 17,000 rpm, that's 65 rpm, at about 16,700. |
 | `rate_rpm_per_ms` | 0 to 1,000,000 | 200 | Cover the fastest real change. A motor that keeps changing faster is doubted, and then lost. |
 | `hold_us` | 1 to 10,000,000 | 5,000 | Take the oldest speed that you'd steer by, and allow several turns. If it's under one, no speeds ever agree. |
 | `confirming_count` | 2 to 10 | 3 | Each one more makes a wrong jump rarer, and a real one a turn later. With 3, a sudden stall shows two turns after its first 0 rpm, if those bring speeds too. |
@@ -218,11 +218,10 @@ from a caller's side.
 
 **Building**
 - Each motor's pin carries its own frame's waveform in every port word, and every other pin keeps the
-  level that you gave it. That's in terms of your pin numbers, frame size and idle level, and the
-  builder's timing.
+  level that you gave it.
 - Each set-and-clear word sets a motor's pin where that waveform is high, and clears it where it's low.
-  It never does both to a pin, and does neither to a pin with no motor. Whatever the port holds when
-  one is written, it then holds `build`'s word for that tick and those levels. The lists are the same size.
+  It never does both to a pin, and does neither to a pin with no motor. So the motors' pins do just what
+  they do with `build`'s list, tick for tick, whatever the port held before.
 - A build is refused exactly for the wrong number of frames or words, a frame that's too wide or, in the
   set-and-clear form, a motor above pin 15. `build_into` and `build_set_clear_into` name the first of
   those reasons that applies, and the first motor that it applies to.
@@ -237,35 +236,40 @@ from a caller's side.
   bit are each within tolerance, the gap is long enough, and the divider is one of yours. A zero's
   pulse is never within tolerance of a one's, nor the reverse, and each is followed by a rest.
 - They refuse a code exactly when its tolerances touch, overlap or allow a pulse of no length, or when
-  no divider and no numbers of ticks would meet them.
-- Each length is its nearest number of ticks, and the gap has no tick to spare. No other divider that
-  would do has fewer ticks per bit, when it's rounded like that.
+  your timer can't meet them at any of its dividers.
+- The pulses and the bit are rounded to the nearest tick, and the gap is rounded up. Of the dividers
+  that are then within tolerance, none has fewer ticks per bit than the one that's chosen.
 - A `Reader` takes the largest of your dividers that gives three samples a bit, and is refused exactly
   when none does.
 
 **Reading**
-- Whatever the samples are, each motor gets the reply that src/line.stet works out from its pin
-  alone, a sample at a time. So the other pins change nothing.
-- A good reply gives the speed that its motor sent, if the line is idle before it, the samples cover
-  it, and its clock is steady and within 5% of the rate. src/sender.stet says that exactly. With
-  extended telemetry off, that's however the period was split, and a mantissa of 0 is `zero_period`.
-  With it on, the speed has to have its smallest exponent, or it's a sensor's reading.
+- A motor's reply depends on its own pin alone. The quick and the slow ways of reading both give what
+  src/line.stet works out a sample at a time.
+- A clean reply gives the speed that its motor sent. Clean means that the line is idle from the first
+  sample until the reply, the samples cover it, there's no spike and no early or late edge, and the
+  motor's clock is steady and within 5% of the rate. With extended telemetry on, the motor also has to
+  use the smallest exponent that it can, or the reply is a sensor's reading. With it off, any exponent
+  will do, and a mantissa of 0 is the fault `zero_period`.
 - A reader with extended telemetry off never gives a sensor's reading. Wherever one with it on gives a
   speed or a fault, it gives the same.
-- Anything but a fault means that the line had a whole reply, whose symbols and checksum are right.
-  If the 20 bits that were read differ from a good reply's in just one symbol, it's a fault. That's
-  about bits, and not samples: one wrong sample can change several symbols, as above.
+- A speed or a sensor's reading is only given if all 20 bits were read, and their symbols and checksum
+  are right. A good reply that's read with just one symbol wrong is always a fault. But one wrong sample
+  can change several symbols, so noise can still give a speed that the motor never sent.
 - A speed's period is the one that its reply spells, and is never 0. `rpm` is the nearest whole number
-  to what that period says, or 0 for the longest one. A sensor's kind and value are those sent.
+  to what that period says, or 0 for the longest one.
+- A sensor's value, and the number that stands for its kind, are the ones that its reply spells. Which
+  number means temperature, voltage or current is only tested.
 - Two speeds are equal exactly when their periods are.
 
-**Tracking**
-- Any rpm that a tracker gives is that of a speed in that motor's place in an accepted update, exactly
-  as long ago as it says, and never longer ago than the hold. Only a checked reply can hold a speed.
-- A speed is trusted exactly when it agrees with the one trusted before it, or ends a full run. So one
-  stray speed never is. A motor is unknown, trusted or lost exactly as the table above says.
-- If a motor's last speeds were all 0 rpm, as many as confirm a jump and all within the hold, it's at
-  0 rpm, whatever came before them, and whatever faults and readings came between them.
+**Tracking.** Ages and the hold count up to the latest accepted update. While updates stop or are
+refused, an old speed stays trusted.
+- Any rpm that a tracker gives came from a checked reply that you gave it for that motor. Its age is
+  exact, and is never more than the hold.
+- A speed is trusted exactly when it agrees with the one trusted before it, or ends a run as long as the
+  confirming count. So a lone speed that disagrees is never trusted, but a wrong one that agrees is.
+- A motor is unknown, trusted or lost exactly as `motor.speed()` is described above.
+- A stall shows once a motor's latest speeds are all 0 rpm, if there are as many within the hold as the
+  confirming count. Faults and sensors' readings between them make no difference.
 - The health counts, and each sensor's median, unit and age, are those of that motor's own updates.
 - An update is refused exactly for its count or its time, with the count first, and then leaves the
   tracker as it was.
@@ -281,8 +285,10 @@ from a caller's side.
 - **The machine code.** The proofs are about the source. The tests compare the package with the
   single-motor versions in tests/plain.stet, which share no code with it or with its claims.
   test/vectors.sh repeats that on optimized builds, with and without AVX-512.
-- **Uneven edges.** How such a line is read is proved, but not that this is what the motor meant. At
-  three samples a bit, every payload is tested with its runs a sample long or short.
+- **Uneven edges.** At exactly three samples a bit and with an exact motor clock, every reply is tested
+  with its highs and lows a sample long or short. Otherwise, **uneven edges can give a wrong speed,**
+  and often enough for a tracker to trust it. That's so with the first example's timer, if rising edges
+  are a sample late. REVIEWS.md has the figures.
 - **One wrong sample** gives no wrong speed in the replies that are tried at 6 to 12 samples a bit,
   with clocks up to 5% off. At three, that's only so if the motor's clock is exact, and a test shows a
   wrong speed at a little over three.
@@ -294,7 +300,8 @@ from a caller's side.
   the motors. bench/tracking.stet measures it.
 - **That extended telemetry is on** unless you say otherwise.
 - **The choice between dividers** that give the same ticks per bit.
-- **DShot's lengths** in `dshot.pulse_code`, including the exact length of its gap.
+- **DShot's rates and lengths:** `bit_hz`, `reply_bit_hz` and the lengths in `dshot.pulse_code`, including
+  the exact length of its gap.
 - **Which error** a refusal names, unless it's from `Timing.choose`, `Reader`, `build_into`,
   `build_set_clear_into` or a tracker.
 
