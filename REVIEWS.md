@@ -52,3 +52,53 @@ timer, 7 pole pairs and the suggested tracker settings.
 7. **A special command doesn't ask for telemetry unless you say so,** and some motors may ignore it.
    That needs a real motor to try.
 8. **A code of your own has no gap by default,** so lists that are written back to back run together.
+
+## 2027-01-09, a second review, at c087588
+**I found no bug either.** I looked where the review above didn't, and found five more gaps.
+
+### What I tried
+- **Other builds.** One caller read 221,479 clean replies with known answers, among damaged ones, and
+  also tracked them and built both forms, on random pins and clocks. Its answers were right, and the
+  same in a release, in the plain, `--dev`, `--min` and `--no-avx512` builds, in Wasm and in JavaScript.
+  It compiles for 64-bit ARM and RISC-V, but I couldn't run those.
+- **The ends of buffers.** From C, with and without AVX-512, 211,728 reads and 460,800 builds had their
+  buffers against unreadable memory, at one end or the other. None went outside. Four threads that
+  shared a builder each got their own frames' bits.
+- **Getting around the checks.** The compiler refuses a caller that makes its own `Speed` or `Pins`,
+  changes a builder's timing or a reader's pins, reorders a tracker's motors, or passes frames that lie in
+  the buffer to be filled. A throttle, special code, confirming count or time that's just out of range
+  stops the caller, and never wraps. A saved copy of a tracker doesn't change with the original.
+- **Bad captures,** at three and six samples a bit. No speed was misread when the samples began or
+  ended partway through its reply. Nor were any of a million whose line stuck low. Bits that were
+  10% short or long were all read correctly.
+- **Real clocks.** Each of 29 from 24 to 600 MHz can send all four DShot rates.
+
+### More known gaps, for the owner to decide
+None breaks a rule in README.md or NOTES.md. The worst are first, and the settings are as above.
+1. **README.md's control loop can fail safe for a temperature that no motor sent.** It asks for the
+   temperature, and a reader has extended telemetry on by default. I flew eight motors that send only
+   speeds, with a spike of one to three samples in one reply of fifty. In three of eight ten-minute
+   flights, forged readings added up to 129 °C, after 134, 169 and 288 seconds. That's over the loop's
+   limit of 100. README.md warns of this, but well below the loop. It didn't happen in eight flights with
+   a real temperature each second, or in eight at six samples a bit. Should the loop carry that warning?
+2. **Six samples a bit has a cost that README.md doesn't give,** which bears on gap 1 of the first review.
+   It sees more short spikes, so it loses more replies. Against longer ones it's little or no safer.
+   These are for a million replies, with one spike in each:
+
+   | Spike | Lost at three | Lost at six | Wrong speeds at three | Wrong speeds at six |
+   |-:|-:|-:|-:|-:|
+   | 100 ns | 14% | 35% | 83 | 0 |
+   | 300 ns | 41% | 78% | 310 | 53 |
+   | 500 ns | 65% | 83% | 897 | 745 |
+   | 700 ns | 82% | 96% | 2,275 | 2,250 |
+
+3. **Nothing notices when sampling goes wrong.** If the samples stop being refreshed, the old reply
+   counts as new: a motor was still trusted at 4,286 rpm ten seconds later, with no faults. A buffer with
+   the start of one turn's reply and the end of another's gave a speed that neither had in 0.7% of tries.
+   README.md doesn't say to clear the samples after reading them, or to wait until they're all written.
+4. **A motor that slows quickly keeps its old speed for the whole hold.** One that fell steadily from
+   6,000 rpm to 0 in 8 ms was given as 6,002 for 5 ms, then as lost, and as 0 at 8.5 ms. That's the rule
+   that was asked for, and the age shows it. Is 200 rpm a millisecond enough for a propeller that's hit?
+5. **A frame for the wrong link isn't refused.** A bidirectional builder sends
+   `dshot.frame(:stop, :one_way)`, which is 0000 where that link's checksum makes it 000F. A motor that
+   checks it would ignore the stop.
