@@ -156,6 +156,15 @@ test "each kind keeps its own last three readings, which outlast a lost speed" {
   expect motor.current_a() == Measurement { value: 42, age_us: 999_999_998 }
 }
 
+test "readings that span minutes give no temperature" {
+  var tracker = Tracker([usual])
+  for now_us in [0, 60_000_000, 125_000_000] {
+    tracker.update([reading(:temperature, 101)], now_us)
+  }
+
+  expect tracker.motors[0].temperature_c() is none
+}
+
 test "a sensor's reading leaves a run alone" {
   var tracker = steady_tracker()
   for turn, reply in [rpm_0, rpm_0, reading(each(SensorKind.all), 255)] {
