@@ -53,6 +53,7 @@ pub type Jitter = trust.Jitter
 pub type RateOfChange = trust.RateOfChange
 pub type Hold = trust.Hold
 pub type ConfirmingCount = trust.ConfirmingCount
+pub type ReadingLimit = trust.ReadingLimit
 pub type MotorSettings = trust.MotorSettings
 
 pub type Tracker = tracker.Tracker

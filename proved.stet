@@ -2,15 +2,15 @@
 
 import ./dshot
 import ./motor_pulses {
-  BitRate, Builder, Microseconds, Pins, PolePairs, PulseCode, Reader, Reply, Speed, Timer, Timing,
-  TrackedMotor, Tracker,
+  BitRate, Builder, Measurement, Microseconds, Pins, PolePairs, PulseCode, Reader, Reply, Speed,
+  Timer, Timing, TrackedMotor, Tracker,
 }
 import ./src/line
 import ./src/pins { Pin }
 import ./src/reader { runs_of }
-import ./src/reply { ExtendedTelemetry, Symbols }
+import ./src/reply { ExtendedTelemetry, SensorKind, Symbols }
 import ./src/sender { Times }
-import ./src/tracker { settings_of, speeds_in, time_of, updates_of }
+import ./src/tracker { readings_in, settings_of, speeds_in, time_of, updates_of }
 import ./src/trust { TimedSpeed, are_in_agreement, ends_full_run }
 
 // Each motor's pin carries a single-motor encoder's waveform, and each other pin keeps its level.
@@ -396,6 +396,33 @@ pub proof fn a_stall_is_noticed(motor: TrackedMotor) {
   }
 
   claim motor.speed() is :trusted(given) and given.rpm == 0
+}
+
+// No sensor's answer rests on a reading that's older than its motor's limit.
+pub proof fn no_answer_rests_on_an_old_reading(motor: TrackedMotor) {
+  claim rests_on_fresh_readings(motor.temperature_c(), motor, :temperature, unit: 1)
+  claim rests_on_fresh_readings(motor.voltage_mv(), motor, :voltage, unit: 250)
+  claim rests_on_fresh_readings(motor.current_a(), motor, :current, unit: 1)
+}
+
+// True if there's no answer, or if the motor's last three readings of this kind are all within its
+// limit, and the answer is one of them that's neither above both the others nor below both.
+spec fn rests_on_fresh_readings(
+  answer: Measurement?,
+  motor: TrackedMotor,
+  kind: SensorKind,
+  unit: Int,
+) -> Bool {
+  given = answer else return true
+  readings = readings_in(updates_of(motor), kind)
+  if readings.size < 3 { return false }
+
+  three = [readings[readings.size - 3], readings[readings.size - 2], readings[readings.size - 1]]
+  limit_us = settings_of(motor).reading_limit_us
+  given.age_us <= limit_us
+    and three.all(reading => time_of(motor) - reading.at_us <= limit_us)
+    and three.count(reading => unit * reading.raw <= given.value) >= 2
+    and three.count(reading => unit * reading.raw >= given.value) >= 2
 }
 
 fn updated(before: Tracker, replies: [Reply], now_us: Microseconds) -> Tracker {

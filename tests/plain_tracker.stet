@@ -80,6 +80,7 @@ fn PlainMotor.health(self) -> Health {
 fn PlainMotor.measure(self, kind: SensorKind, unit: Int) -> Measurement? {
   three = @readings[Int(kind)].last_items(3)
   if three.size < 3 { return none }
+  if three.any(reading => @now_us - reading.at_us > @settings.reading_limit_us) { return none }
   Measurement {
     value: unit * three.map(reading => reading.value).sorted()[1],
     age_us: @now_us - three[0].at_us,

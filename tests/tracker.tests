@@ -254,6 +254,7 @@ fn random_settings(edit rng: random.Rng) -> MotorSettings {
     rate_rpm_per_ms: rng.below(12),
     hold_us: [500, 1000, 1 + rng.below(9000)][rng.below(3)],
     confirming_count: 2 + rng.below([2, 9][rng.below(2)]),
+    reading_limit_us: [5_000_000, 1 + rng.below(60_000)][rng.below(2)],
   }
 }
 
