@@ -28,6 +28,7 @@
 13. A set-and-clear list has the timing and the size of the port words' list. Each word sets every
     motor's pin that's high at that tick and clears every one that's low, changed or not, even in the gap.
 14. A builder's port words don't depend on whether it has also given set-and-clear words.
+15. No sensor's answer rests on a reading that's older than its motor's limit.
 
 ## Other rules that a user would notice
 - A port has up to 32 pins. A narrower one uses a word's low bits, and motors on a second port need a

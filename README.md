@@ -174,12 +174,16 @@ fn fly(reader: Reader) {
 }
 ```
 
+**Only ask for the kinds of reading that your motors send.** Noise can forge a reading, and forged ones
+within a motor's `reading_limit_us` can still mislead. If your motors send no temperatures, take that
+line out of the loop, or three forged ones could make it fail safe.
+
 | Call | What it does |
 |-|-|
 | `tracker.update(replies, now_us)` | Takes one turn. It fails with `wrong_reply_count` unless there's one reply for each motor, or else with `time_not_later` unless the time is later than the last accepted update's. |
 | `motor.speed()` | Returns `:unknown` until a speed is trusted. Then it's `:trusted`, with the `rpm` and its `age_us`, while that age is at most the hold, and `:lost` once it's older. |
 | `motor.health()` | Returns how many of the last 100 `updates` brought `faults`, and how many `doubted` speeds. There are fewer at first. A doubted speed stays counted even if its jump is confirmed, and a sensor's reading is neither. |
-| `motor.temperature_c()`, `voltage_mv()`, `current_a()` | Returns the median `value` of the last three readings of that kind, with the oldest one's `age_us`, or none until there are three. A raw unit is 1 °C, 250 mV or 1 A. Other kinds aren't kept. |
+| `motor.temperature_c()`, `voltage_mv()`, `current_a()` | Returns the median `value` of the last three readings of that kind, with the oldest one's `age_us`. It's none until there are three, and while that age is over the motor's `reading_limit_us`. A raw unit is 1 °C, 250 mV or 1 A. Other kinds aren't kept. |
 
 Answers are as of the latest accepted update, so keep updating when no motor replies, or nothing ages.
 
@@ -201,14 +205,14 @@ like any other.
 | `rate_rpm_per_ms` | 0 to 1,000,000 | 200 | Cover the fastest real change. A motor that keeps changing faster is doubted, and then lost. |
 | `hold_us` | 1 to 10,000,000 | 5,000 | Take the oldest speed that you'd steer by, and allow several turns. If it's under one, no speeds ever agree. |
 | `confirming_count` | 2 to 10 | 3 | Each one more makes a wrong jump rarer, and a real one a turn later. With 3, a sudden stall shows two turns after its first 0 rpm, if those bring speeds too. |
+| `reading_limit_us` | 1 to 3,600,000,000 | 5,000,000, the default | Cover three of the gaps between your slowest sensor's readings, and more to allow for lost ones, or its answer comes and goes. A longer limit lets more forged readings add up. |
 
 **A tracker can still be misled.**
 - A wrong speed that agrees is trusted. With these settings it can be 150 rpm from the trusted one after
   a turn, and 1,100 after a whole hold.
 - So are enough wrong speeds in a row that agree with each other.
-- Two forged readings of three can give a wrong median. Readings don't expire, and they outlast a lost
-  speed, so look at the age. If a motor never sends some kind of reading, forged ones can add up to
-  three in time, so only ask for the kinds that yours send.
+- Two forged readings of three can give a wrong median. Readings can outlast a lost speed, so look at
+  the age.
 
 A tracker works with extended telemetry on or off. With it off, there are no sensors' readings.
 
@@ -261,8 +265,8 @@ from a caller's side.
   number means temperature, voltage or current is only tested.
 - Two speeds are equal exactly when their periods are.
 
-**Tracking.** Ages and the hold count up to the latest accepted update. While updates stop or are
-refused, an old speed stays trusted.
+**Tracking.** Ages, the hold and the limit for readings count up to the latest accepted update. While
+updates stop or are refused, an old speed stays trusted, and an old reading stays.
 - Any rpm that a tracker gives came from a checked reply that you gave it for that motor. Its age is
   exact, and is never more than the hold.
 - A speed is trusted exactly when it agrees with the one trusted before it, or ends a run as long as the
@@ -271,6 +275,8 @@ refused, an old speed stays trusted.
 - A stall shows once a motor's latest speeds are all 0 rpm, if there are as many within the hold as the
   confirming count. Faults and sensors' readings between them make no difference.
 - The health counts, and each sensor's median, unit and age, are those of that motor's own updates.
+- No sensor's answer rests on a reading that's older than its motor's limit. There's an answer exactly
+  when three readings of that kind are within it.
 - An update is refused exactly for its count or its time, with the count first, and then leaves the
   tracker as it was.
 - Updating and asking allocate nothing, and always end.
@@ -298,7 +304,7 @@ refused, an old speed stays trusted.
   each stall. That flight and the tests also compare it with tests/plain_tracker.stet.
 - **That a tracker takes no longer as a flight goes on.** Its size is fixed, and its only loop is over
   the motors. bench/tracking.stet measures it.
-- **That extended telemetry is on** unless you say otherwise.
+- **The defaults:** extended telemetry is on, and readings last 5 seconds.
 - **The choice between dividers** that give the same ticks per bit.
 - **DShot's rates and lengths:** `bit_hz`, `reply_bit_hz` and the lengths in `dshot.pulse_code`, including
   the exact length of its gap.

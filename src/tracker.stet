@@ -137,31 +137,32 @@ pub fn TrackedMotor.health(self) -> Health {
   @outcomes.health
 }
 
-// In degrees Celsius. Like the next two, it's none until there have been three readings.
+// In degrees Celsius. Like the next two, it's none unless there have been three readings within
+// the motor's limit.
 pub fn TrackedMotor.temperature_c(self) -> Measurement? {
   claim never allocates
   claim terminates
-  claim is_median(result, readings_in(updates_of(self), :temperature), time_of(self), unit: 1)
+  claim is_measured(result, self, :temperature, unit: 1)
 
-  @temperatures.measure(@now_us, unit: 1)
+  @temperatures.measure(@now_us, @trust.settings.reading_limit_us, unit: 1)
 }
 
 // In millivolts.
 pub fn TrackedMotor.voltage_mv(self) -> Measurement? {
   claim never allocates
   claim terminates
-  claim is_median(result, readings_in(updates_of(self), :voltage), time_of(self), unit: 250)
+  claim is_measured(result, self, :voltage, unit: 250)
 
-  @voltages.measure(@now_us, unit: 250)
+  @voltages.measure(@now_us, @trust.settings.reading_limit_us, unit: 250)
 }
 
 // In amperes.
 pub fn TrackedMotor.current_a(self) -> Measurement? {
   claim never allocates
   claim terminates
-  claim is_median(result, readings_in(updates_of(self), :current), time_of(self), unit: 1)
+  claim is_measured(result, self, :current, unit: 1)
 
-  @currents.measure(@now_us, unit: 1)
+  @currents.measure(@now_us, @trust.settings.reading_limit_us, unit: 1)
 }
 
 // What an accepted update brought for one motor. Proofs keep all of these, and a build keeps none.
@@ -176,6 +177,17 @@ pub spec fn time_of(motor: TrackedMotor) -> Int { motor.updates.last()?.at_us el
 
 pub spec fn is_updated(before: TrackedMotor, after: TrackedMotor, update: Update) -> Bool {
   updates_of(after) == updates_of(before) + [update] and settings_of(after) == settings_of(before)
+}
+
+// True if the answer is what this motor's own readings of that kind give, under its own limit.
+spec fn is_measured(
+  answer: Measurement?,
+  motor: TrackedMotor,
+  kind: SensorKind,
+  unit: Int,
+) -> Bool {
+  limit_us = settings_of(motor).reading_limit_us
+  is_median(answer, readings_in(updates_of(motor), kind), time_of(motor), limit_us, unit)
 }
 
 // The speeds that a motor has sent, from the first.

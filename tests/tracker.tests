@@ -16,6 +16,8 @@ const usual = MotorSettings {
   confirming_count: 3,
 }
 
+const with_an_hours_limit = MotorSettings { ..usual, reading_limit_us: 3_600_000_000 }
+
 const rpm_4286 = reply_with_period(2000)
 const rpm_4329 = reply_with_period(1980)
 const rpm_4437 = reply_with_period(1932)
@@ -37,6 +39,15 @@ fn trusted(rpm: Int, age_us: Int) -> TrackedSpeed { :trusted(TrustedSpeed { rpm,
 
 fn health_of(tracker: Tracker) -> Health { tracker.motors[0].health() }
 
+fn measurement_of(tracker: Tracker, kind: SensorKind) -> Measurement? {
+  match kind {
+    :temperature => tracker.motors[0].temperature_c()
+    :voltage => tracker.motors[0].voltage_mv()
+    :current => tracker.motors[0].current_a()
+    else => panic("no other kind is kept")
+  }
+}
+
 // Updates a tracker of one motor, and returns that motor's speed.
 fn send(edit tracker: Tracker, reply: Reply, now_us: Int) -> TrackedSpeed {
   tracker.update([reply], now_us)
@@ -44,8 +55,8 @@ fn send(edit tracker: Tracker, reply: Reply, now_us: Int) -> TrackedSpeed {
 }
 
 // Its one motor is trusted to be at 4,286 rpm, as of 500.
-fn steady_tracker() -> Tracker {
-  var tracker = Tracker([usual])
+fn steady_tracker(settings: MotorSettings = usual) -> Tracker {
+  var tracker = Tracker([settings])
   for now_us in [0, 250, 500] { tracker.update([rpm_4286], now_us) }
   tracker
 }
@@ -141,7 +152,7 @@ test "a voltage is the median of three readings, which are neither faults nor do
 }
 
 test "each kind keeps its own last three readings, which outlast a lost speed" {
-  var tracker = steady_tracker(), now_us = 1000
+  var tracker = steady_tracker(with_an_hours_limit), now_us = 1000
   for raw in [u8(0), 50, 30, 40] {
     for kind in SensorKind.all {
       tracker.update([reading(kind, raw + u8(Int(kind)))], now_us)
@@ -156,13 +167,40 @@ test "each kind keeps its own last three readings, which outlast a lost speed" {
   expect motor.current_a() == Measurement { value: 42, age_us: 999_999_998 }
 }
 
-test "readings that span minutes give no temperature" {
-  var tracker = Tracker([usual])
+test "readings that span minutes give no temperature, unless that motor's limit allows it" {
+  var tracker = Tracker([usual, with_an_hours_limit])
   for now_us in [0, 60_000_000, 125_000_000] {
-    tracker.update([reading(:temperature, 101)], now_us)
+    tracker.update([reading(:temperature, 101); 2], now_us)
   }
 
   expect tracker.motors[0].temperature_c() is none
+  expect tracker.motors[1].temperature_c() == Measurement { value: 101, age_us: 125_000_000 }
+}
+
+test "an answer lasts until its oldest reading is over 5 seconds old, and a new one restores it" {
+  (kind, unit) =
+    each((SensorKind.temperature, 1), (SensorKind.voltage, 250), (SensorKind.current, 1))
+  var tracker = Tracker([usual])
+  tracker.update([reading(kind, 60)], 0)
+  tracker.update([reading(kind, 62)], 1_000_000)
+  tracker.update([reading(kind, 61)], 2_000_000)
+  expect measurement_of(tracker, kind) == Measurement { value: 61 * unit, age_us: 2_000_000 }
+  tracker.update([silence], 5_000_000)
+  expect measurement_of(tracker, kind) == Measurement { value: 61 * unit, age_us: 5_000_000 }
+  tracker.update([silence], 5_000_001)
+  expect measurement_of(tracker, kind) is none
+  tracker.update([reading(kind, 70)], 5_500_000)
+  expect measurement_of(tracker, kind) == Measurement { value: 62 * unit, age_us: 4_500_000 }
+}
+
+test "a limit of 1 us is too short for three readings, and one of an hour lasts just that long" {
+  var tracker = Tracker([MotorSettings { ..usual, reading_limit_us: 1 }, with_an_hours_limit])
+  for now_us in 0..3 { tracker.update([reading(:current, 9); 2], now_us) }
+  expect tracker.motors[0].current_a() is none
+  tracker.update([silence; 2], 3_600_000_000)
+  expect tracker.motors[1].current_a() == Measurement { value: 9, age_us: 3_600_000_000 }
+  tracker.update([silence; 2], each(3_600_000_001, Int.max_value()))
+  expect tracker.motors[1].current_a() is none
 }
 
 test "a sensor's reading leaves a run alone" {
