@@ -148,7 +148,11 @@ import farm/motor_pulses { MotorSettings, Reader, Reply, Tracker }
 
 fn fly(reader: Reader) {
   settings = MotorSettings {
-    pole_pairs: 7, jitter_rpm: 100, rate_rpm_per_ms: 200, hold_us: 5000, confirming_count: 3,
+    pole_pairs: 7,
+    jitter_rpm: 100,
+    rate_rpm_per_ms: 200,
+    hold_us: 5000,
+    confirming_count: 3,
   }
 
   // Each motor has its own settings, in the reader's order.
@@ -163,7 +167,7 @@ fn fly(reader: Reader) {
     for number, motor in tracker.motors {
       match motor.speed() {
         :trusted(speed) => steer(number, speed.rpm, speed.age_us)  // A stalled motor is at 0 rpm.
-        :unknown => {}  // Don't take off yet.
+        :unknown => {}                                             // Don't take off yet.
         :lost => fail_safe(number)
       }
 
