@@ -1,4 +1,5 @@
 import motor_pulses { Health, Pins, Timer, TrustedSpeed }
+import random
 import ./plain
 
 const readme: Str = embed "../README.md"
@@ -78,4 +79,56 @@ test "a motor is lost if its samples stop being written" {
   for number, turn in turns { tracker.update(reader.read(turn.samples), number * turn_us) }
   expect tracker.motors[0].speed() == :lost
   expect tracker.motors[0].health() == Health { faults: 21, doubted: 2, updates: 24 }
+}
+
+// A turn's capture is whole, missing or stops anywhere. Its speeds are near the last turn's, or the
+// same, so that a tracker would trust them.
+test "a turn's replies come from its own samples, and the loop steers by nothing older than it says" (
+  seed: u64,
+) {
+  var rng = random.new(seed)
+  motor_count = 1 + rng.below(3)
+  reader = Reader(Pins(List.filled_by(motor_count, pin => pin)), timer, bit_hz)
+  payloads = List.filled_by(30, _ => {
+    List.filled_by(motor_count, _ => plain.payload_for(2000 + rng.below(40)))
+  })
+
+  captures = payloads.map(sent => {
+    size = [150, 0, rng.below(150)][rng.below(3)]
+    copy capture_of(sent, 70.0 + 3.0 * rng.float())[..size]
+  })
+
+  // These are the speeds whose replies were written, in each turn.
+  var written_rpm = List<List<Int>>()
+  for number, turn in flight(reader, captures) {
+    written_rpm.push([])
+    for motor, reply in reader.read(turn.samples) {
+      if captures[number].size <= 70 { expect reply == :fault(:silent) }
+      if reply is :fault(_) and captures[number].size < 150 { continue }
+      expect plain.reading_of(reply) == plain.read_payload(payloads[number][motor])
+      if reply is :speed(speed) { written_rpm[number].push(speed.rpm(7)) }
+    }
+
+    for speed in turn.steered {
+      expect written_rpm[number - speed.age_us / turn_us].has(speed.rpm)
+    }
+  }
+}
+
+// Two lists of payloads take turns, and each is written a sample less far every time.
+test "any reply that's only written up to some point is what was sent, or a fault" {
+  set_time_limit(120s)
+  (start, drift) = each((70.0, 1.0), (70.3, 0.95), (70.6, 1.0 / 0.95))
+  reader = Reader(Pins(List.filled_by(32, pin => pin)), timer, bit_hz, extended_telemetry: :off)
+  for first in 0..1 << 11 by 32 {
+    payloads = [first, 4064 - first].map(least => List.filled_by(32, pin => least + pin))
+    wholes = payloads.map(sent => capture_of(sent, start, drift))
+    captures = List.filled_by(140, number => copy wholes[number % 2][..140 - number / 2])
+    for number, turn in flight(reader, captures) {
+      for motor, reply in reader.read(turn.samples) {
+        if reply is :fault(_) and number >= 2 { continue }
+        expect plain.reading_of(reply) == plain.read_payload(payloads[number % 2][motor], :off)
+      }
+    }
+  }
 }
