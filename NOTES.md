@@ -29,6 +29,7 @@
     motor's pin that's high at that tick and clears every one that's low, changed or not, even in the gap.
 14. A builder's port words don't depend on whether it has also given set-and-clear words.
 15. No sensor's answer rests on a reading that's older than its motor's limit.
+16. In README.md's control loop, samples count in one turn only, so a motor is lost if they stop.
 
 ## Other rules that a user would notice
 - A port has up to 32 pins. A narrower one uses a word's low bits, and motors on a second port need a

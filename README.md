@@ -159,10 +159,12 @@ fn fly(reader: Reader) {
   motor_count = reader.pins.motor_count()
   var tracker = Tracker(List.filled(motor_count, settings))
   var replies = List.filled(motor_count, Reply.fault(:silent))
-  var samples = List.filled(150, u32(0))
+  idle = u32.max_value()
+  var samples = List.filled(150, idle)
   loop {
     now_us = wait_for_samples(edit samples)
     reader.read_into(samples, edit replies)
+    samples.fill(idle)  // Otherwise, if sampling stopped, these replies would count again.
     tracker.update(replies, now_us)  // If your clock hasn't moved on, this fails, and so does fly.
     for number, motor in tracker.motors {
       match motor.speed() {
@@ -177,6 +179,15 @@ fn fly(reader: Reader) {
   }
 }
 ```
+
+**Set the samples to idle once you've read them,** before the next turn's sampling starts. A reader
+can't tell old samples from new ones. If sampling stopped, the last reply would count as new on every
+turn, and if it stopped partway, two turns' replies could join into a speed that neither had. With idle
+samples, a reply that's missing is `silent`, and one that's partly written is its own speed or a fault.
+
+**Wait until a turn's samples are all written** before you read them or set them to idle, or you'll lose
+replies, and leave their ends for the next turn. If sampling has stopped, `wait_for_samples` should
+still return on time, so that the motors are lost.
 
 **Only ask for the kinds of reading that your motors send.** Noise can forge a reading, and forged ones
 within a motor's `reading_limit_us` can still mislead. If your motors send no temperatures, take that
@@ -306,6 +317,8 @@ updates stop or are refused, an old speed stays trusted, and an old reading stay
   minute, with a spike in one reply of fifty. Over 100 speeds that are more than 300 rpm off pass their
   check. The tracker always gives one that's within 300, except in the first 2 ms of the flight and of
   each stall. That flight and the tests also compare it with tests/plain_tracker.stet.
+- **The control loop above.** tests/control_loop.tests runs it with samples that stop being written,
+  and with every reply cut off at every sample.
 - **That a tracker takes no longer as a flight goes on.** Its size is fixed, and its only loop is over
   the motors. bench/tracking.stet measures it.
 - **The defaults:** extended telemetry is on, and readings last 5 seconds.

@@ -26,10 +26,12 @@ fn fly(reader: Reader) {
   motor_count = reader.pins.motor_count()
   var tracker = Tracker(List.filled(motor_count, settings))
   var replies = List.filled(motor_count, Reply.fault(:silent))
-  var samples = List.filled(150, u32(0))
+  idle = u32.max_value()
+  var samples = List.filled(150, idle)
   loop {
     now_us = wait_for_samples(edit samples)
     reader.read_into(samples, edit replies)
+    samples.fill(idle)  // Otherwise, if sampling stopped, these replies would count again.
     tracker.update(replies, now_us)  // If your clock hasn't moved on, this fails, and so does fly.
     for number, motor in tracker.motors {
       match motor.speed() {
