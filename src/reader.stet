@@ -4,7 +4,7 @@ import ./lanes
 import ./line { RunLength, ShortestRuns }
 import ./pins { Pins }
 import ./reply { ExtendedTelemetry, Reply }
-import ./timing { Divider, Timer }
+import ./timing { Divider, Nanoseconds, Timer }
 import ./triples
 import ./window { Wiring }
 
@@ -50,6 +50,7 @@ pub fn Reader.new(
   timer: Timer,
   bit_hz: BitRate,
   extended_telemetry: ExtendedTelemetry = :on,
+  unevenness_ns: Nanoseconds = 0,
 ) -> Reader fails SamplingError {
   claim succeeds
     == (timer.min_divider <= timer.max_divider and timer.clock_hz >= 3 * bit_hz * timer.min_divider)

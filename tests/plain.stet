@@ -57,6 +57,25 @@ pub fn sample(levels: [Bool], start: F64, bit_length: F64, size: Size) -> List<B
   })
 }
 
+pub type Edges = rising | falling
+
+// Like `sample`, but all of the line's rising edges are late, or else all of its falling ones.
+pub fn sample_uneven(
+  levels: [Bool],
+  start: F64,
+  bit_length: F64,
+  size: Size,
+  late_edges: Edges,
+  delay: F64,
+) -> List<Bool> {
+  on_time = sample(levels, start, bit_length, size)
+  delayed = sample(levels, start + delay, bit_length, size)
+  List.filled_by(size, t => match late_edges {
+    :rising => on_time[t] and delayed[t]
+    :falling => on_time[t] or delayed[t]
+  })
+}
+
 // Like `sample`, at three samples a bit, but each low and each high run has that many extra
 // samples.
 pub fn sample_skewed(levels: [Bool], start: Size, low: Int, high: Int, size: Size) -> List<Bool> {
