@@ -2,8 +2,8 @@
 
 import ./dshot
 import ./motor_pulses {
-  BitRate, Builder, Measurement, Microseconds, Pins, PolePairs, PulseCode, Reader, Reply, Speed,
-  Timer, Timing, TrackedMotor, Tracker,
+  BitRate, Builder, Measurement, Microseconds, Nanoseconds, Pins, PolePairs, PulseCode, Reader,
+  Reply, Speed, Timer, Timing, TrackedMotor, Tracker,
 }
 import ./src/line
 import ./src/pins { Pin }
@@ -176,8 +176,9 @@ proof fn a_rest_and_a_gap_outlast_a_bit(
   prove ticks * chosen.divider * 1_000_000_000 >= (code.bit_ns + 1) * timer.clock_hz
 }
 
-// If a motor sends valid symbols, on a clock that's within 5% of `bit_hz`, its reply is what they
-// decode to. That's so whenever it starts, and whatever is on the other pins or follows it.
+// If a motor sends valid symbols, on a clock that's within 5% of `bit_hz`, and its edges are no
+// more uneven than the reader was told, its reply is what they decode to. That's so whenever it
+// starts, and whatever is on the other pins or follows it.
 pub proof fn a_reply_is_read_as_it_was_sent(
   numbers: [Int],
   timer: Timer,
@@ -188,23 +189,27 @@ pub proof fn a_reply_is_read_as_it_was_sent(
   sent: Symbols,
   times: Times,
   telemetry: ExtendedTelemetry,
+  unevenness_ns: Nanoseconds,
 ) {
   require Pins(numbers) returns pins
-    and Reader(pins, timer, bit_hz, telemetry) returns made
+    and Reader(pins, timer, bit_hz, telemetry, unevenness_ns) returns made
     and identical(made, reader)
   require motor < numbers.size, 0 <= numbers[motor] < 32
   require reply.has_symbols(sent), sender.carries(samples, numbers[motor], sent, times)
   require sender.is_within_5_percent(times, timer.clock_hz, bit_hz * reader.divider)
+  require sender.is_at_most_ns_late(times, unevenness_ns, timer.clock_hz, reader.divider)
   claim reader.read(samples)[motor] == reply.decode(sent, telemetry)
 
+  spec runs = runs_of(reader)
+  sender.drift_and_delays_are_rounded_away(
+    times, runs, timer.clock_hz, reader.divider, bit_hz, unevenness_ns,
+  )
   sender.a_carried_reply_is_read(
     samples,
     numbers[motor],
     sent,
     times,
-    runs_of(reader),
-    timer.clock_hz,
-    bit_hz * reader.divider,
+    runs,
     reader.extended_telemetry,
   )
 }
@@ -234,13 +239,15 @@ pub proof fn without_telemetry_every_good_reply_is_a_speed(
   sent: Symbols,
   times: Times,
   pole_pairs: PolePairs,
+  unevenness_ns: Nanoseconds,
 ) {
   require Pins(numbers) returns pins
-    and Reader(pins, timer, bit_hz, extended_telemetry: :off) returns made
+    and Reader(pins, timer, bit_hz, :off, unevenness_ns) returns made
     and identical(made, reader)
   require motor < numbers.size, 0 <= numbers[motor] < 32
   require reply.passes_check(sent), sender.carries(samples, numbers[motor], sent, times)
   require sender.is_within_5_percent(times, timer.clock_hz, bit_hz * reader.divider)
+  require sender.is_at_most_ns_late(times, unevenness_ns, timer.clock_hz, reader.divider)
   claim if reply.mantissa_of(sent) == 0 {
     reader.read(samples)[motor] == :fault(:zero_period)
   } else {
@@ -249,14 +256,16 @@ pub proof fn without_telemetry_every_good_reply_is_a_speed(
       and speed.rpm(pole_pairs) == reply.rpm_at(reply.period_in(sent), pole_pairs)
   }
 
+  spec runs = runs_of(reader)
+  sender.drift_and_delays_are_rounded_away(
+    times, runs, timer.clock_hz, reader.divider, bit_hz, unevenness_ns,
+  )
   sender.a_carried_reply_is_read(
     samples,
     numbers[motor],
     sent,
     times,
-    runs_of(reader),
-    timer.clock_hz,
-    bit_hz * reader.divider,
+    runs,
     reader.extended_telemetry,
   )
 }

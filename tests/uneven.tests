@@ -1,14 +1,16 @@
 // Lines whose rising edges are all late, or whose falling ones are.
 
-import motor_pulses { Pins, Reader, Timer }
+import motor_pulses { ExtendedTelemetry, Pins, Reader, Timer }
+import random
 import ../dshot { Rate }
-import ./plain { Edges }
+import ./plain { Edges, Reading }
+import ./trials { noise, random_pins }
 
 const timer = Timer { clock_hz: 168_000_000, max_divider: 65_536 }
 
 // How a motor's reply reaches its pin. It starts `phase` of the way from one sample to the next,
 // and `drift` is the length of its bits as a share of what they should be.
-data Line { late_edges: Edges, late_ns: Int, drift: F64, phase: F64 }
+data Line { late_edges: Edges = :rising, late_ns: Int = 0, drift: F64 = 1.0, phase: F64 = 0.0 }
 
 fn reader_for(rate: Rate, unevenness_ns: Int, motor_count: Int = 1) -> Reader {
   pins = Pins(List.filled_by(motor_count, pin => pin))
@@ -50,4 +52,34 @@ test "with rising edges 440 ns late, a reader gives the right speed or is refuse
   })
 
   expect answers.filter(rpm => rpm != 1388) == []
+}
+
+test "on any clock, a good reply is read if its edges are no more uneven than the reader was told" (
+  seed: u64,
+  rate: Rate,
+  telemetry: ExtendedTelemetry,
+) {
+  var rng = random.new(seed)
+  pins = random_pins(edit rng)
+  clock_hz = 24_000_000 + rng.below(200_000_000)
+  bit_hz = rate.reply_bit_hz
+  unevenness_ns = rng.below(1_000_000_000 / (3 * bit_hz) - 42)  // A cycle is under 42 ns.
+  reader = Reader(pins, Timer { ..timer, clock_hz }, bit_hz, telemetry, unevenness_ns)
+  sample_hz = F64(clock_hz) / F64(reader.divider)
+
+  var samples = noise(sampled(0, Line {}, sample_hz, bit_hz).size, edit rng), sent = List<Reading>()
+  for pin in pins.by_motor {
+    line = Line {
+      late_edges: Edges.all[rng.below(2)],
+      late_ns: [unevenness_ns, rng.below(unevenness_ns + 1)][rng.below(2)],
+      drift: [0.95, 1.0 / 0.95, 0.95 + 0.1 * rng.float()][rng.below(3)],
+      phase: rng.float(),
+    }
+
+    payload = rng.below(1 << 12)
+    plain.put_line(edit samples, pin, sampled(payload, line, sample_hz, bit_hz))
+    sent.push(plain.read_payload(payload, telemetry))
+  }
+
+  expect reader.read(samples).map(plain.reading_of) == sent
 }

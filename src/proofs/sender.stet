@@ -8,21 +8,15 @@ pub proof fn a_carried_reply_is_read(
   sent: Symbols,
   times: Times,
   runs: ShortestRuns,
-  sample_count: Int,
-  bit_count: Int,
   telemetry: ExtendedTelemetry,
 ) {
   require carries(samples, pin, sent, times), reply.has_symbols(sent)
-  require bit_count > 0,
-    sample_count >= 3 * bit_count,
-    line.round_to_nearest(runs, sample_count, bit_count)
-  require is_within_5_percent(times, sample_count, bit_count)
+  require rounds_well(times, runs)
   claim line.reply_on(samples, pin, runs, telemetry) == reply.decode(sent, telemetry)
 
   spec digits = digits_of(sent)
   spec first = first_sample(times, 0)
   spec last = first_sample(times, reply_digits)
-  drift_is_rounded_away(times, runs, sample_count, bit_count)
   digits_are_the_bits(sent)
 
   // The line waits, has an edge for each one, and then stays as the reply left it.
@@ -31,6 +25,10 @@ pub proof fn a_carried_reply_is_read(
   line.an_idle_line_waits(samples, pin, runs, first)
   runs_are_read(samples, pin, digits, times, runs, 0)
   line.an_ended_line_stays(samples, pin, runs, last, samples.size)
+  spec heard = line.progress(samples, pin, runs, samples.size)
+  prove line.is_high(samples, pin, 0)
+  prove heard.count == reply_digits and not heard.is_garbled
+  prove heard.digits == digits
   reply.digits_are_decoded(digits >> 1, telemetry)
 }
 
@@ -57,32 +55,43 @@ proof fn digits_are_the_bits(sent: Symbols) {
 spec fn first_sample(times: Times, place: Int) -> Int {
   opaque
 
-  claim if times.tick > 0 and times.start + place * times.bit > 0 {
-    (result - 1) * times.tick < times.start + place * times.bit <= result * times.tick
+  claim if times.tick > 0 and begins_at(times, place) > 0 {
+    (result - 1) * times.tick < begins_at(times, place) <= result * times.tick
   }
 
-  if times.tick > 0 {
-    (times.start + place * times.bit + times.tick - 1) / times.tick
-  } else {
-    0
+  if times.tick > 0 { (begins_at(times, place) + times.tick - 1) / times.tick } else { 0 }
+}
+
+// True if each run of one, two or three bits has a number of samples that rounds to that, even if
+// one of its edges is late.
+pub spec fn rounds_well(times: Times, runs: ShortestRuns) -> Bool {
+  line.are_rising(runs) and is_possible(times) and every bits in 1..4 {
+    runs[bits - 1] * times.tick <= bits * times.bit - times.unevenness
+      and bits * times.bit + times.unevenness <= (runs[bits] - 1) * times.tick
   }
 }
 
-// True if each run of one, two or three bits has a number of samples that rounds to that.
-spec fn rounds_well(times: Times, runs: ShortestRuns) -> Bool {
-  line.are_rising(runs)
-    and times.start > 0
-    and times.bit > 0
-    and times.tick > 0
-    and every bits in 1..4 {
-      runs[bits - 1] * times.tick <= bits * times.bit <= (runs[bits] - 1) * times.tick
-    }
-}
+// A run of three bits drifts by under a sixth of a bit. That leaves a third of one for a sample's
+// time and the unevenness, before it would round to another number.
+pub proof fn drift_and_delays_are_rounded_away(
+  times: Times,
+  runs: ShortestRuns,
+  clock_hz: Int,
+  divider: Int,
+  bit_hz: Int,
+  unevenness_ns: Int,
+) {
+  spec bits = bit_hz * divider
 
-proof fn drift_is_rounded_away(times: Times, runs: ShortestRuns, samples: Int, bits: Int) {
-  require times.start > 0, times.bit > 0, times.tick > 0, bits > 0, samples >= 3 * bits
-  require line.round_to_nearest(runs, samples, bits), is_within_5_percent(times, samples, bits)
+  require is_possible(times), clock_hz > 0, divider > 0, bit_hz > 0
+  require 3 * bit_hz * (divider * 1_000_000_000 + unevenness_ns * clock_hz)
+    <= clock_hz * 1_000_000_000
+  require line.round_to_nearest(runs, clock_hz, bits), is_within_5_percent(times, clock_hz, bits)
+  require is_at_most_ns_late(times, unevenness_ns, clock_hz, divider)
+
   claim rounds_well(times, runs)
+
+  prove 3 * bits * (times.tick + times.unevenness) <= clock_hz * times.tick
 }
 
 proof fn a_run_has_its_length(times: Times, runs: ShortestRuns, place: Int, bits: Int) {
