@@ -15,8 +15,8 @@
    "Every pulse" is the short pulse, the long pulse and the whole bit.
 4. If my clock can meet the tolerances, it isn't refused.
 5. A reply that fails its check never becomes a speed, with extended telemetry on or off.
-6. A good reply gives the speed that its motor sent, whatever happens on the other pins. With extended
-   telemetry off, that's however it split the period.
+6. A good reply, with edges no more uneven than I said, gives the speed that its motor sent, whatever
+   happens on the other pins. With extended telemetry off, that's however it split the period.
 7. A call that's refused leaves my buffer as it was, so half a command is never sent.
 8. Between two DShot frames that are written back to back, the line idles for longer than a whole bit.
 9. Any rpm that a tracker gives came from that motor's own checked reply, exactly as long ago as it says,

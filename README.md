@@ -19,6 +19,7 @@ fn main() {
   builder = Builder(pins, timer, dshot.pulse_code(rate, :bidirectional))
 
   // If your motors have extended telemetry off, add `extended_telemetry: :off`.
+  // This reader can bear edges that are 190 ns uneven. If yours may be worse, add `unevenness_ns`.
   reader = Reader(pins, timer, rate.reply_bit_hz)
 
   // Pin 5 has no motor, and stays high.
@@ -48,7 +49,7 @@ with `stet build demo/main.stet -o tmp/demo`, and run `tmp/demo`.
 | `Builder(pins, timer, code)` | Chooses the divider and ticks per bit, or fails if no timing is within tolerance. |
 | `builder.build(frames, levels)` | Returns the words for one frame to each motor. Other pins keep their `levels`. |
 | `builder.build_set_clear(frames)` | Returns the same list as words for a set-and-clear register, which leave other pins alone. |
-| `Reader(pins, timer, bit_hz, extended_telemetry)` | Chooses the largest divider that gives three or more samples for each bit. Extended telemetry is `:on` unless you say `:off`. |
+| `Reader(pins, timer, bit_hz, extended_telemetry, unevenness_ns)` | Chooses the largest divider at which a sample's time plus the unevenness is at most a third of a bit, or fails with `too_slow`. Extended telemetry is `:on` and the unevenness is 0, unless you say otherwise. |
 | `reader.read(samples)` | Returns a speed, a sensor's reading or a fault for each motor. |
 | `build_into`, `build_set_clear_into`, `read_into` | The same, in your own buffer and with no allocation. |
 
@@ -86,8 +87,28 @@ give a wrong speed: if it changes how many bits a run rounds to, all the later b
 can a spike of half a bit or more. So don't steer by single replies, but by a tracker.
 
 The default is three samples a bit. On a noisy line, take six, by giving the reader a timer whose
-`max_divider` is at most `clock_hz / (6 * bit_hz)`. One wrong sample then gives the right speed or a
-fault, but two can still give a wrong speed. It takes twice the samples, and the slower way of reading.
+`max_divider` is at most `clock_hz / (6 * bit_hz)`. If the edges are even, one wrong sample then gives
+the right speed or a fault, but two can still give a wrong speed. It takes twice the samples, and the
+slower way of reading.
+
+**Uneven edges.** Give the reader the most by which a line's rising edges are all late, or its falling
+ones, as in `unevenness_ns: 300`. That's in whole nanoseconds, from 0 to a second. **More unevenness than
+you've allowed for can give wrong speeds,** with no noise, and often enough for a tracker to trust them.
+
+The first example's reader allows for none, but its divider happens to leave room for 190 ns (194 at
+most). That isn't so on every clock, so say what your lines need. These are for its 168 MHz timer:
+
+| Rate | `unevenness_ns` | Divider | Samples a bit |
+|-|-:|-:|-:|
+| DShot600 | 0 to 3 | 74 | 3.03 |
+| DShot600 | 300 | 24 | 9.33 |
+| DShot600 | 438 | 1 | 224 |
+| DShot600 | 439 or more | refused | |
+| DShot300 | 440 | 75 | 5.97 |
+
+A smaller divider needs more samples, and usually the slower way of reading. The examples' 150 samples
+last 66 µs, which takes 463 at a divider of 24. If your reader is refused, try a slower rate, and sample
+for longer to cover its replies.
 
 **Extended telemetry** has a motor mix sensors' readings in with its speeds. A reply doesn't say which
 it is, so tell the reader how its motors are set:
@@ -258,17 +279,18 @@ from a caller's side.
   your timer can't meet them at any of its dividers.
 - The pulses and the bit are rounded to the nearest tick, and the gap is rounded up. Of the dividers
   that are then within tolerance, none has fewer ticks per bit than the one that's chosen.
-- A `Reader` takes the largest of your dividers that gives three samples a bit, and is refused exactly
-  when none does.
+- A `Reader` takes the largest of your dividers at which a sample's time plus the unevenness is at most
+  a third of a bit, and is refused exactly when there's none.
 
 **Reading**
 - A motor's reply depends on its own pin alone. The quick and the slow ways of reading both give what
   src/line.stet works out a sample at a time.
 - A clean reply gives the speed that its motor sent. Clean means that the line is idle from the first
-  sample until the reply, the samples cover it, there's no spike and no early or late edge, and the
-  motor's clock is steady and within 5% of the rate. With extended telemetry on, the motor also has to
-  use the smallest exponent that it can, or the reply is a sensor's reading. With it off, any exponent
-  will do, and a mantissa of 0 is the fault `zero_period`.
+  sample until the reply, the samples cover it, there's no spike, no edge is early or is later than the
+  unevenness that you gave, and the motor's clock is steady and within 5% of the rate. With extended
+  telemetry on, the motor also has to use the smallest exponent that it can, or the reply is a sensor's
+  reading. With it off, any exponent will do, and a mantissa of 0 is the fault `zero_period`.
+- For the first example's reader, that still holds with edges up to 194 ns late.
 - A reader with extended telemetry off never gives a sensor's reading. Wherever one with it on gives a
   speed or a fault, it gives the same.
 - A speed or a sensor's reading is only given if all 20 bits were read, and their symbols and checksum
@@ -306,10 +328,9 @@ updates stop or are refused, an old speed stays trusted, and an old reading stay
 - **The machine code.** The proofs are about the source. The tests compare the package with the
   single-motor versions in tests/plain.stet, which share no code with it or with its claims.
   test/vectors.sh repeats that on optimized builds, with and without AVX-512.
-- **Uneven edges.** At exactly three samples a bit and with an exact motor clock, every reply is tested
-  with its highs and lows a sample long or short. Otherwise, **uneven edges can give a wrong speed,**
-  and often enough for a tracker to trust it. That's so with the first example's timer, if rising edges
-  are a sample late. REVIEWS.md has the figures.
+- **More unevenness than you gave.** At exactly three samples a bit and with an exact motor clock, every
+  reply is tested with its highs and lows a sample long or short. But a test shows the first example's
+  reader giving 2,022 rpm for 1,388, with rising edges 440 ns late.
 - **One wrong sample** gives no wrong speed in the replies that are tried at 6 to 12 samples a bit,
   with clocks up to 5% off. At three, that's only so if the motor's clock is exact, and a test shows a
   wrong speed at a little over three.
@@ -321,7 +342,7 @@ updates stop or are refused, an old speed stays trusted, and an old reading stay
   and with every reply cut off at every sample.
 - **That a tracker takes no longer as a flight goes on.** Its size is fixed, and its only loop is over
   the motors. bench/tracking.stet measures it.
-- **The defaults:** extended telemetry is on, and readings last 5 seconds.
+- **The defaults:** extended telemetry is on, the unevenness is 0, and readings last 5 seconds.
 - **The choice between dividers** that give the same ticks per bit.
 - **DShot's rates and lengths:** `bit_hz`, `reply_bit_hz` and the lengths in `dshot.pulse_code`, including
   the exact length of its gap.
@@ -351,9 +372,9 @@ second pass over them. bench/main.stet times that too.
 Other sizes give the same answers more slowly:
 - Building is quickest for 4 or more motors, frames of up to 16 bits and lists of 16 to 160 words.
   Otherwise it takes two or three times as long.
-- Reading is quickest for 96 or more samples, at 3 to 3.14 for each bit. That's the rate whenever
-  `reader.divider` is at least 21 and below your `max_divider`. Otherwise it takes about four times
-  as long.
+- Reading is quickest for 96 or more samples, at 3 to 3.14 for each bit. That's the rate whenever you give
+  no unevenness, and `reader.divider` is at least 21 and below your `max_divider`. Otherwise it takes
+  about four times as long, or more if there are many more samples.
 
 A tracker adds about 5 ns a turn for each motor, to update it and ask for its speed. bench/tracking.stet
 times that at the start and the end of twenty million turns.

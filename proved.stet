@@ -214,6 +214,40 @@ pub proof fn a_reply_is_read_as_it_was_sent(
   )
 }
 
+// README.md's first reader is told of no unevenness, but its divider happens to leave room for
+// some.
+pub proof fn the_first_examples_reader_bears_194_ns(
+  pins: Pins,
+  reader: Reader,
+  samples: [u32],
+  motor: Size,
+  sent: Symbols,
+  times: Times,
+  telemetry: ExtendedTelemetry,
+) {
+  spec timer = Timer { clock_hz: 168_000_000, max_divider: 65_536 }
+
+  require Reader(pins, timer, 750_000, telemetry) returns made and identical(made, reader)
+  require motor < pins.by_motor.size
+  require reply.has_symbols(sent), sender.carries(samples, pins.by_motor[motor], sent, times)
+  require sender.is_within_5_percent(times, timer.clock_hz, 750_000 * reader.divider)
+  require sender.is_at_most_ns_late(times, 194, timer.clock_hz, reader.divider)
+
+  claim reader.read(samples)[motor] == reply.decode(sent, telemetry)
+
+  prove reader.divider == 74
+  prove runs_of(reader) == [2, 5, 8, 11]
+
+  sender.a_carried_reply_is_read(
+    samples,
+    pins.by_motor[motor],
+    sent,
+    times,
+    runs_of(reader),
+    telemetry,
+  )
+}
+
 // So a good reply gives the speed that its motor sent, to the nearest rpm.
 pub proof fn a_good_reply_gives_its_speed(
   sent: Symbols,

@@ -12,6 +12,8 @@ import ./window { Wiring }
 // motor's clock to be off.
 const min_samples_per_bit = 3
 
+const ns_per_second = 1_000_000_000
+
 // In bits per second. Even at the slowest rate on the fastest clock, a run's length fits in a lane.
 pub type BitRate = Int where 100 <= it < 1 << 32
 
@@ -34,7 +36,8 @@ SamplingError is Shown {
   fn text(self) -> Text {
     match self {
       :no_dividers => "the timer's min_divider is above its max_divider"
-      :too_slow => "the timer can't take {min_samples_per_bit} samples in each bit of a reply"
+      :too_slow => "the timer can't take {min_samples_per_bit} samples in each bit of a reply, "
+        + "with time to spare for any uneven edges"
     }
   }
 }
@@ -43,8 +46,12 @@ ReadError is Shown {
   fn text(self) -> Text { "there has to be room for exactly one reply from each motor" }
 }
 
-// Chooses the largest divider that gives at least three samples for each bit of a reply. If the
-// motors have extended telemetry off, say so, or some of their speeds may be read as sensors.
+// Chooses the largest divider at which a sample's time plus the unevenness is at most a third of a
+// reply's bit. The unevenness is the most by which a line's rising edges are all late, or its
+// falling ones.
+//
+// If the motors have extended telemetry off, say so, or some of their speeds may be read as
+// sensors.
 pub fn Reader.new(
   take pins: Pins,
   timer: Timer,
@@ -53,18 +60,19 @@ pub fn Reader.new(
   unevenness_ns: Nanoseconds = 0,
 ) -> Reader fails SamplingError {
   claim succeeds
-    == (timer.min_divider <= timer.max_divider and timer.clock_hz >= 3 * bit_hz * timer.min_divider)
+    == (timer.min_divider <= timer.max_divider
+      and is_fast_enough(timer.clock_hz, timer.min_divider, bit_hz, unevenness_ns))
 
   claim if succeeds {
     timer.min_divider <= result.divider <= timer.max_divider
-      and timer.clock_hz >= 3 * bit_hz * result.divider
+      and is_fast_enough(timer.clock_hz, result.divider, bit_hz, unevenness_ns)
   }
 
   claim (fails :no_dividers) == (timer.min_divider > timer.max_divider)
 
   // No larger divider would do.
   claim if succeeds and result.divider < timer.max_divider {
-    timer.clock_hz < 3 * bit_hz * (result.divider + 1)
+    not is_fast_enough(timer.clock_hz, result.divider + 1, bit_hz, unevenness_ns)
   }
 
   // It keeps the pins and the setting, and rounds each run to the nearest number of bits at this
@@ -76,8 +84,13 @@ pub fn Reader.new(
   }
 
   if timer.min_divider > timer.max_divider { fail :no_dividers }
-  divider = min(timer.max_divider, timer.clock_hz / (min_samples_per_bit * bit_hz))
-  if divider < timer.min_divider { fail :too_slow }
+
+  // A second has this many thirds of a bit, and the unevenness takes its time out of each.
+  thirds = i128(min_samples_per_bit * bit_hz)
+  spare_ns = ns_per_second - thirds * unevenness_ns
+  largest = spare_ns * timer.clock_hz / (thirds * ns_per_second)
+  if largest < timer.min_divider { fail :too_slow }
+  divider = min(timer.max_divider, Int(largest))
 
   var shortest_runs = [RunLength(0); 4]
   for whole_bits in 0..4 {
@@ -146,6 +159,11 @@ fn Reader.read_by_edges(self, samples: [u32], edit replies: [Reply]) {
       lanes.read<16>(samples, pins, @shortest_runs, @extended_telemetry, edit replies[first..end])
     }
   }
+}
+
+// True if divider / clock_hz seconds plus the unevenness is at most 1 / (3 * bit_hz) seconds.
+spec fn is_fast_enough(clock_hz: Int, divider: Int, bit_hz: Int, unevenness_ns: Int) -> Bool {
+  3 * bit_hz * (divider * 1_000_000_000 + unevenness_ns * clock_hz) <= clock_hz * 1_000_000_000
 }
 
 pub spec fn runs_of(reader: Reader) -> ShortestRuns { reader.shortest_runs }

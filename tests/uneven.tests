@@ -33,25 +33,88 @@ fn sampled(payload: Int, line: Line, sample_hz: F64, bit_hz: Int) -> List<Bool> 
   )
 }
 
-fn rpm_read(reader: Reader, rate: Rate, payload: Int, line: Line) -> Int? {
+// What's read of 1,388 rpm with rising edges 440 ns late, from 100 points between two samples.
+fn answers_with_late_edges(reader: Reader, rate: Rate) -> List<Int?> {
   sample_hz = F64(timer.clock_hz) / F64(reader.divider)
-  samples = sampled(payload, line, sample_hz, rate.reply_bit_hz).map(is_high => u32(Int(is_high)))
-  if reader.read(samples)[0] is :speed(speed) { speed.rpm(pole_pairs: 7) } else { none }
+  List.filled_by(100, step => {
+    line = Line { late_edges: :rising, late_ns: 440, phase: F64(step) / 100.0 }
+    levels = sampled(512 * 4 + 386, line, sample_hz, rate.reply_bit_hz)
+    reply = reader.read(levels.map(is_high => u32(Int(is_high))))[0]
+    if reply is :speed(speed) { speed.rpm(pole_pairs: 7) } else { none }
+  })
 }
 
-test "with rising edges 440 ns late, a reader gives the right speed or is refused" {
-  rate = each(Rate.dshot300, Rate.dshot600)
-  reader = reader_for(rate, 440) catch :too_slow {
-    expect rate == :dshot600
-    return
+test "the divider leaves room for the unevenness, with nothing rounded" {
+  for (unevenness_ns, divider) in [(0, 74), (3, 74), (4, 73), (300, 24), (438, 1)] {
+    expect reader_for(:dshot600, unevenness_ns).divider == divider
   }
 
-  answers = List.filled_by(100, step => {
-    line = Line { late_edges: :rising, late_ns: 440, drift: 1.0, phase: F64(step) / 100.0 }
-    rpm_read(reader, rate, 512 * 4 + 386, line)
-  })
+  expect reader_for(:dshot300, 440).divider == 75
 
+  // A third of a bit is exactly 1,000 of these cycles and 1,000 ns.
+  exact = Timer { clock_hz: 3_000_000_000, max_divider: 65_536 }
+  expect Reader(Pins([0]), exact, 250_000, unevenness_ns: 1000).divider == 1000
+  expect Reader(Pins([0]), exact, 250_001, unevenness_ns: 1000).divider == 999
+}
+
+test "a reader is refused if none of the timer's dividers leaves room" {
+  for unevenness_ns in [439, 440, 445, 1_000_000_000] {
+    expect reader_for(:dshot600, unevenness_ns) fails :too_slow
+  }
+
+  pins = Pins([0])
+  expect Reader(pins, Timer { ..timer, min_divider: 24 }, 750_000, unevenness_ns: 300).divider == 24
+  expect Reader(pins, Timer { ..timer, max_divider: 20 }, 750_000, unevenness_ns: 300).divider == 20
+  expect Reader(
+    pins,
+    Timer { ..timer, min_divider: 25 },
+    750_000,
+    unevenness_ns: 300,
+  ) fails :too_slow
+  expect Reader(
+    pins,
+    Timer { ..timer, min_divider: 65_537 },
+    750_000,
+    unevenness_ns: 440,
+  ) fails :no_dividers
+}
+
+test "the largest clocks, rates and unevenness don't overflow" {
+  fastest = Timer { clock_hz: 0xffff_ffff, max_divider: 0xffff_ffff }
+  expect Reader(Pins([0]), fastest, 0xffff_ffff, unevenness_ns: 1_000_000_000) fails :too_slow
+  expect Reader(Pins([0]), fastest, 100, unevenness_ns: 3_333_333).divider == 1
+  expect Reader(Pins([0]), fastest, 100, unevenness_ns: 3_333_334) fails :too_slow
+}
+
+test "every payload is read on lines as uneven as a reader can bear" {
+  set_time_limit(120s)
+  (rate, told_ns, late_ns) =
+    each((Rate.dshot300, 440, 440), (Rate.dshot600, 300, 300), (Rate.dshot600, 0, 190))
+  (late_edges, drift) = (each(Edges.all), each(1.0, 0.95, 1.05, 1.0 / 1.05, 1.0 / 0.95))
+
+  // Each motor's reply starts at another point between two samples.
+  reader = reader_for(rate, told_ns, motor_count: 8)
+  sample_hz = F64(timer.clock_hz) / F64(reader.divider)
+  var samples = List.filled(sampled(0, Line {}, sample_hz, rate.reply_bit_hz).size, u32(0))
+  for payload in 0..1 << 12 {
+    for pin in 0..8 {
+      line = Line { late_edges, late_ns, drift, phase: (F64(pin) + F64(payload % 7) / 7.0) / 8.0 }
+      plain.put_line(edit samples, pin, sampled(payload, line, sample_hz, rate.reply_bit_hz))
+    }
+
+    expect reader.read(samples).map(plain.reading_of)
+      == List.filled(8, plain.read_payload(payload, :off))
+  }
+}
+
+test "with rising edges 440 ns late, the DShot300 reader for them gives the right speed" {
+  answers = answers_with_late_edges(reader_for(:dshot300, 440), :dshot300)
   expect answers.filter(rpm => rpm != 1388) == []
+}
+
+test "a reader that's told of no unevenness can give a wrong speed on those lines" {
+  answers = answers_with_late_edges(Reader(Pins([0]), timer, 750_000), :dshot600)
+  expect answers.count(rpm => rpm == 1388) == 72 and answers.count(rpm => rpm == 2022) == 6
 }
 
 test "on any clock, a good reply is read if its edges are no more uneven than the reader was told" (
