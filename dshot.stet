@@ -8,6 +8,7 @@ pub module
 must not panic
 
 import ./motor_pulses { PulseCode }
+import ./src/checksum { passes_check }
 
 pub table Rate | bit_hz: Int | reply_bit_hz: Int {
   dshot150     | 150_000     | 187_500
@@ -16,8 +17,7 @@ pub table Rate | bit_hz: Int | reply_bit_hz: Int {
   dshot1200    | 1_200_000   | 1_500_000
 }
 
-// Motors only reply on a bidirectional link, whose line and checksums are inverted.
-pub type Link = one_way | bidirectional
+pub type Link = checksum.Link
 
 pub type Throttle = Int where 0 <= it <= 1999
 
@@ -66,7 +66,7 @@ pub fn frame(command: Command, link: Link, asks_for_telemetry: Bool = false) -> 
   claim has_bit(result, 4) == asks_for_telemetry
 
   // It passes the check that a motor makes.
-  claim xor_of_nibbles(result) == if link is :bidirectional { 15 } else { 0 }
+  claim passes_check(result, link)
 
   value = match command {
     :stop => 0
@@ -77,13 +77,9 @@ pub fn frame(command: Command, link: Link, asks_for_telemetry: Bool = false) -> 
   // The checksum is the XOR of the payload's three nibbles.
   payload = u32(value) * 2 + u32(Int(asks_for_telemetry))
   shifted = payload << 4
-  checksum = (((shifted ^ payload) >> 8) ^ payload) & 0xf
+  sum = (((shifted ^ payload) >> 8) ^ payload) & 0xf
   shifted | match link {
-    :one_way => checksum
-    :bidirectional => checksum ^ 0xf
+    :one_way => sum
+    :bidirectional => sum ^ 0xf
   }
-}
-
-spec fn xor_of_nibbles(word: u32) -> u32 {
-  (word / 0x1000) ^ (word / 0x100 % 16) ^ (word / 0x10 % 16) ^ (word % 16)
 }

@@ -5,6 +5,7 @@ import ./motor_pulses {
   BitRate, Builder, Measurement, Microseconds, Nanoseconds, Pins, PolePairs, PulseCode, Reader,
   Reply, Speed, Timer, Timing, TrackedMotor, Tracker,
 }
+import ./src/checksum
 import ./src/line
 import ./src/pins { Pin }
 import ./src/reader { runs_of }
@@ -117,6 +118,37 @@ spec fn is_high(code: PulseCode, timing: Timing, frame: u32, tick: Int) -> Bool 
     code.idle == :low
   } else {
     code.idle == :high
+  }
+}
+
+// A builder with a DShot code never sends a frame that fails its link's check, and sends any that
+// pass it. That's so whatever lengths, tolerances and gap the code has been given.
+pub proof fn a_dshot_builder_only_sends_its_links_frames(
+  pins: Pins,
+  timer: Timer,
+  rate: dshot.Rate,
+  link: dshot.Link,
+  adjusted: PulseCode,
+  frames: [u32],
+  levels: u32,
+) {
+  spec code = PulseCode {
+    ..dshot.pulse_code(rate, link),
+    bit_ns: adjusted.bit_ns,
+    zero_ns: adjusted.zero_ns,
+    one_ns: adjusted.one_ns,
+    bit_tolerance_ns: adjusted.bit_tolerance_ns,
+    pulse_tolerance_ns: adjusted.pulse_tolerance_ns,
+    gap_ns: adjusted.gap_ns,
+  }
+
+  spec are_good = frames.size == pins.by_motor.size
+    and frames.all(frame => frame < 1 << 16 and checksum.passes_check(frame, link))
+
+  claim if Builder(pins, timer, code) returns builder {
+    (builder.build(frames, levels) succeeds) == are_good
+      and (builder.build_set_clear(frames) succeeds)
+        == (are_good and pins.by_motor.all(pin => pin < 16))
   }
 }
 
