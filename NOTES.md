@@ -1,6 +1,9 @@
 # Notes
 
 ## Open questions about the spec
+- **Is it still a DShot code if I change its `frame_bits` or its `idle`?** Only frames of 16 bits have
+  DShot's checksum, so with any other size it counts as a code of my own, and nothing is checked. With
+  another idle level, as for an inverting buffer, it keeps the link that I gave `dshot.pulse_code`.
 - **What about a motor on pins 16 to 31, in the set-and-clear form?** That word only has bits for pins 0
   to 15, so such a motor's bit would clear another pin. The call is refused, and names the first such
   motor, unless one of the port form's refusals applies too. The same builder still gives port words.
@@ -30,6 +33,7 @@
 14. A builder's port words don't depend on whether it has also given set-and-clear words.
 15. No sensor's answer rests on a reading that's older than its motor's limit.
 16. In README.md's control loop, samples count in one turn only, so a motor is lost if they stop.
+17. A builder with a DShot code never sends a frame that fails its link's check.
 
 ## Other rules that a user would notice
 - A port has up to 32 pins. A narrower one uses a word's low bits, and motors on a second port need a

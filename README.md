@@ -77,6 +77,14 @@ bit. Like its lengths, those are rounded to whole nanoseconds. To change one, wr
 frames stay apart when lists are written back to back. On a bidirectional link, wait for the replies,
 since the gap leaves no time for them. A code of your own keeps the gap that you give it.
 
+**A DShot code keeps its link,** as `dshot_link`, even if you change its lengths, tolerances or gap. Its
+builder fails with `wrong_checksum` for a frame whose checksum is wrong for that link, since the motor
+would ignore it. So give `dshot.frame` the same link as `dshot.pulse_code`. A code of your own checks no
+checksum.
+
+A build is refused for the first of these that applies, and the last two name the first such motor:
+`wrong_frame_count`, `wrong_word_count`, `frame_too_wide` and `wrong_checksum`.
+
 **A frame** asks for telemetry only when you say so, with `asks_for_telemetry: true` in `dshot.frame`.
 **Some motors may ignore a special command that doesn't ask.** That's untried, so check it on yours.
 
@@ -262,9 +270,12 @@ from a caller's side.
 - Each set-and-clear word sets a motor's pin where that waveform is high, and clears it where it's low.
   It never does both to a pin, and does neither to a pin with no motor. So the motors' pins do just what
   they do with `build`'s list, tick for tick, whatever the port held before.
-- A build is refused exactly for the wrong number of frames or words, a frame that's too wide or, in the
-  set-and-clear form, a motor above pin 15. `build_into` and `build_set_clear_into` name the first of
-  those reasons that applies, and the first motor that it applies to.
+- A build is refused exactly for the wrong number of frames or words, a frame that's too wide, a
+  checksum that's wrong for a DShot code's link or, in the set-and-clear form, a motor above pin 15.
+  `build_into` and `build_set_clear_into` name the first of those reasons that applies, and the first
+  motor that it applies to.
+- A builder with a DShot code never sends a frame that fails its link's check, whatever lengths,
+  tolerances and gap you've given that code.
 - `Pins` accepts a list exactly when its pins are on the port and no two motors share one.
 - `dshot.frame` holds the command's value and the request for telemetry, with the checksum for its
   link. It never encodes a throttle as a stop or a special command, or one of those as a throttle.
@@ -342,7 +353,8 @@ updates stop or are refused, an old speed stays trusted, and an old reading stay
   and with every reply cut off at every sample.
 - **That a tracker takes no longer as a flight goes on.** Its size is fixed, and its only loop is over
   the motors. bench/tracking.stet measures it.
-- **The defaults:** extended telemetry is on, the unevenness is 0, and readings last 5 seconds.
+- **The defaults:** extended telemetry is on, the unevenness is 0, readings last 5 seconds, and a code of
+  your own has no link.
 - **The choice between dividers** that give the same ticks per bit.
 - **DShot's rates and lengths:** `bit_hz`, `reply_bit_hz` and the lengths in `dshot.pulse_code`, including
   the exact length of its gap.
@@ -367,7 +379,8 @@ twenty million turns. bench/main.stet times the two calls beside the plain versi
 bench/unusual.stet times tiny and unusual inputs.
 
 `build_set_clear_into` takes about 14 ns for 8 or 16 motors, since it makes the port words and then a
-second pass over them. bench/main.stet times that too.
+second pass over them. bench/main.stet times that too. Checking a DShot code's checksums adds 1 or 2 ns
+to these times, in either form.
 
 Other sizes give the same answers more slowly:
 - Building is quickest for 4 or more motors, frames of up to 16 bits and lists of 16 to 160 words.

@@ -34,12 +34,13 @@ pub fn pulse_code(rate: Rate, link: Link) -> PulseCode {
     one_ns: share_of_bit(rate, 750),
     bit_tolerance_ns: share_of_bit(rate, 20),
     pulse_tolerance_ns: share_of_bit(rate, 60),
-    frame_bits: 16,
+    frame_bits: checksum.frame_bits,
     gap_ns: max(2000, bit_ns),  // Only a rest of over a bit shows where a frame ends.
     idle: match link {
       :one_way => :low
       :bidirectional => :high
     },
+    dshot_link: link,
   }
 }
 

@@ -6,6 +6,7 @@ pub module
 must not panic
 
 import ./src/builder
+import ./src/checksum
 import ./src/health
 import ./src/pins
 import ./src/reader
@@ -25,6 +26,7 @@ pub type Nanoseconds = timing.Nanoseconds
 pub type Ticks = timing.Ticks
 pub type FrameBits = timing.FrameBits
 pub type Level = timing.Level
+pub type Link = checksum.Link
 pub type Timer = timing.Timer
 pub type PulseCode = timing.PulseCode
 pub type Timing = timing.Timing

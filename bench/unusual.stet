@@ -71,7 +71,11 @@ fn time_building(name: Str, motor_count: Int, pulse_code: PulseCode) {
   var rng = random.new(1)
   builder = Builder(scattered(motor_count), timer, pulse_code)
   inputs = timing.inputs(List.filled_by(input_count, _ => {
-    List.filled_by(motor_count, _ => u32(rng.below(1 << pulse_code.frame_bits)))
+    List.filled_by(motor_count, _ => if pulse_code.frame_bits == 16 {
+      dshot.frame(:throttle(rng.below(2000)), :bidirectional)
+    } else {
+      u32(rng.below(1 << pulse_code.frame_bits))
+    })
   }))
 
   var words = List.filled(builder.word_count(), u32(0))
@@ -104,4 +108,5 @@ fn main() {
   time_building("build 4 motors", 4, code)
   time_building("build 24 bits", 8, PulseCode { ..code, frame_bits: 24 })
   time_building("build a gap of 50 us", 8, PulseCode { ..code, gap_ns: 50_000 })
+  time_building("build 32 motors with a gap of 50 us", 32, PulseCode { ..code, gap_ns: 50_000 })
 }

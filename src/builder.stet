@@ -9,6 +9,7 @@
 
 part proofs/builder
 
+import ./checksum { Link, fails_check }
 import ./pins { Pin, Pins }
 import ./plan { Plan }
 import ./timing { FrameBits, Level, PulseCode, Timer, Timing, TimingError }
@@ -24,12 +25,18 @@ pub type Builder {
   pub readonly timing: Timing,
   frame_bits: FrameBits,
   idle: Level,
+  link: Link?,  // This is there if frames have to pass its check.
   plan: Plan?,
 }
+  claim @link is none or @frame_bits == 16
   claim if @plan is some(tables) { tables.largest_frame == (1 << @frame_bits) - 1 }
   claim if @plan is some(tables) { tables.is_for(@pins, @timing, @frame_bits) }
 
-pub type BuildError = wrong_frame_count | wrong_word_count | frame_too_wide(Size)
+pub type BuildError =
+  | wrong_frame_count
+  | wrong_word_count
+  | frame_too_wide(Size)
+  | wrong_checksum(Size)
 
 BuildError is Shown {
   fn text(self) -> Text {
@@ -37,6 +44,8 @@ BuildError is Shown {
       :wrong_frame_count => "there has to be one frame for each motor"
       :wrong_word_count => "the buffer's size has to be the builder's word_count()"
       :frame_too_wide(motor) => "motor {motor}'s frame doesn't fit in the pulse code's frame_bits"
+      :wrong_checksum(motor) =>
+        "motor {motor}'s frame has the wrong checksum for the pulse code's link"
     }
   }
 }
@@ -69,7 +78,15 @@ pub fn Builder.new(take pins: Pins, timer: Timer, code: PulseCode) -> Builder fa
 
   chosen = Timing.choose(timer, code)
   planned = Plan.of(pins, chosen, code.frame_bits)
-  Builder { pins, timing: chosen, frame_bits: code.frame_bits, idle: code.idle, plan: planned }
+  link = if code.frame_bits == checksum.frame_bits { code.dshot_link } else { none }
+  Builder {
+    pins,
+    timing: chosen,
+    frame_bits: code.frame_bits,
+    idle: code.idle,
+    link,
+    plan: planned,
+  }
 }
 
 // The number of words in a frame and its gap. The port is given one at each tick.
@@ -78,8 +95,7 @@ pub fn Builder.word_count(self) -> Size { @frame_bits * @timing.bit_ticks + @tim
 // Returns the words that send frames[m] to motor m. A pin with no motor stays at its level in
 // `levels`, whose bits at the motors' pins are ignored.
 pub fn Builder.build(self, frames: [u32], levels: u32) -> List<u32> fails BuildError {
-  claim fails
-    == (frames.size != @pins.motor_count() or frames.any(frame => frame >= 1 << @frame_bits))
+  claim fails == (frames.size != @pins.motor_count() or frames.any(frame => @refuses(frame)))
   claim if succeeds {
     result.size == @word_count() and @sends(frames, levels, result)
   }
@@ -97,7 +113,7 @@ pub fn Builder.build_into(self, frames: [u32], levels: u32, edit words: [u32]) f
   claim fails
     == (frames.size != @pins.motor_count()
       or words.size != @word_count()
-      or frames.any(frame => frame >= 1 << @frame_bits))
+      or frames.any(frame => @refuses(frame)))
 
   claim if fails BuildError(reason) { @refusal(frames, words.size) == reason }
 
@@ -117,7 +133,7 @@ pub fn Builder.build_into(self, frames: [u32], levels: u32, edit words: [u32]) f
   if @plan is some(tables)
       and frames.size >= plan.min_motors
       and plan.min_words <= words.size <= plan.max_words {
-    if tables.build(frames, @idle_word(levels), edit words) {
+    if tables.build(frames, @link, @idle_word(levels), edit words) {
       proof planned_words_pulse(self, tables, frames, @idle_word(levels), words)
       proof pulses_make_waveforms(self, frames, levels, words)
       return
@@ -132,7 +148,7 @@ pub fn Builder.build_into(self, frames: [u32], levels: u32, edit words: [u32]) f
 pub fn Builder.build_set_clear(self, frames: [u32]) -> List<u32> fails BuildError | PinTooHigh {
   claim fails
     == (frames.size != @pins.motor_count()
-      or frames.any(frame => frame >= 1 << @frame_bits)
+      or frames.any(frame => @refuses(frame))
       or @pins.by_motor.any(pin => pin > 15))
   claim if succeeds {
     result.size == @word_count() and @sets_and_clears(frames, result)
@@ -154,7 +170,7 @@ pub fn Builder.build_set_clear_into(self, frames: [u32], edit words: [u32])
   claim fails
     == (frames.size != @pins.motor_count()
       or words.size != @word_count()
-      or frames.any(frame => frame >= 1 << @frame_bits)
+      or frames.any(frame => @refuses(frame))
       or @pins.by_motor.any(pin => pin > 15))
 
   // The reasons that both forms have come first.
@@ -175,7 +191,7 @@ pub fn Builder.build_set_clear_into(self, frames: [u32], edit words: [u32])
       and @pins.by_motor.find_where(pin => pin >= set_clear_width) is some(motor) {
     // Whatever `build_into` refuses is refused here for the same reason.
     @check_counts(frames.size, words.size)
-    @check_widths(frames)
+    @check_frames(frames)
     fail PinTooHigh { motor, pin: @pins.by_motor[motor] }
   }
 
@@ -201,20 +217,36 @@ inline fn Builder.check_counts(self, frame_count: Size, word_count: Size) fails 
   if word_count != @word_count() { fail :wrong_word_count }
 }
 
-inline fn Builder.check_widths(self, frames: [u32]) fails BuildError {
+inline fn Builder.check_frames(self, frames: [u32]) fails BuildError {
+  // One pass with no branches is quicker than the two searches below.
+  if @link is some(link) {
+    var flaws = u32(0)
+    for at, frame in frames {
+      invariant (flaws != 0) == frames[..at].any(earlier => @refuses(earlier))
+
+      flaws |= (frame >> checksum.frame_bits) | u32(Int(checksum.is_wrong(frame, link)))
+    }
+
+    if flaws == 0 { return }
+  }
+
   largest = u32.max_value() >> (32 - @frame_bits)
   if frames.find_where(frame => frame > largest) is some(motor) { fail :frame_too_wide(motor) }
+  if @link is some(link)
+      and frames.find_where(frame => checksum.is_wrong(frame, link)) is some(motor) {
+    fail :wrong_checksum(motor)
+  }
 }
 
-// This is for any code, and also finds which frame is too wide.
+// This is for any code, and also finds which frame is refused.
 simd fn Builder.build_by_bits(self, frames: [u32], levels: u32, edit words: [u32])
     fails BuildError {
   require frames.size == @pins.by_motor.size, words.size == @word_count()
-  claim fails == frames.any(frame => frame >= 1 << @frame_bits)
+  claim fails == frames.any(frame => @refuses(frame))
   claim if fails { words == old words }
   claim if succeeds { @has_pulses(frames, @idle_word(levels), words) }
 
-  @check_widths(frames)
+  @check_frames(frames)
 
   planes = @transpose(frames)
   @expand(planes[..@frame_bits], @idle_word(levels), edit words)
@@ -311,14 +343,24 @@ inline fn Builder.expand(self, planes: [u32], idle_word: u32, edit words: [u32])
 }
 
 pub spec fn Builder.is_for(self, code: PulseCode) -> Bool {
-  @frame_bits == code.frame_bits and @idle == code.idle
+  @frame_bits == code.frame_bits
+    and @idle == code.idle
+    and @link == if code.frame_bits == 16 { code.dshot_link } else { none }
+}
+
+spec fn Builder.refuses(self, frame: u32) -> Bool {
+  frame >= 1 << @frame_bits or fails_check(frame, @link)
 }
 
 // Why a call is refused in either form, if it is.
 spec fn Builder.refusal(self, frames: [u32], word_count: Int) -> BuildError? {
   if frames.size != @pins.by_motor.size { return :wrong_frame_count }
   if word_count != @word_count() { return :wrong_word_count }
-  :frame_too_wide(try frames.find_where(frame => frame >= 1 << @frame_bits))
+  if frames.find_where(frame => frame >= 1 << @frame_bits) is some(motor) {
+    return :frame_too_wide(motor)
+  }
+
+  :wrong_checksum(try frames.find_where(frame => fails_check(frame, @link)))
 }
 
 // True if each motor's pin has its frame's waveform, and each other pin has its level.

@@ -6,6 +6,7 @@
 
 part proofs/plan
 
+import ./checksum { Link, fails_check }
 import ./pins { Pin, Pins, port_width }
 import ./timing { FrameBits, Timing }
 
@@ -71,26 +72,34 @@ fn half_row(motor_count: Size) -> Int {
   if motor_count < 8 { 4 } else if motor_count <= 16 { 8 } else { 16 }
 }
 
-// Returns false, and leaves the words alone, if a frame is too wide.
-pub inline fn Plan.build(self, frames: [u32], idle_word: u32, edit words: [u32]) -> Bool {
+// Returns false, and leaves the words alone, if a frame is too wide or fails the link's check.
+pub inline fn Plan.build(
+  self,
+  frames: [u32],
+  link: Link?,
+  idle_word: u32,
+  edit words: [u32],
+) -> Bool {
   require min_motors <= frames.size <= port_width, min_words <= words.size <= max_words
   claim if result { @has_built(frames, idle_word, words) }
 
   match half_row(frames.size) {
-    4 => @build_from_halves<4>(frames, idle_word, edit words)
-    8 => @build_from_halves<8>(frames, idle_word, edit words)
-    else => @build_from_halves<16>(frames, idle_word, edit words)
+    4 => @build_from_halves<4>(frames, link, idle_word, edit words)
+    8 => @build_from_halves<8>(frames, link, idle_word, edit words)
+    else => @build_from_halves<16>(frames, link, idle_word, edit words)
   }
 }
 
 simd fn Plan.build_from_halves<half>(
   self,
   frames: [u32],
+  link: Link?,
   idle_word: u32,
   edit words: [u32],
 ) -> Bool {
   require half <= frames.size <= 2 * half, min_words <= words.size <= max_words
   claim if result { frames.all(frame => frame <= @largest_frame) }
+  claim if result { not frames.any(frame => fails_check(frame, link)) }
   claim result or words == old words
   claim if result and half == half_row(frames.size) { @has_built(frames, idle_word, words) }
 
@@ -102,10 +111,23 @@ simd fn Plan.build_from_halves<half>(
   }
 
   if wide_lanes != 0 { return false }
+  if link is some(checked) and has_wrong_checksum(row, checked) { return false }
 
   choices = @words_to_choose(@transpose(row), idle_word)
   @look_up(choices, edit words)
   true
+}
+
+inline fn has_wrong_checksum<n>(row: [u32; n], link: Link) -> Bool {
+  require n <= 32
+  claim result == any k in 0..n { checksum.is_wrong(row[k], link) }
+
+  var wrong_lanes = u32(0)
+  for k in 0..n {
+    wrong_lanes |= if checksum.is_wrong(row[k], link) { u32(1) << k } else { 0 }
+  }
+
+  wrong_lanes != 0
 }
 
 inline fn Plan.words_to_choose(self, planes: [u32; plane_count], idle_word: u32) -> [u32; 32] {

@@ -3,6 +3,8 @@
 // Lengths are compared in nanocycles, which are billionths of a clock cycle. Both a tick and a
 // nanosecond are a whole number of those, so no comparison is rounded.
 
+import ./checksum { Link }
+
 const nanocycles_per_cycle = 1_000_000_000
 
 // With these ranges, any length in nanocycles fits in an Int.
@@ -29,6 +31,10 @@ pub data PulseCode {
   frame_bits: FrameBits,
   gap_ns: Nanoseconds = 0,  // The least time for which the line is idle after the last bit.
   idle: Level = :low,
+
+  // A builder refuses a frame whose checksum is wrong for this link. That's only if the frames have
+  // DShot's 16 bits, since no others have its checksum.
+  dshot_link: Link? = none,
 }
 
 // A pulse code's lengths, in ticks of a timer that's set to this divider.

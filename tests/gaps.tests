@@ -53,7 +53,7 @@ test "at any rate, a line idles for over a bit between frames, and never inside 
   clock_hz = 60_000_000 + rng.below([100, 500, 4200][rng.below(3)] * 1_000_000)
   code = dshot.pulse_code(rate, link)
   builder = Builder(Pins([0]), Timer { clock_hz, max_divider: [1, 16, 65_536][rng.below(3)] }, code)
-  (between, inside) = idle_ticks(builder, code, u32(rng.below(1 << 16)))
+  (between, inside) = idle_ticks(builder, code, plain.frame_for(rng.below(1 << 12), link))
   expect inside < builder.timing.bit_ticks < between
   expect between * builder.timing.divider * rate.bit_hz > clock_hz
 }

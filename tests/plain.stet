@@ -1,7 +1,7 @@
 // Slow and obvious versions, which handle one motor at a time and share no code with the package.
 // The tests and the benchmark compare the package with them.
 
-import motor_pulses { ExtendedTelemetry, Fault, PulseCode, Reply, Timing }
+import motor_pulses { ExtendedTelemetry, Fault, Link, PulseCode, Reply, Timing }
 
 // Returns one motor's line at each tick, with true for high.
 pub fn encode(frame: u32, code: PulseCode, timing: Timing) -> List<Bool> {
@@ -15,6 +15,12 @@ pub fn encode(frame: u32, code: PulseCode, timing: Timing) -> List<Bool> {
 
   line.grow_by(timing.gap_ticks, idle)
   line
+}
+
+// Adds a link's checksum to a DShot frame's first 12 bits.
+pub fn frame_for(payload: Int, link: Link) -> u32 {
+  sum = (payload / 256) ^ (payload / 16 % 16) ^ (payload % 16)
+  u32(16 * payload + if link == :one_way { sum } else { 15 - sum })
 }
 
 pub fn line_at(words: [u32], pin: Int) -> List<Bool> { words.map(word => (word >> pin) & 1 == 1) }

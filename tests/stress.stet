@@ -11,6 +11,7 @@ fn main() -> u8 {
       and trials.builds_as_plain(edit rng)
       and trials.reads_as_plain_at_any_rate(edit rng)
       and trials.builds_any_code_as_plain(edit rng)
+      and trials.builds_for_a_link_as_plain(edit rng)
 
     if not agrees {
       Console.print("the package differs from the plain versions with seed {seed}")

@@ -1,7 +1,7 @@
 // Random trials that compare the package with the plain versions. The tests run a few of each.
 
 import motor_pulses {
-  BuildError, Builder, ExtendedTelemetry, PinTooHigh, Pins, PulseCode, Reader, Timer,
+  BuildError, Builder, ExtendedTelemetry, Link, PinTooHigh, Pins, PulseCode, Reader, Timer,
 }
 import random
 import ./plain
@@ -54,7 +54,24 @@ pub fn builds_any_code_as_plain(edit rng: random.Rng) -> Bool {
   sends_as_plain(code, edit rng) and sets_and_clears_as_plain(code, edit rng)
 }
 
-// Now and then a frame is too wide.
+// Builds DShot's frames, in lists that are short enough for a plan or just too long.
+pub fn builds_for_a_link_as_plain(edit rng: random.Rng) -> Bool {
+  code = PulseCode {
+    bit_ns: 4,
+    zero_ns: 1,
+    one_ns: 2 + rng.below(2),
+    bit_tolerance_ns: 0,
+    pulse_tolerance_ns: 0,
+    frame_bits: 16,
+    gap_ns: rng.below(130),
+    idle: if rng.below(2) == 0 { :low } else { :high },
+    dshot_link: Link.all[rng.below(2)],
+  }
+
+  sends_as_plain(code, edit rng) and sets_and_clears_as_plain(code, edit rng)
+}
+
+// Now and then a frame is too wide. With a link, a few more have any checksum at all.
 fn random_frames(pins: Pins, code: PulseCode, edit rng: random.Rng) -> List<u32> {
   pins.by_motor.map(_ => {
     wide_bit = if code.frame_bits < 32 and rng.below(100) == 0 {
@@ -63,8 +80,22 @@ fn random_frames(pins: Pins, code: PulseCode, edit rng: random.Rng) -> List<u32>
       0
     }
 
-    u32(wide_bit + rng.below(1 << code.frame_bits))
+    if code.dshot_link is some(link) and rng.below(20) > 0 {
+      u32(wide_bit) + plain.frame_for(rng.below(1 << 12), link)
+    } else {
+      u32(wide_bit + rng.below(1 << code.frame_bits))
+    }
   })
+}
+
+// Why these frames should be refused, if they should.
+fn refusal_of(frames: [u32], code: PulseCode) -> BuildError? {
+  if frames.find_where(frame => frame >= 1 << code.frame_bits) is some(motor) {
+    return :frame_too_wide(motor)
+  }
+
+  link = try code.dshot_link
+  :wrong_checksum(try frames.find_where(frame => frame != plain.frame_for(frame / 16, link)))
 }
 
 // A tick is a nanosecond, and the buffer starts with junk.
@@ -75,16 +106,14 @@ fn sends_as_plain(code: PulseCode, edit rng: random.Rng) -> Bool {
   levels = u32(rng.below(1 << 32))
   junk = noise(builder.word_count(), edit rng)
   var words = copy junk, expected = List.filled(junk.size, levels)
-  too_wide = frames.find_where(frame => frame >= 1 << code.frame_bits)
-  builder.build_into(frames, levels, edit words) catch e {
-    return e is :frame_too_wide(motor) and too_wide == motor and words == junk
-  }
+  refusal = refusal_of(frames, code)
+  builder.build_into(frames, levels, edit words) catch e { return refusal == e and words == junk }
 
   for motor, pin in pins.by_motor {
     plain.put_line(edit expected, pin, plain.encode(frames[motor], code, builder.timing))
   }
 
-  too_wide is none and words == expected
+  refusal is none and words == expected
 }
 
 // The same for set-and-clear words. Now and then a motor's pin is too high for them.
@@ -95,16 +124,16 @@ fn sets_and_clears_as_plain(code: PulseCode, edit rng: random.Rng) -> Bool {
   frames = random_frames(pins, code, edit rng)
   junk = noise(builder.word_count(), edit rng)
   var words = copy junk, expected = List.filled(junk.size, u32(0))
-  too_wide = frames.find_where(frame => frame >= 1 << code.frame_bits)
+  refusal = refusal_of(frames, code)
   too_high = pins.by_motor.find_where(pin => pin > 15)
   builder.build_set_clear_into(frames, edit words) catch e {
     return words == junk and match e {
-      BuildError(reason) => reason is :frame_too_wide(motor) and too_wide == motor
-      PinTooHigh(high) => too_wide is none and too_high == high.motor
+      BuildError(reason) => refusal == reason
+      PinTooHigh(high) => refusal is none and too_high == high.motor
     }
   }
 
-  if too_wide is not none or too_high is not none { return false }
+  if refusal is not none or too_high is not none { return false }
   for motor, pin in pins.by_motor {
     plain.put_set_clear_line(edit expected, pin, plain.encode(frames[motor], code, builder.timing))
   }
