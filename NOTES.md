@@ -4,10 +4,6 @@
 - **Is it still a DShot code if I change its `frame_bits` or its `idle`?** Only frames of 16 bits have
   DShot's checksum, so with any other size it counts as a code of my own, and nothing is checked. With
   another idle level, as for an inverting buffer, it keeps the link that I gave `dshot.pulse_code`.
-- **What about a motor on pins 16 to 31, in the set-and-clear form?** That word only has bits for pins 0
-  to 15, so such a motor's bit would clear another pin. The call is refused, and names the first such
-  motor, unless one of the port form's refusals applies too. The same builder still gives port words.
-  If your controller has a second register for those pins, make a second builder that numbers them from 0.
 
 ## Rules that must always hold
 1. Each motor's pin carries exactly the waveform that a plain single-motor encoder would produce for
@@ -34,6 +30,9 @@
 15. No sensor's answer rests on a reading that's older than its motor's limit.
 16. In README.md's control loop, samples count in one turn only, so a motor is lost if they stop.
 17. A builder with a DShot code never sends a frame that fails its link's check.
+18. The set-and-clear form refuses a motor on pins 16 to 31, whose bit would clear another pin. It names
+    the first such motor, unless one of the port form's refusals applies too. The same builder still gives
+    port words.
 
 ## Other rules that a user would notice
 - A port has up to 32 pins. A narrower one uses a word's low bits, and motors on a second port need a

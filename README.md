@@ -166,7 +166,8 @@ Switch the valve through that register as well. Reading the port and writing it 
 that a motor's pin made in between.
 
 What `build` or `build_into` refuses is refused here with the same `BuildError`. Otherwise, if a motor is
-above pin 15, the call fails with `PinTooHigh`, which has the first such `motor` and its `pin`.
+above pin 15, the call fails with `PinTooHigh`, which has the first such `motor` and its `pin`. If your
+controller has a second register for pins 16 to 31, make a second builder that numbers them from 0.
 
 ## Following each motor
 Update a tracker each turn, with the reader's replies and the time in whole microseconds from 0, on a
