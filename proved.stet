@@ -267,9 +267,6 @@ pub proof fn the_first_examples_reader_bears_194_ns(
 
   claim reader.read(samples)[motor] == reply.decode(sent, telemetry)
 
-  prove reader.divider == 74
-  prove runs_of(reader) == [2, 5, 8, 11]
-
   sender.a_carried_reply_is_read(
     samples,
     pins.by_motor[motor],

@@ -27,7 +27,6 @@ pub proof fn a_carried_reply_is_read(
   line.an_ended_line_stays(samples, pin, runs, last, samples.size)
   spec heard = line.progress(samples, pin, runs, samples.size)
   prove line.is_high(samples, pin, 0)
-  prove heard.count == reply_digits and not heard.is_garbled
   prove heard.digits == digits
   reply.digits_are_decoded(digits >> 1, telemetry)
 }
