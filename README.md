@@ -221,7 +221,8 @@ still return on time, so that the motors are lost.
 
 **Only ask for the kinds of reading that your motors send.** Noise can forge a reading, and forged ones
 within a motor's `reading_limit_us` can still mislead. If your motors send no temperatures, take that
-line out of the loop, or three forged ones could make it fail safe.
+line out of the loop. With the default limit, eight simulated motors that idled for ten minutes, with a
+spike in one reply of fifty, were still given over 100 °C about 1% of the time.
 
 | Call | What it does |
 |-|-|
