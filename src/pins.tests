@@ -14,3 +14,13 @@ test "a pin has to be on the port, and have one motor" {
   expect Pins.new([-1]) fails :no_such_pin(-1)
   expect Pins.new([3, 5, 3]) fails :shared_pin(3)
 }
+
+test "the first pin that's at fault is named" {
+  expect message_for([3, 3, 32]) == "pin 3 is given to two motors"
+  expect message_for([32, 3, 3]) == "a port has pins 0 to 31, so there's no pin 32"
+}
+
+fn message_for(numbers: [Int]) -> Text {
+  _ = Pins.new(numbers) catch e { return "{e}" }
+  "accepted"
+}

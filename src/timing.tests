@@ -40,6 +40,13 @@ test "a length is rounded to its nearest tick, even if fewer would be within tol
   expect ticks(timer, PulseCode { ..loose, zero_ns: 304, one_ns: 705 }) == [1, 30, 71, 100, 0]
 }
 
+test "of two dividers with the same ticks, the one with the nearer bit wins, and then the larger" {
+  timer = Timer { clock_hz: 1_000_000_000, max_divider: 65_536 }
+  loose = PulseCode { ..code, bit_tolerance_ns: 6, pulse_tolerance_ns: 10 }
+  expect ticks(timer, PulseCode { ..loose, bit_ns: 1004 }) == [100, 3, 7, 10, 0]
+  expect ticks(timer, PulseCode { ..loose, bit_ns: 1005 }) == [101, 3, 7, 10, 0]
+}
+
 test "the gap is rounded up" {
   timer = Timer { clock_hz: 10_000_000 }
   expect ticks(timer, PulseCode { ..code, gap_ns: 200 })[4] == 2

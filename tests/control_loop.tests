@@ -81,6 +81,14 @@ test "a motor is lost if its samples stop being written" {
   expect tracker.motors[0].health() == Health { faults: 21, doubted: 2, updates: 24 }
 }
 
+test "the loop fails safe at a third temperature of over 100, and not at 100" {
+  (degrees, last_count) = each((101, 1), (100, 0))
+  sent = capture_of([512 + degrees], 70.0)  // An exponent of 1 means a temperature.
+  turns = flight(Reader(Pins([0]), timer, bit_hz), List.filled(3, sent))
+  expect turns.map(turn => turn.fail_safe_count) == [0, 0, last_count]
+  expect turns.all(turn => turn.steered.is_empty())
+}
+
 // A turn's capture is whole, missing or stops anywhere. Its speeds are near the last turn's, or the
 // same, so that a tracker would trust them.
 test "a turn's replies come from its own samples, and the loop steers by nothing older than it says" (

@@ -163,6 +163,21 @@ test "at six or more samples a bit, one wrong sample garbles a reply or changes 
   }
 }
 
+test "only a line's first reply is read, even if its checksum is wrong" {
+  reader = Reader(Pins([0]), Timer { clock_hz: 168_000_000, max_divider: 65_536 }, bit_hz)
+  checksum_error = each(0, 1)
+  first_word = plain.reply_word(plain.payload_for(2000)) ^ checksum_error
+  first = plain.sample(plain.reply_levels(first_word), 10.0, 224.0 / 74.0, 200)
+  second_word = plain.reply_word(plain.payload_for(1000))
+  second = plain.sample(plain.reply_levels(second_word), 110.0, 224.0 / 74.0, 200)
+  reply = reader.read(List.filled_by(200, t => u32(Int(first[t] and second[t]))))[0]
+  if checksum_error == 0 {
+    expect reply is :speed(speed) and speed.rpm(pole_pairs: 7) == 4286
+  } else {
+    expect reply == :fault(:bad_checksum)
+  }
+}
+
 test "a line that never moves has no reply" {
   expect read_one([]) == :fault(:silent)
   expect read_one(List.filled(each(1, 32, 150), true)) == :fault(:silent)

@@ -1,6 +1,6 @@
 // Replies at DShot600's rate, from motors with 7 pole pairs and extended telemetry on or off.
 
-import motor_pulses { ExtendedTelemetry, Pins, Reader, Reply, Sensor, Timer }
+import motor_pulses { ExtendedTelemetry, Pins, Reader, Reply, Sensor, SensorKind, Timer }
 import ./plain
 
 const timer = Timer { clock_hz: 168_000_000, max_divider: 65_536 }
@@ -51,6 +51,11 @@ test "a mantissa of 0 is a fault with extended telemetry off, and can be a readi
   expect replies_to(Reader(Pins([0]), timer, bit_hz, :off), [word(0, 3)]) == [:fault(:zero_period)]
   expect replies_to(Reader(Pins([0]), timer, bit_hz, :on), [word(0, 3)])
     == [:sensor(Sensor { kind: :current, value: 0 })]
+}
+
+test "with extended telemetry on, exponents 4 to 6 are the two debug kinds and stress" {
+  expect replies_to(Reader(Pins([0, 1, 2]), timer, bit_hz), [word(7, 4), word(7, 5), word(7, 6)])
+    == [SensorKind.debug1, :debug2, :stress].map(kind => Reply.sensor(Sensor { kind, value: 7 }))
 }
 
 test "a wrong checksum is a fault with extended telemetry on or off" {

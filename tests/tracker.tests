@@ -233,6 +233,23 @@ test "each motor has its own settings, and a refused update changes nothing" {
   expect tracker.motors.map(motor => motor.health().updates) == [3, 3]
 }
 
+test "one tracker takes the replies of two readers, with extended telemetry on and off" {
+  timer = Timer { clock_hz: 168_000_000, max_divider: 65_536 }
+  on = Reader(Pins([0]), timer, 750_000, extended_telemetry: :on)
+  off = Reader(Pins([1]), timer, 750_000, extended_telemetry: :off)
+  var samples = List.filled(150, u32(0))
+  line = plain.sample(plain.reply_levels(plain.reply_word(512 * 2 + 250)), 70.0, 224.0 / 74.0, 150)
+  for pin in 0..2 { plain.put_line(edit samples, pin, line) }
+
+  var tracker = Tracker([usual, usual])
+  for now_us in [0, 250, 500] { tracker.update(on.read(samples) + off.read(samples), now_us) }
+  expect tracker.motors.map(motor => motor.speed()) == [:unknown, trusted(8571, 0)]
+  expect tracker.motors[0].voltage_mv() == Measurement { value: 62_500, age_us: 500 }
+  expect tracker.motors[1].voltage_mv() is none
+  expect tracker.motors[0].health() == Health { faults: 0, doubted: 0, updates: 3 }
+  expect tracker.motors[1].health() == Health { faults: 0, doubted: 2, updates: 3 }
+}
+
 test "a tracker of no motors still checks the count and the time" {
   var tracker = Tracker([])
   expect tracker.update([silence], 0) fails :wrong_reply_count
