@@ -5,13 +5,16 @@
 // All of the motors' pins pulse until a zero's pulse ends, and those in the plane until a one's
 // does. A `Plan` does both from tables, for the sizes that most codes have.
 //
-// The words for a set-and-clear register are made from those port words.
+// The words for a set-and-clear register are made from those port words. `check_call` lists the
+// reasons for which both forms refuse a call, in their order.
 
 part proofs/builder
 
-import ./checksum { Link, fails_check }
+import hint
+import ./checksum { fails_check }
+import ./frame_check { FrameCheck }
 import ./pins { Pin, Pins }
-import ./plan { Plan }
+import ./plan { Plan, suits_a_plan }
 import ./timing { FrameBits, Level, PulseCode, Timer, Timing, TimingError }
 
 const planes_per_row = 16
@@ -25,11 +28,14 @@ pub type Builder {
   pub readonly timing: Timing,
   frame_bits: FrameBits,
   idle: Level,
-  link: Link?,  // This is there if frames have to pass its check.
-  plan: Plan?,
+  frame_check: FrameCheck,
+  plan: Plan?,  // This is there if the sizes suit a plan, which is the quicker way to build.
 }
-  claim @link is none or @frame_bits == 16
-  claim if @plan is some(tables) { tables.largest_frame == (1 << @frame_bits) - 1 }
+  // With this, a call needn't test the sizes again before it uses the plan.
+  where plan is none
+    or suits_a_plan(pins.by_motor.size, frame_bits * timing.bit_ticks + timing.gap_ticks)
+  claim @frame_check.largest == (1 << @frame_bits) - 1
+  claim @frame_check.link is none or @frame_bits == 16
   claim if @plan is some(tables) { tables.is_for(@pins, @timing, @frame_bits) }
 
 pub type BuildError =
@@ -78,13 +84,12 @@ pub fn Builder.new(take pins: Pins, timer: Timer, code: PulseCode) -> Builder fa
 
   chosen = Timing.choose(timer, code)
   planned = Plan.of(pins, chosen, code.frame_bits)
-  link = if code.frame_bits == checksum.frame_bits { code.dshot_link } else { none }
   Builder {
     pins,
     timing: chosen,
     frame_bits: code.frame_bits,
     idle: code.idle,
-    link,
+    frame_check: FrameCheck(code),
     plan: planned,
   }
 }
@@ -128,19 +133,9 @@ pub fn Builder.build_into(self, frames: [u32], levels: u32, edit words: [u32]) f
   claim if succeeds { words.all(word => (word ^ levels) & ~@pins.mask == 0) }
   claim if succeeds { words.last() == @idle_word(levels) }
 
-  @check_counts(frames.size, words.size)
-
-  if @plan is some(tables)
-      and frames.size >= plan.min_motors
-      and plan.min_words <= words.size <= plan.max_words {
-    if tables.build(frames, @link, @idle_word(levels), edit words) {
-      proof planned_words_pulse(self, tables, frames, @idle_word(levels), words)
-      proof pulses_make_waveforms(self, frames, levels, words)
-      return
-    }
-  }
-
-  @build_by_bits(frames, levels, edit words)
+  // A call that isn't built always fails `check_call`, which is only asked in order to learn why.
+  if not @try_to_build(frames, @idle_word(levels), edit words) { @check_call(frames, words.size) }
+  proof pulses_make_waveforms(self, frames, levels, words)
 }
 
 // Like `build`, but for a set-and-clear register. Each word sets or clears every motor's pin, and
@@ -189,9 +184,7 @@ pub fn Builder.build_set_clear_into(self, frames: [u32], edit words: [u32])
   // Testing the mask saves a search on each turn.
   if @pins.mask >= 1 << set_clear_width
       and @pins.by_motor.find_where(pin => pin >= set_clear_width) is some(motor) {
-    // Whatever `build_into` refuses is refused here for the same reason.
-    @check_counts(frames.size, words.size)
-    @check_frames(frames)
+    @check_call(frames, words.size)  // Any of these reasons comes first.
     fail PinTooHigh { motor, pin: @pins.by_motor[motor] }
   }
 
@@ -212,45 +205,51 @@ simd fn add_clear_bits(pin_mask: u32, edit words: [u32]) {
   for edit word in words { word |= (pin_mask & ~word) << set_clear_width }
 }
 
-inline fn Builder.check_counts(self, frame_count: Size, word_count: Size) fails BuildError {
-  if frame_count != @pins.motor_count() { fail :wrong_frame_count }
+// Fails with the first reason that there is to refuse a call, in either form. Every BuildError
+// comes from here.
+fn Builder.check_call(self, frames: [u32], word_count: Size) fails BuildError {
+  claim succeeds == (@refusal(frames, word_count) is none)
+  claim if fails BuildError(reason) { @refusal(frames, word_count) == reason }
+
+  hint.no_inline()  // Only a refused call gets here.
+  if frames.size != @pins.motor_count() { fail :wrong_frame_count }
   if word_count != @word_count() { fail :wrong_word_count }
-}
-
-inline fn Builder.check_frames(self, frames: [u32]) fails BuildError {
-  // One pass with no branches is quicker than the two searches below.
-  if @link is some(link) {
-    var flaws = u32(0)
-    for at, frame in frames {
-      invariant (flaws != 0) == frames[..at].any(earlier => @refuses(earlier))
-
-      flaws |= (frame >> checksum.frame_bits) | u32(Int(checksum.is_wrong(frame, link)))
-    }
-
-    if flaws == 0 { return }
+  if frames.find_where(frame => @frame_check.is_too_wide(frame)) is some(motor) {
+    fail :frame_too_wide(motor)
   }
 
-  largest = u32.max_value() >> (32 - @frame_bits)
-  if frames.find_where(frame => frame > largest) is some(motor) { fail :frame_too_wide(motor) }
-  if @link is some(link)
-      and frames.find_where(frame => checksum.is_wrong(frame, link)) is some(motor) {
+  if frames.find_where(frame => @frame_check.has_wrong_checksum(frame)) is some(motor) {
     fail :wrong_checksum(motor)
   }
 }
 
-// This is for any code, and also finds which frame is refused.
-simd fn Builder.build_by_bits(self, frames: [u32], levels: u32, edit words: [u32])
-    fails BuildError {
-  require frames.size == @pins.by_motor.size, words.size == @word_count()
-  claim fails == frames.any(frame => @refuses(frame))
-  claim if fails { words == old words }
-  claim if succeeds { @has_pulses(frames, @idle_word(levels), words) }
+// Returns false, and leaves the words alone, if the call has to be refused.
+//
+// It doesn't ask `check_call`, whose searches would slow every good call. With no reason to name,
+// each way of building can test all of the frames at once, in its own vector code.
+inline fn Builder.try_to_build(self, frames: [u32], idle_word: u32, edit words: [u32]) -> Bool {
+  claim result == (@refusal(frames, words.size) is none)
+  claim if result { @has_pulses(frames, idle_word, words) } else { words == old words }
 
-  @check_frames(frames)
+  if frames.size != @pins.motor_count() or words.size != @word_count() { return false }
+  tables = @plan else return @build_by_bits(frames, idle_word, edit words)
+  if not tables.build(frames, @frame_check, idle_word, edit words) { return false }
+  proof planned_words_pulse(self, tables, frames, idle_word, words)
+  true
+}
+
+// This is for any code. Returns false, and leaves the words alone, if a frame is refused.
+simd fn Builder.build_by_bits(self, frames: [u32], idle_word: u32, edit words: [u32]) -> Bool {
+  require frames.size == @pins.by_motor.size, words.size == @word_count()
+  claim result == not frames.any(frame => @refuses(frame))
+  claim if result { @has_pulses(frames, idle_word, words) } else { words == old words }
+
+  if not @frame_check.accepts_all(frames) { return false }
 
   planes = @transpose(frames)
-  @expand(planes[..@frame_bits], @idle_word(levels), edit words)
-  proof expanded_words_pulse(self, planes[..@frame_bits], frames, @idle_word(levels), words)
+  @expand(planes[..@frame_bits], idle_word, edit words)
+  proof expanded_words_pulse(self, planes[..@frame_bits], frames, idle_word, words)
+  true
 }
 
 fn Builder.idle_word(self, levels: u32) -> u32 {
@@ -345,11 +344,11 @@ inline fn Builder.expand(self, planes: [u32], idle_word: u32, edit words: [u32])
 pub spec fn Builder.is_for(self, code: PulseCode) -> Bool {
   @frame_bits == code.frame_bits
     and @idle == code.idle
-    and @link == if code.frame_bits == 16 { code.dshot_link } else { none }
+    and @frame_check.link == if code.frame_bits == 16 { code.dshot_link } else { none }
 }
 
 spec fn Builder.refuses(self, frame: u32) -> Bool {
-  frame >= 1 << @frame_bits or fails_check(frame, @link)
+  frame >= 1 << @frame_bits or fails_check(frame, @frame_check.link)
 }
 
 // Why a call is refused in either form, if it is.
@@ -360,7 +359,7 @@ spec fn Builder.refusal(self, frames: [u32], word_count: Int) -> BuildError? {
     return :frame_too_wide(motor)
   }
 
-  :wrong_checksum(try frames.find_where(frame => fails_check(frame, @link)))
+  :wrong_checksum(try frames.find_where(frame => fails_check(frame, @frame_check.link)))
 }
 
 // True if each motor's pin has its frame's waveform, and each other pin has its level.

@@ -6,14 +6,14 @@
 
 part proofs/plan
 
-import ./checksum { Link, fails_check }
+import ./frame_check { FrameCheck }
 import ./pins { Pin, Pins, port_width }
 import ./timing { FrameBits, Timing }
 
 // A plan is for lists of these sizes, which DShot's are on any usual clock.
-pub const min_words = 16
-pub const max_words = 160
-pub const min_motors = 4
+const min_words = 16
+const max_words = 160
+const min_motors = 4
 
 const plane_count = 16
 
@@ -26,18 +26,18 @@ pub type Plan {
   frame_bytes: [u8; 2 * port_width],  // Where each pin's low byte is loaded, and then its high one.
   choices: [Choice; max_words],
   pin_mask: u32,
-  pub readonly largest_frame: u32,
 }
 
 // Returns none if the frames are too wide for a plan, or the list or the motors don't suit one.
 pub fn Plan.of(pins: Pins, timing: Timing, frame_bits: FrameBits) -> Plan? {
-  claim if result is some(plan) { plan.largest_frame == (1 << frame_bits) - 1 }
   claim if result is some(plan) { plan.is_for(pins, timing, frame_bits) }
+  claim result is none
+    or suits_a_plan(pins.by_motor.size, frame_bits * timing.bit_ticks + timing.gap_ticks)
 
   motor_count = pins.by_motor.size
   pulsed_ticks = frame_bits * timing.bit_ticks
-  if frame_bits > plane_count or motor_count < min_motors { return none }
-  if not (min_words <= pulsed_ticks + timing.gap_ticks <= max_words) { return none }
+  if frame_bits > plane_count { return none }
+  if not suits_a_plan(motor_count, pulsed_ticks + timing.gap_ticks) { return none }
 
   half = half_row(motor_count)
   var frame_bytes = [u8(0); 2 * port_width]
@@ -64,7 +64,11 @@ pub fn Plan.of(pins: Pins, timing: Timing, frame_bits: FrameBits) -> Plan? {
     }
   }
 
-  Plan { frame_bytes, choices, pin_mask: pins.mask, largest_frame: u32((1 << frame_bits) - 1) }
+  Plan { frame_bytes, choices, pin_mask: pins.mask }
+}
+
+pub fn suits_a_plan(motor_count: Size, word_count: Int) -> Bool {
+  min_motors <= motor_count <= port_width and min_words <= word_count <= max_words
 }
 
 // The frames are loaded as two halves of a row, the first few and the last few, which may overlap.
@@ -72,62 +76,46 @@ fn half_row(motor_count: Size) -> Int {
   if motor_count < 8 { 4 } else if motor_count <= 16 { 8 } else { 16 }
 }
 
-// Returns false, and leaves the words alone, if a frame is too wide or fails the link's check.
+// Returns false, and leaves the words alone, if a frame is refused. The frames are checked here
+// since that's quickest once they're in a row.
 pub inline fn Plan.build(
   self,
   frames: [u32],
-  link: Link?,
+  check: FrameCheck,
   idle_word: u32,
   edit words: [u32],
 ) -> Bool {
-  require min_motors <= frames.size <= port_width, min_words <= words.size <= max_words
-  claim if result { @has_built(frames, idle_word, words) }
+  require suits_a_plan(frames.size, words.size)
+  claim result == frames.all(frame => check.accepts(frame))
+  claim if result { @has_built(frames, idle_word, words) } else { words == old words }
 
   match half_row(frames.size) {
-    4 => @build_from_halves<4>(frames, link, idle_word, edit words)
-    8 => @build_from_halves<8>(frames, link, idle_word, edit words)
-    else => @build_from_halves<16>(frames, link, idle_word, edit words)
+    4 => @build_from_halves<4>(frames, check, idle_word, edit words)
+    8 => @build_from_halves<8>(frames, check, idle_word, edit words)
+    else => @build_from_halves<16>(frames, check, idle_word, edit words)
   }
 }
 
 simd fn Plan.build_from_halves<half>(
   self,
   frames: [u32],
-  link: Link?,
+  check: FrameCheck,
   idle_word: u32,
   edit words: [u32],
 ) -> Bool {
   require half <= frames.size <= 2 * half, min_words <= words.size <= max_words
-  claim if result { frames.all(frame => frame <= @largest_frame) }
-  claim if result { not frames.any(frame => fails_check(frame, link)) }
+  claim result == frames.all(frame => check.accepts(frame))
   claim result or words == old words
   claim if result and half == half_row(frames.size) { @has_built(frames, idle_word, words) }
 
-  var row = [u32(0); 2 * half], wide_lanes = u32(0)
+  var row = [u32(0); 2 * half]
   for k in 0..half { row[k] = frames[k] }
   for k in 0..half { row[half + k] = frames[frames.size - half + k] }
-  for k in 0..2 * half {
-    wide_lanes |= if row[k] > @largest_frame { u32(1) << k } else { 0 }
-  }
-
-  if wide_lanes != 0 { return false }
-  if link is some(checked) and has_wrong_checksum(row, checked) { return false }
+  if not check.accepts_row(row) { return false }
 
   choices = @words_to_choose(@transpose(row), idle_word)
   @look_up(choices, edit words)
   true
-}
-
-inline fn has_wrong_checksum<n>(row: [u32; n], link: Link) -> Bool {
-  require n <= 32
-  claim result == any k in 0..n { checksum.is_wrong(row[k], link) }
-
-  var wrong_lanes = u32(0)
-  for k in 0..n {
-    wrong_lanes |= if checksum.is_wrong(row[k], link) { u32(1) << k } else { 0 }
-  }
-
-  wrong_lanes != 0
 }
 
 inline fn Plan.words_to_choose(self, planes: [u32; plane_count], idle_word: u32) -> [u32; 32] {
