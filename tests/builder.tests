@@ -1,42 +1,22 @@
 import motor_pulses { Builder, FrameBits, Level, Pins, PulseCode, Timer }
 import random
-import ./plain
-import ./trials
+import ./trials { exact_code, exact_timer }
 
-const timer = Timer { clock_hz: 1_000_000_000 }  // A tick is a nanosecond.
-
-fn exact_code(zero_ns: Int, one_ns: Int, bit_ns: Int, frame_bits: FrameBits) -> PulseCode {
-  PulseCode { bit_ns, zero_ns, one_ns, bit_tolerance_ns: 0, pulse_tolerance_ns: 0, frame_bits }
-}
-
-// Checks all 32 pins, with random frames on random pins, in a buffer that starts with junk.
+// Checks all 32 pins, with random frames that fit, on this many random pins.
 fn check_every_pin(code: PulseCode, motor_count: Int, edit rng: random.Rng) {
-  var shuffled = List.filled_by(32, pin => pin)
-  rng.shuffle(edit shuffled)
-  pins = shuffled[..motor_count]
+  builder = Builder(trials.shuffled_pins(motor_count, edit rng), exact_timer, code)
   frames = List.filled_by(motor_count, _ => u32(rng.below(1 << code.frame_bits)))
   levels = u32(rng.below(1 << 32))
-
-  builder = Builder(Pins(pins), timer, code)
-  var words = List.filled(builder.word_count(), u32(rng.below(1 << 32)))
-  builder.build_into(frames, levels, edit words)
-  for pin in 0..32 {
-    expect plain.line_at(words, pin)
-      == if pins.find(pin) is some(motor) {
-        plain.encode(frames[motor], code, builder.timing)
-      } else {
-        List.filled(words.size, (levels >> pin) & 1 == 1)
-      }
-  }
+  expect trials.sends_as_plain(builder, code, frames, :port_words(levels), edit rng)
 }
 
 test "two motors, worked by hand" {
   code = PulseCode { ..exact_code(1, 2, 3, 2), gap_ns: 1 }
   frames: List<u32> = [0b10, 0b01]
-  expect Builder(Pins([2, 0]), timer, code).build(frames, 0b1001)
+  expect Builder(Pins([2, 0]), exact_timer, code).build(frames, 0b1001)
     == [0b1101, 0b1100, 0b1000, 0b1101, 0b1001, 0b1000, 0b1000]
 
-  expect Builder(Pins([2, 0]), timer, PulseCode { ..code, idle: :high }).build(frames, 0b1001)
+  expect Builder(Pins([2, 0]), exact_timer, PulseCode { ..code, idle: :high }).build(frames, 0b1001)
     == [0b1000, 0b1001, 0b1101, 0b1000, 0b1100, 0b1101, 0b1101]
 }
 
@@ -46,10 +26,7 @@ test "each pin has the plain encoder's waveform, or its given level" (
   idle: Level,
 ) {
   var rng = random.new(seed)
-  zero = 1 + rng.below(12)
-  one = zero + 1 + rng.below(12)
-  bit = one + 1 + rng.below(12)
-  code = PulseCode { ..exact_code(zero, one, bit, frame_bits), gap_ns: rng.below(12), idle }
+  code = PulseCode { ..trials.any_code(edit rng), frame_bits, idle }
   check_every_pin(code, rng.below(33), edit rng)
 }
 
@@ -78,14 +55,14 @@ test "a short list is the plain encoder's, or else the first frame that's too wi
   seed: u64,
 ) {
   var rng = random.new(seed)
-  expect trials.builds_as_plain(edit rng)
+  expect trials.builds_as_plain(trials.short_code(edit rng), edit rng)
 }
 
 test "with any code, the first frame that's too wide is named, or else the list is plain" (
   seed: u64,
 ) {
   var rng = random.new(seed)
-  expect trials.builds_any_code_as_plain(edit rng)
+  expect trials.builds_as_plain(trials.any_code(edit rng), edit rng)
 }
 
 test "every number of motors, in the shortest and longest lists that are planned and just beyond" {
@@ -97,7 +74,7 @@ test "every number of motors, in the shortest and longest lists that are planned
 }
 
 test "a call that's refused leaves the buffer alone" {
-  builder = Builder(Pins([0, 1]), timer, exact_code(1, 2, 3, 4))
+  builder = Builder(Pins([0, 1]), exact_timer, exact_code(1, 2, 3, 4))
   var words = List.filled(13, u32(7))
   expect builder.build_into([1], 0, edit words[..12]) fails :wrong_frame_count
   expect builder.build_into([1, 2, 3], 0, edit words[..12]) fails :wrong_frame_count

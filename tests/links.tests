@@ -3,7 +3,7 @@
 import motor_pulses { BuildError, Builder, PinTooHigh, Pins, PulseCode, Timer }
 import random
 import ../dshot { Link }
-import ./plain
+import ./plain { Form }
 import ./trials
 
 const timer = Timer { clock_hz: 168_000_000, max_divider: 65_536 }
@@ -28,16 +28,10 @@ fn check_refused(builder: Builder, frames: [u32], reason: BuildError) {
 }
 
 fn check_sent(code: PulseCode, frames: [u32]) {
-  builder = three_motors(code)
-  var port_words = List.filled(builder.word_count(), u32(0)), set_clear_words = copy port_words
-  for pin, frame in frames {
-    line = plain.encode(frame, code, builder.timing)
-    plain.put_line(edit port_words, pin, line)
-    plain.put_set_clear_line(edit set_clear_words, pin, line)
+  var rng = random.new(1)
+  for form in [Form.port_words(0), :set_clear] {
+    expect trials.sends_as_plain(three_motors(code), code, frames, form, edit rng)
   }
-
-  expect builder.build(frames, levels: 0) == port_words
-  expect builder.build_set_clear(frames) == set_clear_words
 }
 
 test "a stop that was made for a one-way link isn't sent on a bidirectional one" {
@@ -110,5 +104,5 @@ test "any one motor's wrong checksum is found, among any number of motors" {
 
 test "a link's list is the plain encoder's, or else the first frame at fault is named" (seed: u64) {
   var rng = random.new(seed)
-  expect trials.builds_for_a_link_as_plain(edit rng)
+  expect trials.builds_as_plain(trials.code_with_a_link(edit rng), edit rng)
 }

@@ -23,6 +23,31 @@ pub fn frame_for(payload: Int, link: Link) -> u32 {
   u32(16 * payload + if link == :one_way { sum } else { 15 - sum })
 }
 
+// A list's words are for the port, whose other pins have these levels, or for a set-and-clear
+// register.
+pub type Form = port_words(u32) | set_clear
+
+// Returns the list that sends frames[m] to the motor on pins[m].
+pub fn words_for(
+  pins: [Int],
+  frames: [u32],
+  code: PulseCode,
+  timing: Timing,
+  form: Form,
+) -> List<u32> {
+  levels = if form is :port_words(given) { given } else { 0 }
+  var words = List.filled(encode(0, code, timing).size, levels)
+  for motor, pin in pins {
+    line = encode(frames[motor], code, timing)
+    match form {
+      :port_words(_) => put_line(edit words, pin, line)
+      :set_clear => put_set_clear_line(edit words, pin, line)
+    }
+  }
+
+  words
+}
+
 pub fn line_at(words: [u32], pin: Int) -> List<Bool> { words.map(word => (word >> pin) & 1 == 1) }
 
 const symbols = [
@@ -104,7 +129,7 @@ pub fn put_line(edit words: [u32], pin: Int, line: [Bool]) {
 }
 
 // Has each word set the pin if its line is high, and clear it if it's low.
-pub fn put_set_clear_line(edit words: [u32], pin: Int, line: [Bool]) {
+fn put_set_clear_line(edit words: [u32], pin: Int, line: [Bool]) {
   require line.size == words.size, 0 <= pin < 16
 
   for t, is_high in line {

@@ -68,7 +68,7 @@ test "at three samples a bit, early, late, ragged and damaged replies are read a
   seed: u64,
 ) {
   var rng = random.new(seed)
-  expect trials.reads_as_plain(edit rng)
+  expect trials.reads_as_plain_near_three_samples(edit rng)
 }
 
 // Slow rising edges make each low run a sample long and each high run a sample short. Where that

@@ -7,11 +7,11 @@ fn main() -> u8 {
   trial_count = Env.args().first()?.to_int() else 20_000
   for seed in 0..trial_count {
     var rng = random.new(u64(seed))
-    agrees = trials.reads_as_plain(edit rng)
-      and trials.builds_as_plain(edit rng)
+    agrees = trials.reads_as_plain_near_three_samples(edit rng)
+      and trials.builds_as_plain(trials.short_code(edit rng), edit rng)
       and trials.reads_as_plain_at_any_rate(edit rng)
-      and trials.builds_any_code_as_plain(edit rng)
-      and trials.builds_for_a_link_as_plain(edit rng)
+      and trials.builds_as_plain(trials.any_code(edit rng), edit rng)
+      and trials.builds_as_plain(trials.code_with_a_link(edit rng), edit rng)
 
     if not agrees {
       Console.print("the package differs from the plain versions with seed {seed}")

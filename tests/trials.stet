@@ -1,74 +1,125 @@
 // Random trials that compare the package with the plain versions. The tests run a few of each.
 
 import motor_pulses {
-  BuildError, Builder, ExtendedTelemetry, Link, PinTooHigh, Pins, PulseCode, Reader, Timer,
+  BuildError, Builder, ExtendedTelemetry, FrameBits, Level, Link, PinTooHigh, Pins, PulseCode,
+  Reader, Timer,
 }
 import random
-import ./plain
+import ./plain { Form }
 
 const bit_hz = 750_000
 
+// Returns any number of the port's pins.
 pub fn random_pins(edit rng: random.Rng, port_width: Size = 32) -> Pins {
+  shuffled_pins(rng.below(port_width + 1), edit rng, port_width)
+}
+
+pub fn shuffled_pins(motor_count: Size, edit rng: random.Rng, port_width: Size = 32) -> Pins {
   var shuffled = List.filled_by(port_width, pin => pin)
   rng.shuffle(edit shuffled)
-  Pins(shuffled[..rng.below(port_width + 1)])
+  Pins(shuffled[..motor_count])
 }
 
 pub fn noise(size: Size, edit rng: random.Rng) -> List<u32> {
   List.filled_by(size, _ => u32(rng.below(1 << 32)))
 }
 
-// Builds a list of up to some 200 words.
-pub fn builds_as_plain(edit rng: random.Rng) -> Bool {
+// A tick is a nanosecond, so this timer hits an exact code's lengths.
+pub const exact_timer = Timer { clock_hz: 1_000_000_000 }
+
+pub fn exact_code(zero_ns: Int, one_ns: Int, bit_ns: Int, frame_bits: FrameBits) -> PulseCode {
+  PulseCode { bit_ns, zero_ns, one_ns, bit_tolerance_ns: 0, pulse_tolerance_ns: 0, frame_bits }
+}
+
+// Its lists have up to some 200 words, so many of them suit a plan.
+pub fn short_code(edit rng: random.Rng) -> PulseCode {
   zero_ns = 1 + rng.below(3)
   one_ns = zero_ns + 1 + rng.below(4)
-  code = PulseCode {
-    bit_ns: one_ns + 1 + rng.below(3),
-    zero_ns,
-    one_ns,
-    bit_tolerance_ns: 0,
-    pulse_tolerance_ns: 0,
-    frame_bits: [16, 1 + rng.below(18)][rng.below(2)],
-    gap_ns: rng.below(60),
-    idle: if rng.below(2) == 0 { :low } else { :high },
-  }
-
-  sends_as_plain(code, edit rng) and sets_and_clears_as_plain(code, edit rng)
+  bit_ns = one_ns + 1 + rng.below(3)
+  frame_bits = [16, 1 + rng.below(18)][rng.below(2)]
+  with_random_rest(exact_code(zero_ns, one_ns, bit_ns, frame_bits), gap_limit_ns: 60, edit rng)
 }
 
-// Builds frames of any size, with bits of up to 36 ticks.
-pub fn builds_any_code_as_plain(edit rng: random.Rng) -> Bool {
+// Its frames have any size, and its bits have up to 36 ticks.
+pub fn any_code(edit rng: random.Rng) -> PulseCode {
   zero_ns = 1 + rng.below(12)
   one_ns = zero_ns + 1 + rng.below(12)
-  code = PulseCode {
-    bit_ns: one_ns + 1 + rng.below(12),
-    zero_ns,
-    one_ns,
-    bit_tolerance_ns: 0,
-    pulse_tolerance_ns: 0,
-    frame_bits: 1 + rng.below(32),
-    gap_ns: rng.below(12),
-    idle: if rng.below(2) == 0 { :low } else { :high },
-  }
-
-  sends_as_plain(code, edit rng) and sets_and_clears_as_plain(code, edit rng)
+  bit_ns = one_ns + 1 + rng.below(12)
+  frame_bits = 1 + rng.below(32)
+  with_random_rest(exact_code(zero_ns, one_ns, bit_ns, frame_bits), gap_limit_ns: 12, edit rng)
 }
 
-// Builds DShot's frames, in lists that are short enough for a plan or just too long.
-pub fn builds_for_a_link_as_plain(edit rng: random.Rng) -> Bool {
-  code = PulseCode {
-    bit_ns: 4,
-    zero_ns: 1,
-    one_ns: 2 + rng.below(2),
-    bit_tolerance_ns: 0,
-    pulse_tolerance_ns: 0,
-    frame_bits: 16,
-    gap_ns: rng.below(130),
-    idle: if rng.below(2) == 0 { :low } else { :high },
-    dshot_link: Link.all[rng.below(2)],
+// It takes DShot's frames, in lists that are short enough for a plan or just too long.
+pub fn code_with_a_link(edit rng: random.Rng) -> PulseCode {
+  code = with_random_rest(exact_code(1, 2 + rng.below(2), 4, 16), gap_limit_ns: 130, edit rng)
+  PulseCode { ..code, dshot_link: Link.all[rng.below(2)] }
+}
+
+fn with_random_rest(code: PulseCode, gap_limit_ns: Int, edit rng: random.Rng) -> PulseCode {
+  PulseCode { ..code, gap_ns: rng.below(gap_limit_ns), idle: Level.all[rng.below(2)] }
+}
+
+// Sends random frames on random pins, in each form. True if each call gives the plain encoder's
+// list, or else is refused as it should be.
+pub fn builds_as_plain(code: PulseCode, edit rng: random.Rng) -> Bool {
+  forms: List<Form> = [:port_words(u32(rng.below(1 << 32))), :set_clear]
+  forms.all(form => {
+    // Now and then a motor's pin is too high for set-and-clear words.
+    port_width = if form is :set_clear { [16, 16, 17, 32][rng.below(4)] } else { 32 }
+    builder = Builder(random_pins(edit rng, port_width), exact_timer, code)
+    frames = random_frames(builder.pins, code, edit rng)
+    if refusal_of(builder.pins, frames, code, form) is some(refusal) {
+      refuses(builder, frames, form, refusal, edit rng)
+    } else {
+      sends_as_plain(builder, code, frames, form, edit rng)
+    }
+  })
+}
+
+// True if a new list, and a buffer that started with junk, both have the plain encoder's words.
+pub fn sends_as_plain(
+  builder: Builder,
+  code: PulseCode,
+  frames: [u32],
+  form: Form,
+  edit rng: random.Rng,
+) -> Bool {
+  var words = noise(builder.word_count(), edit rng)
+  fill(builder, frames, form, edit words)
+  new_list = match form {
+    :port_words(levels) => builder.build(frames, levels)
+    :set_clear => builder.build_set_clear(frames)
   }
 
-  sends_as_plain(code, edit rng) and sets_and_clears_as_plain(code, edit rng)
+  words == plain.words_for(builder.pins.by_motor, frames, code, builder.timing, form)
+    and new_list == words
+}
+
+// True if the call fails for this reason, and leaves a buffer's junk alone.
+fn refuses(
+  builder: Builder,
+  frames: [u32],
+  form: Form,
+  refusal: Refusal,
+  edit rng: random.Rng,
+) -> Bool {
+  junk = noise(builder.word_count(), edit rng)
+  var words = copy junk
+  fill(builder, frames, form, edit words) catch e {
+    return words == junk and match e {
+      BuildError(reason) => refusal == :build_error(reason)
+      PinTooHigh(high) => refusal == :pin_too_high(high.motor)
+    }
+  }
+
+  false
+}
+
+fn fill(builder: Builder, frames: [u32], form: Form, edit words: [u32]) {
+  match form {
+    :port_words(levels) => builder.build_into(frames, levels, edit words)
+    :set_clear => builder.build_set_clear_into(frames, edit words)
+  }
 }
 
 // Now and then a frame is too wide. With a link, a few more have any checksum at all.
@@ -88,57 +139,24 @@ fn random_frames(pins: Pins, code: PulseCode, edit rng: random.Rng) -> List<u32>
   })
 }
 
-// Why these frames should be refused, if they should.
-fn refusal_of(frames: [u32], code: PulseCode) -> BuildError? {
+type Refusal = build_error(BuildError) | pin_too_high(Size)
+
+// Why this call should be refused, if it should.
+fn refusal_of(pins: Pins, frames: [u32], code: PulseCode, form: Form) -> Refusal? {
   if frames.find_where(frame => frame >= 1 << code.frame_bits) is some(motor) {
-    return :frame_too_wide(motor)
+    return :build_error(:frame_too_wide(motor))
   }
 
-  link = try code.dshot_link
-  :wrong_checksum(try frames.find_where(frame => frame != plain.frame_for(frame / 16, link)))
-}
-
-// A tick is a nanosecond, and the buffer starts with junk.
-fn sends_as_plain(code: PulseCode, edit rng: random.Rng) -> Bool {
-  pins = random_pins(edit rng)
-  builder = Builder(pins, Timer { clock_hz: 1_000_000_000 }, code)
-  frames = random_frames(pins, code, edit rng)
-  levels = u32(rng.below(1 << 32))
-  junk = noise(builder.word_count(), edit rng)
-  var words = copy junk, expected = List.filled(junk.size, levels)
-  refusal = refusal_of(frames, code)
-  builder.build_into(frames, levels, edit words) catch e { return refusal == e and words == junk }
-
-  for motor, pin in pins.by_motor {
-    plain.put_line(edit expected, pin, plain.encode(frames[motor], code, builder.timing))
+  if code.dshot_link is some(link)
+      and frames.find_where(frame => frame != plain.frame_for(frame / 16, link)) is some(motor) {
+    return :build_error(:wrong_checksum(motor))
   }
 
-  refusal is none and words == expected
-}
-
-// The same for set-and-clear words. Now and then a motor's pin is too high for them.
-fn sets_and_clears_as_plain(code: PulseCode, edit rng: random.Rng) -> Bool {
-  port_width = [16, 16, 17, 32][rng.below(4)]
-  pins = random_pins(edit rng, port_width)
-  builder = Builder(pins, Timer { clock_hz: 1_000_000_000 }, code)
-  frames = random_frames(pins, code, edit rng)
-  junk = noise(builder.word_count(), edit rng)
-  var words = copy junk, expected = List.filled(junk.size, u32(0))
-  refusal = refusal_of(frames, code)
-  too_high = pins.by_motor.find_where(pin => pin > 15)
-  builder.build_set_clear_into(frames, edit words) catch e {
-    return words == junk and match e {
-      BuildError(reason) => refusal == reason
-      PinTooHigh(high) => refusal is none and too_high == high.motor
-    }
+  if form is :set_clear {
+    :pin_too_high(try pins.by_motor.find_where(pin => pin > 15))
+  } else {
+    none
   }
-
-  if refusal is not none or too_high is not none { return false }
-  for motor, pin in pins.by_motor {
-    plain.put_set_clear_line(edit expected, pin, plain.encode(frames[motor], code, builder.timing))
-  }
-
-  words == expected
 }
 
 // Reads damaged replies at 3 to 28 samples a bit.
@@ -167,7 +185,7 @@ pub fn reads_as_plain_at_any_rate(edit rng: random.Rng) -> Bool {
 
 // Reads replies at about three samples a bit. A trial has few mishaps or many, since one bad line
 // can change how all of them are read.
-pub fn reads_as_plain(edit rng: random.Rng) -> Bool {
+pub fn reads_as_plain_near_three_samples(edit rng: random.Rng) -> Bool {
   pins = random_pins(edit rng)
   clock_hz = 3 * bit_hz + rng.below(bit_hz / 6)
   size = 90 + rng.below([20, 80, 300][rng.below(3)])
