@@ -7,8 +7,8 @@ import motor_pulses { Builder, Pins, Reader, Reply, Timer }
 import random
 import ../dshot
 import ../tests/plain
+import ../tests/usual { timer }
 
-const timer = Timer { clock_hz: 168_000_000, max_divider: 65_536 }
 const rate = dshot.Rate.dshot600
 const pole_pairs = 7
 

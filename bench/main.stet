@@ -5,8 +5,8 @@ import random
 import extra/timing
 import ../dshot
 import ../tests/plain
+import ../tests/usual { timer }
 
-const timer = Timer { clock_hz: 168_000_000, max_divider: 65_536 }
 const rate = dshot.Rate.dshot600
 
 // There are too many inputs for a branch predictor to learn them.

@@ -3,14 +3,7 @@
 import motor_pulses { MotorSettings, Pins, Reader, Reply, Timer, Tracker }
 import random
 import ../tests/plain
-
-const settings = MotorSettings {
-  pole_pairs: 7,
-  jitter_rpm: 100,
-  rate_rpm_per_ms: 200,
-  hold_us: 5000,
-  confirming_count: 3,
-}
+import ../tests/usual { settings }
 
 const turns_per_leg = 1_000_000
 const leg_count = 20

@@ -6,10 +6,9 @@ import extra/timing
 import ../dshot
 import ../tests/plain
 import ../tests/trials
+import ../tests/usual { bit_hz, timer }
 
-const timer = Timer { clock_hz: 168_000_000, max_divider: 65_536 }
 const code = dshot.pulse_code(:dshot600, :bidirectional)
-const bit_hz = 750_000
 const input_count = 512
 const options = timing.Options { time_per_case: 200ms }
 

@@ -1,12 +1,11 @@
 import motor_pulses { Health, Pins, Timer, TrustedSpeed }
 import random
 import ./plain
+import ./usual { bit_hz, timer }
 
 const readme: Str = embed "../README.md"
 const source: Str = embed "control_loop.stet"
 
-const timer = Timer { clock_hz: 168_000_000, max_divider: 65_536 }
-const bit_hz = 750_000
 const bit_length = 224.0 / 74.0  // In samples.
 const turn_us = 250
 
@@ -67,15 +66,7 @@ test "a motor is lost if its samples stop being written" {
   expect turns[5750 / turn_us].steered.is_empty() and turns[5750 / turn_us].fail_safe_count == 2
 
   // The loop's tracker is out of reach, so this one is given the same turns.
-  var tracker = Tracker([
-    MotorSettings {
-      pole_pairs: 7,
-      jitter_rpm: 100,
-      rate_rpm_per_ms: 200,
-      hold_us: 5000,
-      confirming_count: 3,
-    },
-  ])
+  var tracker = Tracker([usual.settings])
   for number, turn in turns { tracker.update(reader.read(turn.samples), number * turn_us) }
   expect tracker.motors[0].speed() == :lost
   expect tracker.motors[0].health() == Health { faults: 21, doubted: 2, updates: 24 }

@@ -4,8 +4,7 @@ import motor_pulses { Builder, Pins, PulseCode, Timer }
 import random
 import ../dshot { Link, Rate }
 import ./plain
-
-const timer = Timer { clock_hz: 168_000_000, max_divider: 65_536 }
+import ./usual { timer }
 
 // Returns the ticks for which a line idles between two frames, and the most that it does in one.
 fn idle_ticks(builder: Builder, code: PulseCode, frame: u32) -> (Int, Int) {

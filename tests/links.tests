@@ -5,8 +5,7 @@ import random
 import ../dshot { Link }
 import ./plain { Form }
 import ./trials
-
-const timer = Timer { clock_hz: 168_000_000, max_divider: 65_536 }
+import ./usual { timer }
 
 const bidirectional = dshot.pulse_code(:dshot600, :bidirectional)
 const one_way = dshot.pulse_code(:dshot600, :one_way)

@@ -5,22 +5,12 @@ import motor_pulses { MotorSettings, Pins, Reader, Reply, Timer, Tracker }
 import random
 import ./plain
 import ./plain_tracker { PlainMotor }
+import ./usual { bit_hz, settings, timer }
 
 const motor_count = 8
 const turn_us = 250
 const flight_us = 60_000_000
 const sample_count = 100
-
-const timer = Timer { clock_hz: 168_000_000, max_divider: 65_536 }
-const bit_hz = 750_000
-
-const settings = MotorSettings {
-  pole_pairs: 7,
-  jitter_rpm: 100,
-  rate_rpm_per_ms: 200,
-  hold_us: 5000,
-  confirming_count: 3,
-}
 
 // A speed that's further than this from the truth is wild. The tracker has to give one that isn't,
 // except for a while after the start and after a stall.

@@ -2,8 +2,8 @@ import motor_pulses { ExtendedTelemetry, Pins, Reader, Reply, Timer }
 import random
 import ./plain { Reading }
 import ./trials { noise, random_pins }
+import ./usual { bit_hz, timer }
 
-const bit_hz = 750_000
 const good_levels = plain.reply_levels(plain.reply_word(0x577))  // 40,000 electrical rpm.
 
 // Reads a single motor's line at three samples for each bit.
@@ -164,7 +164,7 @@ test "at six or more samples a bit, one wrong sample garbles a reply or changes 
 }
 
 test "only a line's first reply is read, even if its checksum is wrong" {
-  reader = Reader(Pins([0]), Timer { clock_hz: 168_000_000, max_divider: 65_536 }, bit_hz)
+  reader = Reader(Pins([0]), timer, bit_hz)
   checksum_error = each(0, 1)
   first_word = plain.reply_word(plain.payload_for(2000)) ^ checksum_error
   first = plain.sample(plain.reply_levels(first_word), 10.0, 224.0 / 74.0, 200)

@@ -2,6 +2,7 @@
 
 import motor_pulses { Builder, PinTooHigh, Pins, PulseCode, Timer }
 import ../dshot
+import ./usual
 
 const timer = Timer { clock_hz: 1_000_000 }
 
@@ -58,7 +59,7 @@ test "with no motors, no word sets or clears anything" {
 test "eight motors with bidirectional DShot600" {
   builder = Builder(
     Pins([0, 1, 2, 3, 8, 9, 12, 13]),
-    Timer { clock_hz: 168_000_000, max_divider: 65_536 },
+    usual.timer,
     dshot.pulse_code(:dshot600, :bidirectional),
   )
 

@@ -2,10 +2,9 @@
 
 import motor_pulses { ExtendedTelemetry, Pins, Reader, Reply, Sensor, SensorKind, Timer }
 import ./plain
+import ./usual { bit_hz, timer }
 
-const timer = Timer { clock_hz: 168_000_000, max_divider: 65_536 }
 const six_samples_a_bit = Timer { ..timer, max_divider: 37 }
-const bit_hz = 750_000
 
 fn word(mantissa: Int, exponent: Int) -> Int { plain.reply_word(512 * exponent + mantissa) }
 

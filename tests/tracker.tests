@@ -7,16 +7,9 @@ import motor_pulses {
 import random
 import ./plain
 import ./plain_tracker { PlainMotor }
+import ./usual { bit_hz, timer }
 
-const usual = MotorSettings {
-  pole_pairs: 7,
-  jitter_rpm: 100,
-  rate_rpm_per_ms: 200,
-  hold_us: 5000,
-  confirming_count: 3,
-}
-
-const with_an_hours_limit = MotorSettings { ..usual, reading_limit_us: 3_600_000_000 }
+const with_an_hours_limit = MotorSettings { ..usual.settings, reading_limit_us: 3_600_000_000 }
 
 const rpm_4286 = reply_with_period(2000)
 const rpm_4329 = reply_with_period(1980)
@@ -55,14 +48,14 @@ fn send(edit tracker: Tracker, reply: Reply, now_us: Int) -> TrackedSpeed {
 }
 
 // Its one motor is trusted to be at 4,286 rpm, as of 500.
-fn steady_tracker(settings: MotorSettings = usual) -> Tracker {
+fn steady_tracker(settings: MotorSettings = usual.settings) -> Tracker {
   var tracker = Tracker([settings])
   for now_us in [0, 250, 500] { tracker.update([rpm_4286], now_us) }
   tracker
 }
 
 test "a motor is unknown until its first speed is confirmed" {
-  var tracker = Tracker([usual])
+  var tracker = Tracker([usual.settings])
   expect tracker.motors[0].speed() == :unknown
   expect health_of(tracker) == Health { faults: 0, doubted: 0, updates: 0 }
   expect send(edit tracker, rpm_4286, 0) == :unknown
@@ -106,17 +99,17 @@ test "a motor is lost after its hold, until a speed is confirmed again" {
 }
 
 test "a run goes by its last speed, and starts afresh after a jump or more than the hold" {
-  var drifting = Tracker([usual])
+  var drifting = Tracker([usual.settings])
   drifting.update([rpm_4286], 0)
   drifting.update([rpm_4329], 1)
   expect send(edit drifting, rpm_4437, 41) == trusted(4437, 0)  // It's too far from the first.
 
-  var jumping = Tracker([usual])
+  var jumping = Tracker([usual.settings])
   for turn, reply in [rpm_4286, rpm_4286, rpm_8571, rpm_4286, rpm_4286] {
     expect send(edit jumping, reply, 250 * turn) == :unknown
   }
 
-  var slow = Tracker([usual])
+  var slow = Tracker([usual.settings])
   for now_us in [0, 5000, 10_001, 15_001] { expect send(edit slow, rpm_4286, now_us) == :unknown }
   expect send(edit slow, rpm_4286, 20_001) == trusted(4286, 0)
 }
@@ -133,7 +126,7 @@ test "health covers the last 100 updates" {
 }
 
 test "every recent update can be a fault, or a doubted speed" {
-  var tracker = Tracker([usual])
+  var tracker = Tracker([usual.settings])
   for now_us in 0..250 { tracker.update([silence], now_us) }
   expect health_of(tracker) == Health { faults: 100, doubted: 0, updates: 100 }
   for now_us in 250..350 { tracker.update([[rpm_0, rpm_8571][now_us % 2]], now_us) }
@@ -168,7 +161,7 @@ test "each kind keeps its own last three readings, which outlast a lost speed" {
 }
 
 test "readings that span minutes give no temperature, unless that motor's limit allows it" {
-  var tracker = Tracker([usual, with_an_hours_limit])
+  var tracker = Tracker([usual.settings, with_an_hours_limit])
   for now_us in [0, 60_000_000, 125_000_000] {
     tracker.update([reading(:temperature, 101); 2], now_us)
   }
@@ -180,7 +173,7 @@ test "readings that span minutes give no temperature, unless that motor's limit 
 test "an answer lasts until its oldest reading is over 5 seconds old, and a new one restores it" {
   (kind, unit) =
     each((SensorKind.temperature, 1), (SensorKind.voltage, 250), (SensorKind.current, 1))
-  var tracker = Tracker([usual])
+  var tracker = Tracker([usual.settings])
   tracker.update([reading(kind, 60)], 0)
   tracker.update([reading(kind, 62)], 1_000_000)
   tracker.update([reading(kind, 61)], 2_000_000)
@@ -194,7 +187,8 @@ test "an answer lasts until its oldest reading is over 5 seconds old, and a new 
 }
 
 test "a limit of 1 us is too short for three readings, and one of an hour lasts just that long" {
-  var tracker = Tracker([MotorSettings { ..usual, reading_limit_us: 1 }, with_an_hours_limit])
+  var tracker =
+    Tracker([MotorSettings { ..usual.settings, reading_limit_us: 1 }, with_an_hours_limit])
   for now_us in 0..3 { tracker.update([reading(:current, 9); 2], now_us) }
   expect tracker.motors[0].current_a() is none
   tracker.update([silence; 2], 3_600_000_000)
@@ -213,7 +207,10 @@ test "a sensor's reading leaves a run alone" {
 }
 
 test "each motor has its own settings, and a refused update changes nothing" {
-  var tracker = Tracker([usual, MotorSettings { ..usual, pole_pairs: 14, confirming_count: 2 }])
+  var tracker = Tracker([
+    usual.settings,
+    MotorSettings { ..usual.settings, pole_pairs: 14, confirming_count: 2 },
+  ])
   both = [rpm_4286, rpm_4286]
   tracker.update(both, 0)
   tracker.update(both, 250)
@@ -234,14 +231,13 @@ test "each motor has its own settings, and a refused update changes nothing" {
 }
 
 test "one tracker takes the replies of two readers, with extended telemetry on and off" {
-  timer = Timer { clock_hz: 168_000_000, max_divider: 65_536 }
-  on = Reader(Pins([0]), timer, 750_000, extended_telemetry: :on)
-  off = Reader(Pins([1]), timer, 750_000, extended_telemetry: :off)
+  on = Reader(Pins([0]), timer, bit_hz, extended_telemetry: :on)
+  off = Reader(Pins([1]), timer, bit_hz, extended_telemetry: :off)
   var samples = List.filled(150, u32(0))
   line = plain.sample(plain.reply_levels(plain.reply_word(512 * 2 + 250)), 70.0, 224.0 / 74.0, 150)
   for pin in 0..2 { plain.put_line(edit samples, pin, line) }
 
-  var tracker = Tracker([usual, usual])
+  var tracker = Tracker([usual.settings, usual.settings])
   for now_us in [0, 250, 500] { tracker.update(on.read(samples) + off.read(samples), now_us) }
   expect tracker.motors.map(motor => motor.speed()) == [:unknown, trusted(8571, 0)]
   expect tracker.motors[0].voltage_mv() == Measurement { value: 62_500, age_us: 500 }

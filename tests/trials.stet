@@ -6,8 +6,7 @@ import motor_pulses {
 }
 import random
 import ./plain { Form }
-
-const bit_hz = 750_000
+import ./usual { bit_hz }
 
 // Returns any number of the port's pins.
 pub fn random_pins(edit rng: random.Rng, port_width: Size = 32) -> Pins {

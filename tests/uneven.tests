@@ -5,8 +5,7 @@ import random
 import ../dshot { Rate }
 import ./plain { Edges, Reading }
 import ./trials { noise, random_pins }
-
-const timer = Timer { clock_hz: 168_000_000, max_divider: 65_536 }
+import ./usual { timer }
 
 // How a motor's reply reaches its pin. It starts `phase` of the way from one sample to the next,
 // and `drift` is the length of its bits as a share of what they should be.
@@ -63,18 +62,20 @@ test "a reader is refused if none of the timer's dividers leaves room" {
   }
 
   pins = Pins([0])
-  expect Reader(pins, Timer { ..timer, min_divider: 24 }, 750_000, unevenness_ns: 300).divider == 24
-  expect Reader(pins, Timer { ..timer, max_divider: 20 }, 750_000, unevenness_ns: 300).divider == 20
+  expect Reader(pins, Timer { ..timer, min_divider: 24 }, usual.bit_hz, unevenness_ns: 300).divider
+    == 24
+  expect Reader(pins, Timer { ..timer, max_divider: 20 }, usual.bit_hz, unevenness_ns: 300).divider
+    == 20
   expect Reader(
     pins,
     Timer { ..timer, min_divider: 25 },
-    750_000,
+    usual.bit_hz,
     unevenness_ns: 300,
   ) fails :too_slow
   expect Reader(
     pins,
     Timer { ..timer, min_divider: 65_537 },
-    750_000,
+    usual.bit_hz,
     unevenness_ns: 440,
   ) fails :no_dividers
 }
@@ -113,7 +114,7 @@ test "with rising edges 440 ns late, the DShot300 reader for them gives the righ
 }
 
 test "a reader that's told of no unevenness can give a wrong speed on those lines" {
-  answers = answers_with_late_edges(Reader(Pins([0]), timer, 750_000), :dshot600)
+  answers = answers_with_late_edges(Reader(Pins([0]), timer, usual.bit_hz), :dshot600)
   expect answers.count(rpm => rpm == 1388) == 72 and answers.count(rpm => rpm == 2022) == 6
 }
 
