@@ -104,7 +104,7 @@ test "a turn's replies come from its own samples, and the loop steers by nothing
     for motor, reply in reader.read(turn.samples) {
       if captures[number].size <= 70 { expect reply == :fault(:silent) }
       if reply is :fault(_) and captures[number].size < 150 { continue }
-      expect plain.reading_of(reply) == plain.read_payload(payloads[number][motor])
+      expect plain.answer_of(reply) == plain.read_payload(payloads[number][motor])
       if reply is :speed(speed) { written_rpm[number].push(speed.rpm(7)) }
     }
 
@@ -126,7 +126,7 @@ test "any reply that's only written up to some point is what was sent, or a faul
     for number, turn in flight(reader, captures) {
       for motor, reply in reader.read(turn.samples) {
         if reply is :fault(_) and number >= 2 { continue }
-        expect plain.reading_of(reply) == plain.read_payload(payloads[number % 2][motor], :off)
+        expect plain.answer_of(reply) == plain.read_payload(payloads[number % 2][motor], :off)
       }
     }
   }

@@ -138,9 +138,9 @@ fn put_set_clear_line(edit words: [u32], pin: Int, line: [Bool]) {
 }
 
 // What a reply holds, in a form that a test can write. A speed is in electrical rpm.
-pub type Reading = rpm(Int) | sensor(Int, Int) | fault(Fault)
+pub type Answer = rpm(Int) | sensor(Int, Int) | fault(Fault)
 
-pub fn reading_of(reply: Reply) -> Reading {
+pub fn answer_of(reply: Reply) -> Answer {
   match reply {
     :speed(speed) => :rpm(speed.rpm(1))
     :sensor(sensor) => :sensor(Int(sensor.kind) + 1, sensor.value)
@@ -148,7 +148,7 @@ pub fn reading_of(reply: Reply) -> Reading {
   }
 }
 
-pub fn read_payload(payload: Int, telemetry: ExtendedTelemetry = :on) -> Reading {
+pub fn read_payload(payload: Int, telemetry: ExtendedTelemetry = :on) -> Answer {
   (exponent, mantissa) = (payload / 512, payload % 512)
   if telemetry == :on and exponent > 0 and mantissa < 256 { return :sensor(exponent, mantissa) }
   if mantissa == 0 { return :fault(:zero_period) }
@@ -164,7 +164,7 @@ pub fn read_line(
   divider: Int,
   bit_hz: Int,
   telemetry: ExtendedTelemetry = :on,
-) -> Reading {
+) -> Answer {
   var at = line.find(false) else return :fault(:silent)
   if at == 0 { return :fault(:not_idle) }
 

@@ -1,16 +1,16 @@
 import motor_pulses { ExtendedTelemetry, Pins, Reader, Reply, Timer }
 import random
-import ./plain { Reading }
+import ./plain { Answer }
 import ./trials { noise, random_pins }
 import ./usual { bit_hz, timer }
 
 const good_levels = plain.reply_levels(plain.reply_word(0x577))  // 40,000 electrical rpm.
 
 // Reads a single motor's line at three samples for each bit.
-fn read_one(line: [Bool]) -> Reading {
+fn read_one(line: [Bool]) -> Answer {
   var samples = List.filled(line.size, u32(0))
   plain.put_line(edit samples, 31, line)
-  plain.reading_of(Reader(Pins([31]), Timer { clock_hz: 3 * bit_hz }, bit_hz).read(samples)[0])
+  plain.answer_of(Reader(Pins([31]), Timer { clock_hz: 3 * bit_hz }, bit_hz).read(samples)[0])
 }
 
 test "the divider is the largest that gives three samples for each bit" {
@@ -45,7 +45,7 @@ test "a good reply is read if its clock is within 5%, whatever is on the other p
   pins = random_pins(edit rng)
   clock_hz = 3 * bit_hz + rng.below(2) * rng.below(9 * bit_hz)
   bit_length = F64(clock_hz) / F64(bit_hz)
-  var samples = noise(102 + 23 * clock_hz / bit_hz, edit rng), sent = List<Reading>()
+  var samples = noise(102 + 23 * clock_hz / bit_hz, edit rng), sent = List<Answer>()
   for pin in pins.by_motor {
     payload = rng.below(1 << 12)
     drift = [0.95, 1.05, 1.0 / 0.95, 0.95 + 0.1 * rng.float()][rng.below(4)]
@@ -56,7 +56,7 @@ test "a good reply is read if its clock is within 5%, whatever is on the other p
   }
 
   reader = Reader(pins, Timer { clock_hz }, bit_hz, telemetry)
-  expect reader.read(samples).map(plain.reading_of) == sent
+  expect reader.read(samples).map(plain.answer_of) == sent
 }
 
 test "damaged replies are read as the plain reader reads them" (seed: u64) {
@@ -90,7 +90,7 @@ test "every payload is read when it slips at nearly every edge" {
 
     replies = reader.read(samples)
     for pin in 0..16 {
-      expect plain.reading_of(replies[pin]) == plain.read_payload(first + pin)
+      expect plain.answer_of(replies[pin]) == plain.read_payload(first + pin)
     }
   }
 }
@@ -112,8 +112,8 @@ test "at exactly three samples a bit, one wrong sample never gives another speed
     for at in 0..good.size {
       var line = copy good
       line[at] = not line[at]
-      reading = read_one(line)
-      expect reading == plain.read_payload(payload) or reading is :fault(_)
+      answer = read_one(line)
+      expect answer == plain.read_payload(payload) or answer is :fault(_)
     }
   }
 }
@@ -158,7 +158,7 @@ test "at six or more samples a bit, one wrong sample garbles a reply or changes 
     var samples = good.map(is_high => u32(Int(is_high)))
     samples[at] ^= 1
     is_harmless = good[at - 1] != good[at + 1] or at >= whole_at
-    expect plain.reading_of(reader.read(samples)[0])
+    expect plain.answer_of(reader.read(samples)[0])
       == if is_harmless { plain.read_payload(payload) } else { :fault(:garbled) }
   }
 }
@@ -187,13 +187,13 @@ test "a line that never moves has no reply" {
 test "the samples have to begin before the reply, and reach the middle of its last bit" {
   expect read_one(plain.sample(good_levels, 0.0, 3.0, 99)) == :fault(:not_idle)
   for size in 2..=99 {
-    expected: Reading = if size < 63 { :fault(:cut_short) } else { :rpm(40_000) }
+    expected: Answer = if size < 63 { :fault(:cut_short) } else { :rpm(40_000) }
     expect read_one(plain.sample(good_levels, 1.0, 3.0, size)) == expected
   }
 }
 
 test "a spike of one sample garbles a reply, unless it comes afterward" {
-  for (at, expected) in [(4, Reading.fault(:garbled)), (14, :fault(:garbled)), (90, :rpm(40_000))] {
+  for (at, expected) in [(4, Answer.fault(:garbled)), (14, :fault(:garbled)), (90, :rpm(40_000))] {
     var line = plain.sample(good_levels, 10.0, 3.0, 99)
     line[at] = false
     expect read_one(line) == expected

@@ -69,7 +69,7 @@ test "with extended telemetry off, every payload has its period, and equal perio
   for exponent in 0..8 {
     for mantissa in 0..512 {
       reply = replies_to(reader, [word(mantissa, exponent)])[0]
-      expect plain.reading_of(reply) == plain.read_payload(512 * exponent + mantissa, :off)
+      expect plain.answer_of(reply) == plain.read_payload(512 * exponent + mantissa, :off)
       expect by_period.get_or_insert(mantissa << exponent, reply) == reply
     }
   }

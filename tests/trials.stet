@@ -214,7 +214,7 @@ pub fn reads_as_plain_near_three_samples(edit rng: random.Rng) -> Bool {
 fn gives_plain_replies(pins: Pins, timer: Timer, samples: [u32]) -> Bool {
   ExtendedTelemetry.all.all(telemetry => {
     reader = Reader(copy pins, timer, bit_hz, telemetry)
-    reader.read(samples).map(plain.reading_of) == pins.by_motor.map(pin => {
+    reader.read(samples).map(plain.answer_of) == pins.by_motor.map(pin => {
       line = plain.line_at(samples, pin)
       plain.read_line(line, timer.clock_hz, reader.divider, bit_hz, telemetry)
     })

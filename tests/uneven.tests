@@ -3,7 +3,7 @@
 import motor_pulses { ExtendedTelemetry, Pins, Reader, Timer }
 import random
 import ../dshot { Rate }
-import ./plain { Edges, Reading }
+import ./plain { Edges, Answer }
 import ./trials { noise, random_pins }
 import ./usual { timer }
 
@@ -103,7 +103,7 @@ test "every payload is read on lines as uneven as a reader can bear" {
       plain.put_line(edit samples, pin, sampled(payload, line, sample_hz, rate.reply_bit_hz))
     }
 
-    expect reader.read(samples).map(plain.reading_of)
+    expect reader.read(samples).map(plain.answer_of)
       == List.filled(8, plain.read_payload(payload, :off))
   }
 }
@@ -131,7 +131,7 @@ test "on any clock, a good reply is read if its edges are no more uneven than th
   reader = Reader(pins, Timer { ..timer, clock_hz }, bit_hz, telemetry, unevenness_ns)
   sample_hz = F64(clock_hz) / F64(reader.divider)
 
-  var samples = noise(sampled(0, Line {}, sample_hz, bit_hz).size, edit rng), sent = List<Reading>()
+  var samples = noise(sampled(0, Line {}, sample_hz, bit_hz).size, edit rng), sent = List<Answer>()
   for pin in pins.by_motor {
     line = Line {
       late_edges: Edges.all[rng.below(2)],
@@ -145,5 +145,5 @@ test "on any clock, a good reply is read if its edges are no more uneven than th
     sent.push(plain.read_payload(payload, telemetry))
   }
 
-  expect reader.read(samples).map(plain.reading_of) == sent
+  expect reader.read(samples).map(plain.answer_of) == sent
 }
