@@ -3,10 +3,10 @@
 // It flies 8, 12, 16 and 32 motors, or the counts that are given as arguments. The totals go to
 // standard output, so that two builds can be compared, and the times go to standard error.
 
-import motor_pulses { Builder, Pins, Reader, Reply, Timer }
+import motor_pulses { Builder, Pins, Reader, Reply }
 import random
 import ../dshot
-import ../tests/plain
+import ../tests/lines { Sent }
 import ../tests/usual { timer }
 
 const rate = dshot.Rate.dshot600
@@ -32,10 +32,10 @@ fn record_turns(pins: Pins, samples_per_us: F64, edit rng: random.Rng) -> List<T
       samples.push(levels)
     }
 
-    for motor, pin in pins.by_motor {
+    lines.put_all(edit samples, pins, drifts.map(drift => {
       start = (28.0 + 5.0 * rng.float()) * samples_per_us
-      plain.put_line(edit samples, pin, reply_line(start, bit_length * drifts[motor], edit rng))
-    }
+      random_line(start, bit_length * drift, edit rng)
+    }))
 
     turns.push(Turn { throttles: pins.by_motor.map(_ => rng.below(2000)), levels, samples })
   }
@@ -44,11 +44,10 @@ fn record_turns(pins: Pins, samples_per_us: F64, edit rng: random.Rng) -> List<T
 }
 
 // One reply in fifty is a sensor's reading, is damaged or is missing.
-fn reply_line(start: F64, bit_length: F64, edit rng: random.Rng) -> List<Bool> {
+fn random_line(start: F64, bit_length: F64, edit rng: random.Rng) -> List<Bool> {
   mishap = rng.below(150)
   payload = 512 * (1 + rng.below(5)) + rng.below(256) + if mishap == 0 { 0 } else { 256 }
-  var line =
-    plain.sample(plain.reply_levels(plain.reply_word(payload)), start, bit_length, sample_count)
+  var line = Sent { payload, start, bit_length }.line(sample_count)
   if mishap == 1 { line.fill(true) }
   if mishap == 2 {
     at = rng.below(sample_count - 3)

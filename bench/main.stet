@@ -1,9 +1,10 @@
 // Times the package beside the plain versions, for DShot600 on 8, 16 and 32 motors.
 
-import motor_pulses { Builder, Pins, Reader, Reply, Timer }
+import motor_pulses { Builder, Pins, Reader, Reply }
 import random
 import extra/timing
 import ../dshot
+import ../tests/lines { Sent }
 import ../tests/plain
 import ../tests/usual { timer }
 
@@ -62,16 +63,13 @@ fn time_both_forms(pins: Pins, edit rng: random.Rng) -> timing.Report {
 
 fn time_reading(pins: Pins, edit rng: random.Rng) -> timing.Report {
   reader = Reader(pins, timer, rate.reply_bit_hz)
-  bit_length = F64(timer.clock_hz) / F64(reader.divider * rate.reply_bit_hz)
+  bit_length = usual.bit_length(reader)
   inputs = timing.inputs(List.filled_by(input_count, _ => {
-    var samples = List.filled(sample_count, u32(0))
-    for pin in pins.by_motor {
-      levels = plain.reply_levels(plain.reply_word(0x500 + rng.below(256)))
-      start = 64.0 + 8.0 * rng.float()
-      plain.put_line(edit samples, pin, plain.sample(levels, start, bit_length, sample_count))
-    }
+    sent = pins.by_motor.map(_ => {
+      Sent { payload: 0x500 + rng.below(256), start: 64.0 + 8.0 * rng.float(), bit_length }
+    })
 
-    samples
+    lines.capture(pins, sent, sample_count)
   }))
 
   var replies = List.filled(pins.motor_count(), Reply.fault(:silent))

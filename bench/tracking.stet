@@ -1,8 +1,8 @@
 // Times a tracker's update, with a look at each motor's speed, early and late in a long flight.
 
-import motor_pulses { MotorSettings, Pins, Reader, Reply, Timer, Tracker }
+import motor_pulses { Reply, Tracker }
 import random
-import ../tests/plain
+import ../tests/lines { Sent }
 import ../tests/usual { settings }
 
 const turns_per_leg = 1_000_000
@@ -11,20 +11,15 @@ const recorded_count = 2048
 
 // One reply in fifty is a fault, and one in five hundred is any speed or sensor's reading at all.
 fn record_replies(motor_count: Int, edit rng: random.Rng) -> List<Reply> {
-  var samples = List.filled(80, u32(0))
-  for pin in 0..motor_count {
+  lines.read_back(List.filled_by(motor_count, _ => {
     payload = if rng.below(500) == 0 {
       rng.below(1 << 12)
     } else {
-      plain.payload_for(2000 + rng.below(20))
+      lines.payload_for(2000 + rng.below(20))
     }
 
-    word = plain.reply_word(payload) ^ Int(rng.below(50) == 0)
-    plain.put_line(edit samples, pin, plain.sample(plain.reply_levels(word), 5.0, 3.0, 80))
-  }
-
-  pins = Pins(List.filled_by(motor_count, pin => pin))
-  Reader(pins, Timer { clock_hz: 3000 }, bit_hz: 1000).read(samples)
+    Sent { payload, checksum_error: Int(rng.below(50) == 0) }
+  }))
 }
 
 fn main() {

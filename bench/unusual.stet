@@ -4,7 +4,7 @@ import motor_pulses { Builder, Pins, PulseCode, Reader, Reply, Timer }
 import random
 import extra/timing
 import ../dshot
-import ../tests/plain
+import ../tests/lines { Sent }
 import ../tests/trials
 import ../tests/usual { bit_hz, timer }
 
@@ -27,21 +27,22 @@ fn scattered(motor_count: Int) -> Pins {
   Pins(List.filled_by(motor_count, motor => motor * 5 % 32))
 }
 
-fn sampled(sampling: Sampling, edit rng: random.Rng) -> List<u32> {
+fn random_capture(sampling: Sampling, edit rng: random.Rng) -> List<u32> {
   if sampling.is_noise { return trials.noise(sampling.size, edit rng) }
   var samples = List.filled(sampling.size, u32(0))
-  for pin in scattered(sampling.motor_count).by_motor {
-    levels = plain.reply_levels(plain.reply_word(0x500 + rng.below(256)))
+  pins = scattered(sampling.motor_count)
+  lines.put_all(edit samples, pins, pins.by_motor.map(_ => {
+    payload = 0x500 + rng.below(256)
     start = sampling.earliest + sampling.spread * rng.float()
-    var line = plain.sample(levels, start, F64(sampling.bit_length), sampling.size)
+    var line = Sent { payload, start, bit_length: F64(sampling.bit_length) }.line(sampling.size)
     if sampling.is_ragged {
       for t in reverse 1..line.size {
         if rng.below(2) == 0 { line[t] = line[t - 1] }
       }
     }
 
-    plain.put_line(edit samples, pin, line)
-  }
+    line
+  }))
 
   samples
 }
@@ -52,7 +53,7 @@ fn report(name: Str, times: timing.Report) {
 
 fn time_reading(name: Str, sampling: Sampling) {
   var rng = random.new(1), replies = List.filled(sampling.motor_count, Reply.fault(:silent))
-  inputs = timing.inputs(List.filled_by(input_count, _ => sampled(sampling, edit rng)))
+  inputs = timing.inputs(List.filled_by(input_count, _ => random_capture(sampling, edit rng)))
   reader = Reader(
     scattered(sampling.motor_count),
     Timer { clock_hz: sampling.bit_length * bit_hz },

@@ -1,12 +1,12 @@
-import motor_pulses { Health, Pins, Timer, TrustedSpeed }
+import motor_pulses { Health, Pins, TrustedSpeed }
 import random
+import ./lines { Sent }
 import ./plain
 import ./usual { bit_hz, timer }
 
 const readme: Str = embed "../README.md"
 const source: Str = embed "control_loop.stet"
 
-const bit_length = 224.0 / 74.0  // In samples.
 const turn_us = 250
 
 // The samples that the loop was given in one turn, and what it then did.
@@ -36,15 +36,10 @@ fn flight(reader: Reader, captures: [List<u32>]) -> List<Turn> {
   drone.turns
 }
 
-// Returns a whole turn's samples, in which the motor on pin n sends payloads[n].
-fn capture_of(payloads: [Int], start: F64, drift: F64 = 1.0) -> List<u32> {
-  var samples = List.filled(150, u32(0))
-  for pin, payload in payloads {
-    levels = plain.reply_levels(plain.reply_word(payload))
-    plain.put_line(edit samples, pin, plain.sample(levels, start, bit_length * drift, samples.size))
-  }
-
-  samples
+// Returns a whole turn's samples, in which motor m sends payloads[m].
+fn capture_of(reader: Reader, payloads: [Int], start: F64, drift: F64 = 1.0) -> List<u32> {
+  bit_length = usual.bit_length(reader) * drift
+  lines.capture(reader.pins, payloads.map(payload => Sent { payload, start, bit_length }), 150)
 }
 
 test "this is README.md's loop" {
@@ -54,7 +49,7 @@ test "this is README.md's loop" {
 
 test "a motor is lost if its samples stop being written" {
   reader = Reader(Pins([0]), timer, bit_hz)
-  sent = capture_of([plain.payload_for(2000)], 70.0)
+  sent = capture_of(reader, [lines.payload_for(2000)], 70.0)
   turns = flight(reader, List.filled(3, sent) + List.filled(21, List<u32>()))
   expect reader.read(turns[750 / turn_us].samples) == [:fault(:silent)]
   for now_us in 500..=5500 by turn_us {
@@ -74,8 +69,9 @@ test "a motor is lost if its samples stop being written" {
 
 test "the loop fails safe at a third temperature of over 100, and not at 100" {
   (degrees, last_count) = each((101, 1), (100, 0))
-  sent = capture_of([512 + degrees], 70.0)  // An exponent of 1 means a temperature.
-  turns = flight(Reader(Pins([0]), timer, bit_hz), List.filled(3, sent))
+  reader = Reader(Pins([0]), timer, bit_hz)
+  sent = capture_of(reader, [lines.payload_of(degrees, exponent: 1)], 70.0)
+  turns = flight(reader, List.filled(3, sent))
   expect turns.map(turn => turn.fail_safe_count) == [0, 0, last_count]
   expect turns.all(turn => turn.steered.is_empty())
 }
@@ -87,14 +83,14 @@ test "a turn's replies come from its own samples, and the loop steers by nothing
 ) {
   var rng = random.new(seed)
   motor_count = 1 + rng.below(3)
-  reader = Reader(Pins(List.filled_by(motor_count, pin => pin)), timer, bit_hz)
+  reader = Reader(lines.first_pins(motor_count), timer, bit_hz)
   payloads = List.filled_by(30, _ => {
-    List.filled_by(motor_count, _ => plain.payload_for(2000 + rng.below(40)))
+    List.filled_by(motor_count, _ => lines.payload_for(2000 + rng.below(40)))
   })
 
   captures = payloads.map(sent => {
     size = [150, 0, rng.below(150)][rng.below(3)]
-    copy capture_of(sent, 70.0 + 3.0 * rng.float())[..size]
+    copy capture_of(reader, sent, 70.0 + 3.0 * rng.float())[..size]
   })
 
   // These are the speeds whose replies were written, in each turn.
@@ -118,10 +114,10 @@ test "a turn's replies come from its own samples, and the loop steers by nothing
 test "any reply that's only written up to some point is what was sent, or a fault" {
   set_time_limit(120s)
   (start, drift) = each((70.0, 1.0), (70.3, 0.95), (70.6, 1.0 / 0.95))
-  reader = Reader(Pins(List.filled_by(32, pin => pin)), timer, bit_hz, extended_telemetry: :off)
+  reader = Reader(lines.first_pins(32), timer, bit_hz, extended_telemetry: :off)
   for first in 0..1 << 11 by 32 {
     payloads = [first, 4064 - first].map(least => List.filled_by(32, pin => least + pin))
-    wholes = payloads.map(sent => capture_of(sent, start, drift))
+    wholes = payloads.map(sent => capture_of(reader, sent, start, drift))
     captures = List.filled_by(140, number => copy wholes[number % 2][..140 - number / 2])
     for number, turn in flight(reader, captures) {
       for motor, reply in reader.read(turn.samples) {

@@ -1,8 +1,9 @@
 // A builder with a DShot code only sends frames that were made for that code's link.
 
-import motor_pulses { BuildError, Builder, PinTooHigh, Pins, PulseCode, Timer }
+import motor_pulses { BuildError, Builder, PinTooHigh, Pins, PulseCode }
 import random
 import ../dshot { Link }
+import ./lines
 import ./plain { Form }
 import ./trials
 import ./usual { timer }
@@ -91,7 +92,7 @@ test "a wrong checksum comes after the other refusals, but before a pin that's t
 test "any one motor's wrong checksum is found, among any number of motors" {
   link = each(Link.all)
   for motor_count in 1..=32 {
-    pins = Pins(List.filled_by(motor_count, pin => pin))
+    pins = lines.first_pins(motor_count)
     builder = Builder(pins, timer, dshot.pulse_code(:dshot600, link))
     for motor in 0..motor_count {
       var frames = List.filled(motor_count, dshot.frame(:throttle(500), link))

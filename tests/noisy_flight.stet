@@ -1,9 +1,9 @@
 // Flies eight motors for a minute, at 4,000 turns a second, with a spike in one reply of fifty and
 // README.md's suggested settings. The motors stall one by one in the last eight seconds.
 
-import motor_pulses { MotorSettings, Pins, Reader, Reply, Timer, Tracker }
+import motor_pulses { Reader, Reply, Tracker }
 import random
-import ./plain
+import ./lines { Sent }
 import ./plain_tracker { PlainMotor }
 import ./usual { bit_hz, settings, timer }
 
@@ -25,15 +25,14 @@ fn true_rpm(motor: Int, now_us: Int) -> Int {
   2000 + (now_us * (motor + 3) / 1000 % 8000 - 4000).abs()
 }
 
-fn reply_line(rpm: Int, bit_length: F64, edit rng: random.Rng) -> List<Bool> {
+fn noisy_line(rpm: Int, bit_length: F64, edit rng: random.Rng) -> List<Bool> {
   payload = if rpm == 0 {
     0xfff
   } else {
-    plain.payload_for(60_000_000 / (settings.pole_pairs * rpm))
+    lines.payload_for(60_000_000 / (settings.pole_pairs * rpm))
   }
 
-  levels = plain.reply_levels(plain.reply_word(payload))
-  var line = plain.sample(levels, 10.0 + 10.0 * rng.float(), bit_length, sample_count)
+  var line = Sent { payload, start: 10.0 + 10.0 * rng.float(), bit_length }.line(sample_count)
   if rng.below(50) == 0 {
     at = 10 + rng.below(70)
     for edit level in line[at..at + 1 + rng.below(9)] { level = not level }
@@ -44,8 +43,8 @@ fn reply_line(rpm: Int, bit_length: F64, edit rng: random.Rng) -> List<Bool> {
 
 fn main() -> u8 {
   var rng = random.new(1)
-  reader = Reader(Pins(List.filled_by(motor_count, pin => pin)), timer, bit_hz)
-  bit_length = F64(timer.clock_hz) / F64(reader.divider * bit_hz)
+  reader = Reader(lines.first_pins(motor_count), timer, bit_hz)
+  bit_length = usual.bit_length(reader)
   drifts = List.filled_by(motor_count, _ => 0.97 + 0.06 * rng.float())
 
   var tracker = Tracker(List.filled(motor_count, settings))
@@ -54,10 +53,9 @@ fn main() -> u8 {
   var replies = List.filled(motor_count, Reply.fault(:silent))
   var wild_count = 0, forged_count = 0, worst_rpm = 0
   for now_us in 0..flight_us by turn_us {
-    for motor, drift in drifts {
-      line = reply_line(true_rpm(motor, now_us), bit_length * drift, edit rng)
-      plain.put_line(edit samples, motor, line)
-    }
+    lines.put_all(edit samples, reader.pins, List.filled_by(motor_count, motor => {
+      noisy_line(true_rpm(motor, now_us), bit_length * drifts[motor], edit rng)
+    }))
 
     reader.read_into(samples, edit replies)
     tracker.update(replies, now_us)

@@ -1,5 +1,5 @@
 // Slow and obvious versions, which handle one motor at a time and share no code with the package.
-// The tests and the benchmark compare the package with them.
+// The tests and the benchmark compare the package with them. lines.stet makes the replies to read.
 
 import motor_pulses { ExtendedTelemetry, Fault, Link, PulseCode, Reply, Timing }
 
@@ -50,74 +50,14 @@ pub fn words_for(
 
 pub fn line_at(words: [u32], pin: Int) -> List<Bool> { words.map(word => (word >> pin) & 1 == 1) }
 
-const symbols = [
+pub const symbols = [
   "11001", "11011", "10010", "10011", "11101", "10101", "10110", "10111",
   "11010", "01001", "01010", "01011", "11110", "01101", "01110", "01111",
 ]
 
-// Returns a reply's 12 bits for a period, with the smallest exponent. The low bits may be lost.
-pub fn payload_for(period_us: Int) -> Int {
-  var exponent = 0
-  while period_us >> exponent >= 512 { exponent += 1 }
-  512 * exponent + (period_us >> exponent)
-}
-
 // Adds a checksum to a reply's 12 bits.
 pub fn reply_word(payload: Int) -> Int {
   payload * 16 + (15 - ((payload / 256) ^ (payload / 16 % 16) ^ (payload % 16)))
-}
-
-// Returns the line's level in each of a reply's 21 bits.
-pub fn reply_levels(word: Int) -> List<Bool> {
-  var levels: List<Bool> = [false], is_high = false
-  for place in reverse 0..4 {
-    for digit in symbols[(word >> (4 * place)) & 15].bytes {
-      if digit == '1' { is_high = not is_high }
-      levels.push(is_high)
-    }
-  }
-
-  levels
-}
-
-// Returns samples of an idle line on which a reply begins at `start`. Times are in samples.
-pub fn sample(levels: [Bool], start: F64, bit_length: F64, size: Size) -> List<Bool> {
-  List.filled_by(size, t => {
-    bit = ((F64(t) - start) / bit_length).floor().to_int() else panic("bit_length isn't 0")
-    levels.get(bit) else true
-  })
-}
-
-pub type Edges = rising | falling
-
-// Like `sample`, but all of the line's rising edges are late, or else all of its falling ones.
-pub fn sample_uneven(
-  levels: [Bool],
-  start: F64,
-  bit_length: F64,
-  size: Size,
-  late_edges: Edges,
-  delay: F64,
-) -> List<Bool> {
-  on_time = sample(levels, start, bit_length, size)
-  delayed = sample(levels, start + delay, bit_length, size)
-  List.filled_by(size, t => match late_edges {
-    :rising => on_time[t] and delayed[t]
-    :falling => on_time[t] or delayed[t]
-  })
-}
-
-// Like `sample`, at three samples a bit, but each low and each high run has that many extra
-// samples.
-pub fn sample_skewed(levels: [Bool], start: Size, low: Int, high: Int, size: Size) -> List<Bool> {
-  var line = List.filled(start, true)
-  for run in levels.chunks_by(level => level) {
-    line.grow_by(3 * run.size + if run[0] { high } else { low }, run[0])
-  }
-
-  line.grow_to(size, true)
-  line.truncate(size)
-  line
 }
 
 pub fn put_line(edit words: [u32], pin: Int, line: [Bool]) {

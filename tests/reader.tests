@@ -1,16 +1,16 @@
 import motor_pulses { ExtendedTelemetry, Pins, Reader, Reply, Timer }
 import random
+import ./lines { Sent }
 import ./plain { Answer }
 import ./trials { noise, random_pins }
 import ./usual { bit_hz, timer }
 
-const good_levels = plain.reply_levels(plain.reply_word(0x577))  // 40,000 electrical rpm.
+const good_payload = 0x577  // 40,000 electrical rpm.
 
 // Reads a single motor's line at three samples for each bit.
 fn read_one(line: [Bool]) -> Answer {
-  var samples = List.filled(line.size, u32(0))
-  plain.put_line(edit samples, 31, line)
-  plain.answer_of(Reader(Pins([31]), Timer { clock_hz: 3 * bit_hz }, bit_hz).read(samples)[0])
+  reader = Reader(Pins([31]), Timer { clock_hz: 3 * bit_hz }, bit_hz)
+  plain.answer_of(reader.read(lines.on_pin(31, line))[0])
 }
 
 test "the divider is the largest that gives three samples for each bit" {
@@ -31,8 +31,7 @@ test "a reply, worked by hand" {
 test "every payload is read" {
   set_time_limit(120s)
   for payload in 0..1 << 12 {
-    line =
-      plain.sample(plain.reply_levels(plain.reply_word(payload)), F64(1 + payload % 37), 3.0, 101)
+    line = Sent { payload, start: F64(1 + payload % 37) }.line(101)
     expect read_one(line) == plain.read_payload(payload)
   }
 }
@@ -45,18 +44,17 @@ test "a good reply is read if its clock is within 5%, whatever is on the other p
   pins = random_pins(edit rng)
   clock_hz = 3 * bit_hz + rng.below(2) * rng.below(9 * bit_hz)
   bit_length = F64(clock_hz) / F64(bit_hz)
-  var samples = noise(102 + 23 * clock_hz / bit_hz, edit rng), sent = List<Answer>()
-  for pin in pins.by_motor {
+  var samples = noise(102 + 23 * clock_hz / bit_hz, edit rng)
+  sent = pins.by_motor.map(_ => {
     payload = rng.below(1 << 12)
     drift = [0.95, 1.05, 1.0 / 0.95, 0.95 + 0.1 * rng.float()][rng.below(4)]
-    levels = plain.reply_levels(plain.reply_word(payload))
-    line = plain.sample(levels, 1.0 + 100.0 * rng.float(), bit_length * drift, samples.size)
-    plain.put_line(edit samples, pin, line)
-    sent.push(plain.read_payload(payload, telemetry))
-  }
+    Sent { payload, start: 1.0 + 100.0 * rng.float(), bit_length: bit_length * drift }
+  })
 
+  lines.put_all(edit samples, pins, sent.map(one => one.line(samples.size)))
   reader = Reader(pins, Timer { clock_hz }, bit_hz, telemetry)
-  expect reader.read(samples).map(plain.answer_of) == sent
+  expect reader.read(samples).map(plain.answer_of)
+    == sent.map(one => plain.read_payload(one.payload, telemetry))
 }
 
 test "damaged replies are read as the plain reader reads them" (seed: u64) {
@@ -78,16 +76,12 @@ test "every payload is read when it slips at nearly every edge" {
   set_time_limit(120s)
   (low, high) = each((1, -1), (-1, 1), (1, 1), (-1, -1))
   delay = each(0..3)
-  reader = Reader(Pins(List.filled_by(17, pin => pin)), Timer { clock_hz: 3 * bit_hz }, bit_hz)
+  reader = Reader(lines.first_pins(17), Timer { clock_hz: 3 * bit_hz }, bit_hz)
   var samples = List.filled(150, u32(0))
-  plain.put_line(edit samples, 16, plain.sample(good_levels, 9.0, 3.0, samples.size))
+  steady = Sent { payload: good_payload, start: 9.0 }.line(150)
   for first in 0..1 << 12 by 16 {
-    for pin in 0..16 {
-      levels = plain.reply_levels(plain.reply_word(first + pin))
-      line = plain.sample_skewed(levels, 9 + delay, low, high, samples.size)
-      plain.put_line(edit samples, pin, line)
-    }
-
+    skewed = List.filled_by(16, pin => lines.skewed_line(first + pin, 9 + delay, low, high, 150))
+    lines.put_all(edit samples, reader.pins, skewed + [steady])
     replies = reader.read(samples)
     for pin in 0..16 {
       expect plain.answer_of(replies[pin]) == plain.read_payload(first + pin)
@@ -97,7 +91,8 @@ test "every payload is read when it slips at nearly every edge" {
 
 test "a reply is read as plainly wherever a spike or the last sample falls" {
   set_time_limit(120s)
-  good = plain.sample(good_levels, F64(each(30, 31, 32, 97)), each(2.85, 3.0, 3.15), 200)
+  (start, bit_length) = (F64(each(30, 31, 32, 97)), each(2.85, 3.0, 3.15))
+  good = Sent { payload: good_payload, start, bit_length }.line(200)
   for at in 0..good.size {
     var spiked = copy good
     spiked[at] = not spiked[at]
@@ -108,7 +103,7 @@ test "a reply is read as plainly wherever a spike or the last sample falls" {
 
 test "at exactly three samples a bit, one wrong sample never gives another speed" {
   for payload in 0..1 << 12 by 97 {
-    good = plain.sample(plain.reply_levels(plain.reply_word(payload)), 9.0, 3.0, 80)
+    good = Sent { payload, start: 9.0 }.line(80)
     for at in 0..good.size {
       var line = copy good
       line[at] = not line[at]
@@ -144,10 +139,10 @@ test "at six or more samples a bit, one wrong sample garbles a reply or changes 
   clock_hz = 6 * bit_hz + rng.below([1, bit_hz, 6 * bit_hz][rng.below(3)])
   reader = Reader(Pins([0]), Timer { clock_hz }, bit_hz)
   payload = rng.below(1 << 12)
-  levels = plain.reply_levels(plain.reply_word(payload))
+  levels = lines.levels_of(payload)
   drift = [0.95, 1.0 / 0.95, 0.95 + 0.1 * rng.float()][rng.below(3)]
   bit_length = F64(clock_hz) / F64(bit_hz) * drift
-  good = plain.sample(levels, 3.0 + rng.float(), bit_length, 5 + 23 * clock_hz / bit_hz)
+  good = Sent { payload, start: 3.0 + rng.float(), bit_length }.line(5 + 23 * clock_hz / bit_hz)
 
   // A reply is whole at the middle of its last bit, which is timed from its last edge.
   last_edge = 1 + (good.find_last_where(is_high => not is_high) else panic("it has a start bit"))
@@ -155,7 +150,7 @@ test "at six or more samples a bit, one wrong sample garbles a reply or changes 
   whole_at = last_edge + ((2 * last_run - 1) * clock_hz).ceil_div(2 * bit_hz)
 
   for at in 1..good.size - 1 {
-    var samples = good.map(is_high => u32(Int(is_high)))
+    var samples = lines.on_pin(0, good)
     samples[at] ^= 1
     is_harmless = good[at - 1] != good[at + 1] or at >= whole_at
     expect plain.answer_of(reader.read(samples)[0])
@@ -166,11 +161,11 @@ test "at six or more samples a bit, one wrong sample garbles a reply or changes 
 test "only a line's first reply is read, even if its checksum is wrong" {
   reader = Reader(Pins([0]), timer, bit_hz)
   checksum_error = each(0, 1)
-  first_word = plain.reply_word(plain.payload_for(2000)) ^ checksum_error
-  first = plain.sample(plain.reply_levels(first_word), 10.0, 224.0 / 74.0, 200)
-  second_word = plain.reply_word(plain.payload_for(1000))
-  second = plain.sample(plain.reply_levels(second_word), 110.0, 224.0 / 74.0, 200)
-  reply = reader.read(List.filled_by(200, t => u32(Int(first[t] and second[t]))))[0]
+  bit_length = usual.bit_length(reader)
+  first =
+    Sent { payload: lines.payload_for(2000), start: 10.0, bit_length, checksum_error }.line(200)
+  second = Sent { payload: lines.payload_for(1000), start: 110.0, bit_length }.line(200)
+  reply = reader.read(lines.on_pin(0, first[..110] + second[110..]))[0]
   if checksum_error == 0 {
     expect reply is :speed(speed) and speed.rpm(pole_pairs: 7) == 4286
   } else {
@@ -185,30 +180,31 @@ test "a line that never moves has no reply" {
 }
 
 test "the samples have to begin before the reply, and reach the middle of its last bit" {
-  expect read_one(plain.sample(good_levels, 0.0, 3.0, 99)) == :fault(:not_idle)
+  expect read_one(Sent { payload: good_payload, start: 0.0 }.line(99)) == :fault(:not_idle)
   for size in 2..=99 {
     expected: Answer = if size < 63 { :fault(:cut_short) } else { :rpm(40_000) }
-    expect read_one(plain.sample(good_levels, 1.0, 3.0, size)) == expected
+    expect read_one(Sent { payload: good_payload, start: 1.0 }.line(size)) == expected
   }
 }
 
 test "a spike of one sample garbles a reply, unless it comes afterward" {
   for (at, expected) in [(4, Answer.fault(:garbled)), (14, :fault(:garbled)), (90, :rpm(40_000))] {
-    var line = plain.sample(good_levels, 10.0, 3.0, 99)
+    var line = Sent { payload: good_payload, start: 10.0 }.line(99)
     line[at] = false
     expect read_one(line) == expected
   }
 }
 
 test "a spike of over half a bit is taken for a bit, and so can give another speed" {
-  var line = plain.sample(plain.reply_levels(plain.reply_word(0xd47)), 9.0, 3.0, each(80, 150))
+  var line = Sent { payload: 0xd47, start: 9.0 }.line(each(80, 150))
   expect read_one(line) == :rpm(2867)
   line[4..6].fill(false)
   expect read_one(line) == :rpm(117_878)
 }
 
 test "a motor that stops partway has a garbled reply" {
-  expect read_one(plain.sample(good_levels[..each(1..17)], 5.0, 3.0, 99)) == :fault(:garbled)
+  levels = lines.levels_of(good_payload)
+  expect read_one(lines.sample(levels[..each(1..17)], 5.0, 3.0, 99)) == :fault(:garbled)
 }
 
 test "the slowest replies on the fastest clock" {

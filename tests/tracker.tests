@@ -1,11 +1,11 @@
 // A tracker, from a caller's side. Times are in microseconds.
 
 import motor_pulses {
-  Fault, Health, Measurement, MotorSettings, Pins, Reader, Reply, Sensor, SensorKind, Timer,
-  TrackedSpeed, Tracker, TrustedSpeed,
+  Fault, Health, Measurement, MotorSettings, Pins, Reader, Reply, Sensor, SensorKind, TrackedSpeed,
+  Tracker, TrustedSpeed,
 }
 import random
-import ./plain
+import ./lines { Sent }
 import ./plain_tracker { PlainMotor }
 import ./usual { bit_hz, timer }
 
@@ -18,12 +18,8 @@ const rpm_8571 = reply_with_period(1000)
 const rpm_0 = reply_with_period(511 << 7)
 const silence = Reply.fault(:silent)
 
-// Only a reader can make a speed.
 fn reply_with_period(period_us: Int) -> Reply {
-  var samples = List.filled(80, u32(0))
-  levels = plain.reply_levels(plain.reply_word(plain.payload_for(period_us)))
-  plain.put_line(edit samples, 0, plain.sample(levels, 5.0, 3.0, samples.size))
-  Reader(Pins([0]), Timer { clock_hz: 3000 }, bit_hz: 1000).read(samples)[0]
+  lines.read_back([Sent { payload: lines.payload_for(period_us) }])[0]
 }
 
 fn reading(kind: SensorKind, value: u8) -> Reply { :sensor(Sensor { kind, value }) }
@@ -233,9 +229,8 @@ test "each motor has its own settings, and a refused update changes nothing" {
 test "one tracker takes the replies of two readers, with extended telemetry on and off" {
   on = Reader(Pins([0]), timer, bit_hz, extended_telemetry: :on)
   off = Reader(Pins([1]), timer, bit_hz, extended_telemetry: :off)
-  var samples = List.filled(150, u32(0))
-  line = plain.sample(plain.reply_levels(plain.reply_word(512 * 2 + 250)), 70.0, 224.0 / 74.0, 150)
-  for pin in 0..2 { plain.put_line(edit samples, pin, line) }
+  sent = Sent { payload: lines.payload_of(250, exponent: 2), bit_length: usual.bit_length(on) }
+  samples = lines.capture(Pins([0, 1]), [sent, sent], 150)
 
   var tracker = Tracker([usual.settings, usual.settings])
   for now_us in [0, 250, 500] { tracker.update(on.read(samples) + off.read(samples), now_us) }

@@ -5,6 +5,7 @@ import motor_pulses {
   Reader, Timer,
 }
 import random
+import ./lines { Sent }
 import ./plain { Form }
 import ./usual { bit_hz }
 
@@ -163,21 +164,25 @@ pub fn reads_as_plain_at_any_rate(edit rng: random.Rng) -> Bool {
   pins = random_pins(edit rng)
   timer = Timer { clock_hz: bit_hz / 2 * (18 + rng.below(40)), max_divider: 1 + rng.below(4) }
   reader = Reader(pins, timer, bit_hz)
-  bit_length = F64(timer.clock_hz) / F64(reader.divider * bit_hz)
+  bit_length = lines.bit_length_for(reader, timer, bit_hz)
   size = rng.below(40 + 40 * timer.clock_hz / (reader.divider * bit_hz))
   var samples = noise(size, edit rng)
-  for pin in pins.by_motor {
-    word = plain.reply_word(rng.below(1 << 12)) ^ (rng.below(2) * rng.below(16))
-    drift = 0.85 + 0.3 * rng.float()
-    start = 50.0 * rng.float() - 5.0
-    var line = plain.sample(plain.reply_levels(word), start, bit_length * drift, size)
+  lines.put_all(edit samples, pins, pins.by_motor.map(_ => {
+    sent = Sent {
+      payload: rng.below(1 << 12),
+      checksum_error: rng.below(2) * rng.below(16),
+      bit_length: bit_length * (0.85 + 0.3 * rng.float()),
+      start: 50.0 * rng.float() - 5.0,
+    }
+
+    var line = sent.line(size)
     for _ in 0..rng.below(3) {
       from = rng.below(size + 1)
       line[from..min(size, from + rng.below([3, 8, 99][rng.below(3)]))].fill(rng.below(2) == 0)
     }
 
-    plain.put_line(edit samples, pin, line)
-  }
+    line
+  }))
 
   gives_plain_replies(pins, timer, samples)
 }
@@ -193,19 +198,19 @@ pub fn reads_as_plain_near_three_samples(edit rng: random.Rng) -> Bool {
   odds = [2, 30, 300][rng.below(3)]
 
   var samples = noise(size, edit rng)
-  for pin in pins.by_motor {
+  lines.put_all(edit samples, pins, pins.by_motor.map(_ => {
     start = F64(earliest) + F64(spread) * rng.float()
     var line = if rng.below(odds) == 0 {
       ragged_line(earliest + rng.below(spread), size, edit rng)
     } else {
-      word = plain.reply_word(rng.below(1 << 12))
-        ^ if rng.below(odds) == 0 { rng.below(16) } else { 0 }
-      plain.sample(plain.reply_levels(word), start, 2.93 + 0.2 * rng.float(), size)
+      payload = rng.below(1 << 12)
+      checksum_error = if rng.below(odds) == 0 { rng.below(16) } else { 0 }
+      Sent { payload, start, bit_length: 2.93 + 0.2 * rng.float(), checksum_error }.line(size)
     }
 
     while rng.below(odds) == 0 { damage(edit line, edit rng) }
-    plain.put_line(edit samples, pin, line)
-  }
+    line
+  }))
 
   gives_plain_replies(pins, Timer { clock_hz }, samples)
 }
@@ -227,7 +232,7 @@ fn ragged_line(start: Size, size: Size, edit rng: random.Rng) -> List<Bool> {
   (least, choices) = [(-1, 3), (-1, 2), (0, 2), (-1, 1), (1, 1)][rng.below(5)]
   high_sign = [1, -1][rng.below(2)]
   var line = List.filled(start, true)
-  for run in plain.reply_levels(plain.reply_word(rng.below(1 << 12))).chunks_by(level => level) {
+  for run in lines.levels_of(rng.below(1 << 12)).chunks_by(level => level) {
     extra = (least + rng.below(choices)) * if run[0] { high_sign } else { 1 }
     line.grow_by(3 * run.size + extra, run[0])
   }

@@ -3,42 +3,37 @@
 import motor_pulses { ExtendedTelemetry, Pins, Reader, Timer }
 import random
 import ../dshot { Rate }
-import ./plain { Edges, Answer }
+import ./lines { Edges, Sent }
+import ./plain
 import ./trials { noise, random_pins }
 import ./usual { timer }
 
-// How a motor's reply reaches its pin. It starts `phase` of the way from one sample to the next,
-// and `drift` is the length of its bits as a share of what they should be.
-data Line { late_edges: Edges = :rising, late_ns: Int = 0, drift: F64 = 1.0, phase: F64 = 0.0 }
-
 fn reader_for(rate: Rate, unevenness_ns: Int, motor_count: Int = 1) -> Reader {
-  pins = Pins(List.filled_by(motor_count, pin => pin))
-  Reader(pins, timer, rate.reply_bit_hz, :off, unevenness_ns)
+  Reader(lines.first_pins(motor_count), timer, rate.reply_bit_hz, :off, unevenness_ns)
 }
 
-// The samples of one motor's line, at this many a second.
-fn sampled(payload: Int, line: Line, sample_hz: F64, bit_hz: Int) -> List<Bool> {
-  bit_length = sample_hz / F64(bit_hz)
+// A reader's samples in a bit and in a nanosecond, and how many of them cover a reply.
+data Sampling { bit_length: F64, per_ns: F64, size: Size }
+
+fn sampling_of(reader: Reader, rate: Rate, clock: Timer = timer) -> Sampling {
+  bit_length = lines.bit_length_for(reader, clock, rate.reply_bit_hz)
   size = (40.0 + 23.0 * bit_length).to_int() else panic("it's a few thousand at most")
-  levels = plain.reply_levels(plain.reply_word(payload))
-  delay = F64(line.late_ns) * sample_hz / 1e9
-  plain.sample_uneven(
-    levels,
-    2.0 + line.phase,
-    bit_length * line.drift,
-    size,
-    line.late_edges,
-    delay,
-  )
+  Sampling { bit_length, per_ns: F64(clock.clock_hz) / F64(reader.divider) / 1e9, size }
 }
 
 // What's read of 1,388 rpm with rising edges 440 ns late, from 100 points between two samples.
 fn answers_with_late_edges(reader: Reader, rate: Rate) -> List<Int?> {
-  sample_hz = F64(timer.clock_hz) / F64(reader.divider)
+  sampling = sampling_of(reader, rate)
   List.filled_by(100, step => {
-    line = Line { late_edges: :rising, late_ns: 440, phase: F64(step) / 100.0 }
-    levels = sampled(512 * 4 + 386, line, sample_hz, rate.reply_bit_hz)
-    reply = reader.read(levels.map(is_high => u32(Int(is_high))))[0]
+    sent = Sent {
+      payload: lines.payload_of(386, exponent: 4),
+      start: 2.0 + F64(step) / 100.0,
+      bit_length: sampling.bit_length,
+      late_edges: :rising,
+      delay: 440.0 * sampling.per_ns,
+    }
+
+    reply = reader.read(lines.capture(reader.pins, [sent], sampling.size))[0]
     if reply is :speed(speed) { speed.rpm(pole_pairs: 7) } else { none }
   })
 }
@@ -95,15 +90,15 @@ test "every payload is read on lines as uneven as a reader can bear" {
 
   // Each motor's reply starts at another point between two samples.
   reader = reader_for(rate, told_ns, motor_count: 8)
-  sample_hz = F64(timer.clock_hz) / F64(reader.divider)
-  var samples = List.filled(sampled(0, Line {}, sample_hz, rate.reply_bit_hz).size, u32(0))
+  sampling = sampling_of(reader, rate)
+  (bit_length, delay) = (sampling.bit_length * drift, F64(late_ns) * sampling.per_ns)
   for payload in 0..1 << 12 {
-    for pin in 0..8 {
-      line = Line { late_edges, late_ns, drift, phase: (F64(pin) + F64(payload % 7) / 7.0) / 8.0 }
-      plain.put_line(edit samples, pin, sampled(payload, line, sample_hz, rate.reply_bit_hz))
-    }
+    sent = List.filled_by(8, motor => {
+      start = 2.0 + (F64(motor) + F64(payload % 7) / 7.0) / 8.0
+      Sent { payload, start, bit_length, late_edges, delay }
+    })
 
-    expect reader.read(samples).map(plain.answer_of)
+    expect reader.read(lines.capture(reader.pins, sent, sampling.size)).map(plain.answer_of)
       == List.filled(8, plain.read_payload(payload, :off))
   }
 }
@@ -128,22 +123,20 @@ test "on any clock, a good reply is read if its edges are no more uneven than th
   clock_hz = 24_000_000 + rng.below(200_000_000)
   bit_hz = rate.reply_bit_hz
   unevenness_ns = rng.below(1_000_000_000 / (3 * bit_hz) - 42)  // A cycle is under 42 ns.
-  reader = Reader(pins, Timer { ..timer, clock_hz }, bit_hz, telemetry, unevenness_ns)
-  sample_hz = F64(clock_hz) / F64(reader.divider)
+  clock = Timer { ..timer, clock_hz }
+  reader = Reader(pins, clock, bit_hz, telemetry, unevenness_ns)
+  sampling = sampling_of(reader, rate, clock)
 
-  var samples = noise(sampled(0, Line {}, sample_hz, bit_hz).size, edit rng), sent = List<Answer>()
-  for pin in pins.by_motor {
-    line = Line {
-      late_edges: Edges.all[rng.below(2)],
-      late_ns: [unevenness_ns, rng.below(unevenness_ns + 1)][rng.below(2)],
-      drift: [0.95, 1.0 / 0.95, 0.95 + 0.1 * rng.float()][rng.below(3)],
-      phase: rng.float(),
-    }
+  var samples = noise(sampling.size, edit rng)
+  sent = pins.by_motor.map(_ => Sent {
+    late_edges: Edges.all[rng.below(2)],
+    delay: F64([unevenness_ns, rng.below(unevenness_ns + 1)][rng.below(2)]) * sampling.per_ns,
+    bit_length: sampling.bit_length * [0.95, 1.0 / 0.95, 0.95 + 0.1 * rng.float()][rng.below(3)],
+    start: 2.0 + rng.float(),
+    payload: rng.below(1 << 12),
+  })
 
-    payload = rng.below(1 << 12)
-    plain.put_line(edit samples, pin, sampled(payload, line, sample_hz, bit_hz))
-    sent.push(plain.read_payload(payload, telemetry))
-  }
-
-  expect reader.read(samples).map(plain.answer_of) == sent
+  lines.put_all(edit samples, pins, sent.map(one => one.line(sampling.size)))
+  expect reader.read(samples).map(plain.answer_of)
+    == sent.map(one => plain.read_payload(one.payload, telemetry))
 }
