@@ -2,9 +2,26 @@
 
 part of proved
 
-// If a motor sends valid symbols, on a clock that's within 5% of `bit_hz`, and its edges are no
-// more uneven than the reader was told, its reply is what they decode to. That's so whenever it
-// starts, and whatever is on the other pins or follows it.
+// True if this pin's line is clean: it's idle until it carries these bits, the samples cover them,
+// the motor's clock is within 5% of `bit_hz`, and no edge is more than `late_ns` late.
+spec fn is_clean(
+  samples: [u32],
+  pin: Pin,
+  sent: Symbols,
+  times: Times,
+  reader: Reader,
+  timer: Timer,
+  bit_hz: Int,
+  late_ns: Int,
+) -> Bool {
+  sender.carries(samples, pin, sent, times)
+    and sender.is_within_5_percent(times, timer.clock_hz, bit_hz * reader.divider)
+    and sender.is_at_most_ns_late(times, late_ns, timer.clock_hz, reader.divider)
+}
+
+// If a motor sends valid symbols on a clean line, whose edges are no more uneven than the reader
+// was told, its reply is what they decode to. That's so whenever it starts, and whatever is on the
+// other pins or follows it.
 pub proof fn a_reply_is_read_as_it_was_sent(
   numbers: [Int],
   timer: Timer,
@@ -21,23 +38,15 @@ pub proof fn a_reply_is_read_as_it_was_sent(
     and Reader(pins, timer, bit_hz, telemetry, unevenness_ns) returns made
     and identical(made, reader)
   require motor < numbers.size, 0 <= numbers[motor] < 32
-  require reply.has_symbols(sent), sender.carries(samples, numbers[motor], sent, times)
-  require sender.is_within_5_percent(times, timer.clock_hz, bit_hz * reader.divider)
-  require sender.is_at_most_ns_late(times, unevenness_ns, timer.clock_hz, reader.divider)
+  require reply.has_symbols(sent)
+  require is_clean(samples, numbers[motor], sent, times, reader, timer, bit_hz, unevenness_ns)
   claim reader.read(samples)[motor] == reply.decode(sent, telemetry)
 
   spec runs = runs_of(reader)
   sender.drift_and_delays_are_rounded_away(
     times, runs, timer.clock_hz, reader.divider, bit_hz, unevenness_ns,
   )
-  sender.a_carried_reply_is_read(
-    samples,
-    numbers[motor],
-    sent,
-    times,
-    runs,
-    reader.extended_telemetry,
-  )
+  sender.a_carried_reply_is_read(samples, numbers[motor], sent, times, runs, telemetry)
 }
 
 // So a good reply gives the speed that its motor sent, to the nearest rpm.
@@ -71,9 +80,8 @@ pub proof fn without_telemetry_every_good_reply_is_a_speed(
     and Reader(pins, timer, bit_hz, :off, unevenness_ns) returns made
     and identical(made, reader)
   require motor < numbers.size, 0 <= numbers[motor] < 32
-  require reply.passes_check(sent), sender.carries(samples, numbers[motor], sent, times)
-  require sender.is_within_5_percent(times, timer.clock_hz, bit_hz * reader.divider)
-  require sender.is_at_most_ns_late(times, unevenness_ns, timer.clock_hz, reader.divider)
+  require reply.passes_check(sent)
+  require is_clean(samples, numbers[motor], sent, times, reader, timer, bit_hz, unevenness_ns)
   claim if reply.mantissa_of(sent) == 0 {
     reader.read(samples)[motor] == :fault(:zero_period)
   } else {
@@ -82,22 +90,13 @@ pub proof fn without_telemetry_every_good_reply_is_a_speed(
       and speed.rpm(pole_pairs) == reply.rpm_at(reply.period_in(sent), pole_pairs)
   }
 
-  spec runs = runs_of(reader)
-  sender.drift_and_delays_are_rounded_away(
-    times, runs, timer.clock_hz, reader.divider, bit_hz, unevenness_ns,
-  )
-  sender.a_carried_reply_is_read(
-    samples,
-    numbers[motor],
-    sent,
-    times,
-    runs,
-    reader.extended_telemetry,
+  a_reply_is_read_as_it_was_sent(
+    numbers, timer, bit_hz, reader, samples, motor, sent, times, :off, unevenness_ns,
   )
 }
 
 // README.md's first reader is told of no unevenness, but its divider happens to leave room for
-// some.
+// some. That's more than the rule for a divider promises, so this can't use the first proof.
 pub proof fn the_first_examples_reader_bears_194_ns(
   pins: Pins,
   reader: Reader,
@@ -111,20 +110,15 @@ pub proof fn the_first_examples_reader_bears_194_ns(
 
   require Reader(pins, timer, 750_000, telemetry) returns made and identical(made, reader)
   require motor < pins.by_motor.size
-  require reply.has_symbols(sent), sender.carries(samples, pins.by_motor[motor], sent, times)
-  require sender.is_within_5_percent(times, timer.clock_hz, 750_000 * reader.divider)
-  require sender.is_at_most_ns_late(times, 194, timer.clock_hz, reader.divider)
+
+  spec pin = pins.by_motor[motor]
+
+  require reply.has_symbols(sent)
+  require is_clean(samples, pin, sent, times, reader, timer, 750_000, late_ns: 194)
 
   claim reader.read(samples)[motor] == reply.decode(sent, telemetry)
 
-  sender.a_carried_reply_is_read(
-    samples,
-    pins.by_motor[motor],
-    sent,
-    times,
-    runs_of(reader),
-    telemetry,
-  )
+  sender.a_carried_reply_is_read(samples, pin, sent, times, runs_of(reader), telemetry)
 }
 
 // Whatever the samples are, a reader with extended telemetry off gives no sensor's reading. Where
