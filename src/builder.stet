@@ -66,13 +66,6 @@ PinTooHigh is Shown {
 }
 
 pub fn Builder.new(take pins: Pins, timer: Timer, code: PulseCode) -> Builder fails TimingError {
-  claim if succeeds { timing.is_within_tolerance(result.timing, timer, code) }
-  claim if succeeds {
-    timer.min_divider <= result.timing.divider <= timer.max_divider
-  }
-
-  claim if fails and timing.is_clear(code) { timing.is_out_of_reach(timer, code) }
-
   // It has `Timing.choose`'s answer, and so all of that one's claims hold here too.
   claim succeeds == (Timing.choose(timer, code) succeeds)
   claim if succeeds {

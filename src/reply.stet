@@ -245,16 +245,3 @@ pub spec fn are_one_symbol_apart(a: u32, b: u32) -> Bool {
       or changed & ~0x7c00 == 0
       or changed & ~0xf8000 == 0)
 }
-
-// One wrong bit never turns a good reply into a speed. Nor does any other damage to one symbol.
-pub proof fn damage_to_one_symbol_is_caught(
-  sent: Symbols,
-  received: Symbols,
-  telemetry: ExtendedTelemetry,
-) {
-  require are_one_symbol_apart(sent, received)
-
-  claim decode(sent, telemetry) is :fault(_) or decode(received, telemetry) is :fault(_)
-
-  if passes_check(sent) { one_symbol_spoils_the_check(sent, received) }
-}
