@@ -8,7 +8,7 @@ pub module
 must not panic
 
 import ./motor_pulses { PulseCode }
-import ./src/checksum { passes_check }
+import ./src/checksum { passes_link_check }
 
 pub table Rate | bit_hz: Int | reply_bit_hz: Int {
   dshot150     | 150_000     | 187_500
@@ -67,7 +67,7 @@ pub fn frame(command: Command, link: Link, asks_for_telemetry: Bool = false) -> 
   claim has_bit(result, 4) == asks_for_telemetry
 
   // It passes the check that a motor makes.
-  claim passes_check(result, link)
+  claim passes_link_check(result, link)
 
   value = match command {
     :stop => 0

@@ -120,7 +120,7 @@ pub proof fn a_dshot_builder_only_sends_its_links_frames(
   }
 
   spec are_good = frames.size == pins.by_motor.size
-    and frames.all(frame => frame < 1 << 16 and checksum.passes_check(frame, link))
+    and frames.all(frame => frame < 1 << 16 and checksum.passes_link_check(frame, link))
 
   claim if Builder(pins, timer, code) returns builder {
     (builder.build(frames, levels) succeeds) == are_good

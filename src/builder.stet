@@ -11,7 +11,7 @@
 part proofs/builder
 
 import hint
-import ./checksum { fails_check }
+import ./checksum { fails_link_check }
 import ./frame_check { FrameCheck }
 import ./pins { Pin, Pins }
 import ./plan { Plan, suits_a_plan }
@@ -341,7 +341,7 @@ pub spec fn Builder.is_for(self, code: PulseCode) -> Bool {
 }
 
 spec fn Builder.refuses(self, frame: u32) -> Bool {
-  frame >= 1 << @frame_bits or fails_check(frame, @frame_check.link)
+  frame >= 1 << @frame_bits or fails_link_check(frame, @frame_check.link)
 }
 
 // Why a call is refused in either form, if it is.
@@ -352,7 +352,7 @@ spec fn Builder.refusal(self, frames: [u32], word_count: Int) -> BuildError? {
     return :frame_too_wide(motor)
   }
 
-  :wrong_checksum(try frames.find_where(frame => fails_check(frame, @frame_check.link)))
+  :wrong_checksum(try frames.find_where(frame => fails_link_check(frame, @frame_check.link)))
 }
 
 // True if each motor's pin has its frame's waveform, and each other pin has its level.

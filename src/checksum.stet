@@ -7,7 +7,7 @@ pub type Link = one_way | bidirectional
 pub const frame_bits = 16
 
 pub inline fn is_wrong(frame: u32, link: Link) -> Bool {
-  claim result == not passes_check(frame, link)
+  claim result == not passes_link_check(frame, link)
 
   folded = frame ^ (frame >> 8)
   (folded ^ (folded >> 4)) & 0xf != match link {
@@ -16,12 +16,12 @@ pub inline fn is_wrong(frame: u32, link: Link) -> Bool {
   }
 }
 
-pub spec fn passes_check(frame: u32, link: Link) -> Bool {
+pub spec fn passes_link_check(frame: u32, link: Link) -> Bool {
   xor_of_nibbles = (frame / 0x1000 % 16) ^ (frame / 0x100 % 16) ^ (frame / 0x10 % 16) ^ (frame % 16)
   xor_of_nibbles == if link is :bidirectional { 15 } else { 0 }
 }
 
 // True if there's a link, and this frame fails its check.
-pub spec fn fails_check(frame: u32, link: Link?) -> Bool {
-  link is some(checked) and not passes_check(frame, checked)
+pub spec fn fails_link_check(frame: u32, link: Link?) -> Bool {
+  link is some(checked) and not passes_link_check(frame, checked)
 }

@@ -1,7 +1,7 @@
 // Which frames a builder refuses: those that are too wide for its code, and those whose checksum is
 // wrong for its link. `Builder.check_call` has the order of a call's refusals.
 
-import ./checksum { Link, fails_check }
+import ./checksum { Link, fails_link_check }
 import ./timing { PulseCode }
 
 pub type FrameCheck {
@@ -62,5 +62,5 @@ inline fn any_lane<n>(row: [u32; n], is_bad: pure fn(u32) -> Bool) -> Bool {
 }
 
 pub spec fn FrameCheck.accepts(self, frame: u32) -> Bool {
-  frame <= @largest and not fails_check(frame, @link)
+  frame <= @largest and not fails_link_check(frame, @link)
 }

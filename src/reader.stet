@@ -85,10 +85,13 @@ pub fn Reader.new(
 
   if timer.min_divider > timer.max_divider { fail :no_dividers }
 
-  // A second has this many thirds of a bit, and the unevenness takes its time out of each.
-  thirds = i128(min_samples_per_bit * bit_hz)
-  spare_ns = ns_per_second - thirds * unevenness_ns
-  largest = spare_ns * timer.clock_hz / (thirds * ns_per_second)
+  // In seconds, the rule is that divider / clock_hz + unevenness_ns / 10^9 is at most
+  // 1 / least_sample_hz, which is a third of a bit. Solved for the divider, it says:
+  //
+  //   divider <= clock_hz * (10^9 - least_sample_hz * unevenness_ns) / (least_sample_hz * 10^9)
+  least_sample_hz = i128(min_samples_per_bit * bit_hz)
+  largest = timer.clock_hz * (ns_per_second - least_sample_hz * unevenness_ns)
+    / (least_sample_hz * ns_per_second)
   if largest < timer.min_divider { fail :too_slow }
   divider = min(timer.max_divider, Int(largest))
 

@@ -57,7 +57,7 @@ test "at any rate, a line idles for over a bit between frames, and never inside 
   expect between * builder.timing.divider * rate.bit_hz > clock_hz
 }
 
-test "a code of the caller's own keeps its gap, even if that's under a bit" {
+test "a DShot code keeps a gap that the caller gives it, even if that's under a bit" {
   (gap_ns, gap_ticks) = each((0, 0), (2000, 2))
   code = PulseCode { ..dshot.pulse_code(:dshot150, :bidirectional), gap_ns }
   expect Builder(Pins([0]), timer, code).timing.gap_ticks == gap_ticks
