@@ -8,6 +8,7 @@ must not panic
 import ./src/builder
 import ./src/checksum
 import ./src/health
+import ./src/motor_settings
 import ./src/pins
 import ./src/reader
 import ./src/readings
@@ -49,19 +50,19 @@ pub type Sensor = reply.Sensor
 pub type SensorKind = reply.SensorKind
 pub type Fault = reply.Fault
 
-pub type Microseconds = trust.Microseconds
-pub type Rpm = trust.Rpm
-pub type Jitter = trust.Jitter
-pub type RateOfChange = trust.RateOfChange
-pub type Hold = trust.Hold
-pub type ConfirmingCount = trust.ConfirmingCount
-pub type ReadingLimit = trust.ReadingLimit
-pub type MotorSettings = trust.MotorSettings
+pub type Microseconds = motor_settings.Microseconds
+pub type Jitter = motor_settings.Jitter
+pub type RateOfChange = motor_settings.RateOfChange
+pub type Hold = motor_settings.Hold
+pub type ConfirmingCount = motor_settings.ConfirmingCount
+pub type ReadingLimit = motor_settings.ReadingLimit
+pub type MotorSettings = motor_settings.MotorSettings
 
 pub type Tracker = tracker.Tracker
 pub type UpdateError = tracker.UpdateError
 pub type TrackedMotor = tracker.TrackedMotor
 pub type TrackedSpeed = tracker.TrackedSpeed
 pub type TrustedSpeed = tracker.TrustedSpeed
+pub type Rpm = trust.Rpm
 pub type Health = health.Health
 pub type Measurement = readings.Measurement

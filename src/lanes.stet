@@ -9,9 +9,10 @@
 part proofs/lanes
 
 import masks
-import ./line { Progress, RunLength, ShortestRuns }
+import ./line { Progress }
 import ./pins { Pin }
 import ./reply { ExtendedTelemetry, Reply, symbol_bits }
+import ./run_lengths { RunLength, ShortestRuns }
 
 const block_size = 32
 

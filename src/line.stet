@@ -7,17 +7,8 @@
 part proofs/line
 
 import ./pins { Pin }
-import ./reply { ExtendedTelemetry, Reply, symbol_bits }
-
-// A reply's digits include its start bit.
-pub const reply_digits = 1 + symbol_bits
-
-// The fewest samples that round to 1, 2, 3 and 4 bits. No reply has a run of four, so that's a
-// pause.
-pub type ShortestRuns = [RunLength; 4]
-
-// The longest is 3.5 bits of the slowest reply on the fastest clock. A lane can add two of them.
-pub type RunLength = i32 where 0 <= it < 1 << 28
+import ./reply { ExtendedTelemetry, Reply, reply_digits }
+import ./run_lengths { ShortestRuns }
 
 pub spec data Progress {
   run: Int,     // The samples since the last edge, or 0 before the reply.

@@ -1,9 +1,10 @@
 // Separates the replies in a list of sampled port words, and checks each one.
 
 import ./lanes
-import ./line { RunLength, ShortestRuns }
+import ./line
 import ./pins { Pins }
 import ./reply { ExtendedTelemetry, Reply }
+import ./run_lengths { RunLength, ShortestRuns }
 import ./timing { Divider, Nanoseconds, Timer }
 import ./triples
 import ./window { Wiring }

@@ -1,6 +1,6 @@
 // Keeps a sensor's last three readings, so that one which noise has forged is outvoted.
 
-import ./trust { Microseconds, ReadingLimit }
+import ./motor_settings { Microseconds, ReadingLimit }
 
 // The median of a sensor's last three readings, and the age of the oldest of them.
 pub data Measurement { value: Int, age_us: Microseconds }

@@ -14,6 +14,9 @@ part verdicts, proofs/reply
 
 pub const symbol_bits = 20
 
+// A reply's digits include its start bit.
+pub const reply_digits = 1 + symbol_bits
+
 const symbols: [u8; 16] = [
   0x19, 0x1b, 0x12, 0x13, 0x1d, 0x15, 0x16, 0x17, 0x1a, 0x09, 0x0a, 0x0b, 0x1e, 0x0d, 0x0e, 0x0f,
 ]

@@ -2,9 +2,10 @@
 
 part proofs/sender
 
-import ./line { Progress, ShortestRuns, reply_digits }
+import ./line { Progress }
 import ./pins { Pin }
-import ./reply { ExtendedTelemetry, Symbols, symbol_bits }
+import ./reply { ExtendedTelemetry, Symbols, reply_digits, symbol_bits }
+import ./run_lengths { ShortestRuns }
 
 // Times are in any unit, however small. The reply is due at `start`, the motor's bits last `bit`,
 // and the sample numbered t is taken at `t * tick`.

@@ -1,9 +1,10 @@
 // Follows each motor from turn to turn, so that a controller needn't steer by single replies.
 
 import ./health { Health, Outcome, RecentOutcomes, sums_up }
+import ./motor_settings { Microseconds, MotorSettings }
 import ./readings { Measurement, Reading, RecentReadings, is_median }
 import ./reply { Reply, SensorKind }
-import ./trust { Microseconds, MotorSettings, Rpm, TimedSpeed, Trust }
+import ./trust { Rpm, TimedSpeed, Trust }
 
 pub type Tracker {
   pub readonly motors: List<TrackedMotor>,  // These are in the reader's order.

@@ -13,9 +13,10 @@
 
 part proofs/slips, proofs/tally, proofs/window_lane, proofs/windows
 
-import ./line { Progress, ShortestRuns, reply_digits }
+import ./line { Progress }
 import ./pins { Pin }
-import ./reply { ExtendedTelemetry, Reply }
+import ./reply { ExtendedTelemetry, Reply, reply_digits }
+import ./run_lengths { ShortestRuns }
 import ./window { Edges, Wiring }
 
 // This module is for any rate at which runs round like this, which is 3 to 3.14 samples a bit.

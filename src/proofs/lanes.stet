@@ -113,7 +113,7 @@ spec fn tracks(
   so_far.run == run
     and 1 <= run < runs[3]
     and 0 <= place
-    and so_far.count < line.reply_digits
+    and so_far.count < reply.reply_digits
     and cursor == line.only_bit(symbol_bits - place)
     and is_seen(edges_seen, so_far.digits, place)
     and has_bit(so_far.digits, place) == (run >= runs[0])
