@@ -30,9 +30,7 @@ pub inline fn FrameCheck.accepts_all(self, frames: [u32]) -> Bool {
   claim result == frames.all(frame => @accepts(frame))
 
   var flaws = u32(0)
-  for at, frame in frames {
-    invariant (flaws == 0) == frames[..at].all(earlier => @accepts(earlier))
-
+  for frame in frames {
     flaws |= u32(Int(@is_too_wide(frame))) | u32(Int(@has_wrong_checksum(frame)))
   }
 
