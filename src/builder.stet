@@ -10,7 +10,6 @@
 
 part proofs/builder
 
-import hint
 import ./checksum { fails_link_check }
 import ./frame_check { FrameCheck }
 import ./pins { Pin, Pins }
@@ -199,12 +198,12 @@ simd fn add_clear_bits(pin_mask: u32, edit words: [u32]) {
 }
 
 // Fails with the first reason that there is to refuse a call, in either form. Every BuildError
-// comes from here.
-fn Builder.check_call(self, frames: [u32], word_count: Size) fails BuildError {
+// comes from here. As a `simd fn` it isn't inlined, which keeps its searches out of a good call's
+// way.
+simd fn Builder.check_call(self, frames: [u32], word_count: Size) fails BuildError {
   claim succeeds == (@refusal(frames, word_count) is none)
   claim if fails BuildError(reason) { @refusal(frames, word_count) == reason }
 
-  hint.no_inline()  // Only a refused call gets here.
   if frames.size != @pins.motor_count() { fail :wrong_frame_count }
   if word_count != @word_count() { fail :wrong_word_count }
   if frames.find_where(frame => @frame_check.is_too_wide(frame)) is some(motor) {
